@@ -1,0 +1,28 @@
+// The masses and names that the rest of the library is written in.
+import unicode
+
+// Milligrams, exact to the microgram.
+pub type Mg = Decimal(3)
+pub type Mass = Mg where it >= 0, "can't be negative"
+pub type Portion = Mg where it > 0, "must be more than 0"
+
+pub type SpecimenId = distinct Text where is_name(Str(it)), "isn't a valid name"
+pub type PermitId = distinct Text where is_name(Str(it)), "isn't a valid name"
+pub type SampleId = distinct Text where is_name(Str(it)), "isn't a valid name"
+pub type Researcher = distinct Text where is_name(Str(it)), "isn't a valid name"
+pub type Custodian = distinct Text where is_name(Str(it)), "isn't a valid name"
+
+// A kind of tissue, such as enamel or bone.
+pub type Material = distinct Text where is_name(Str(it)), "isn't a valid name"
+
+pub type Custodians = List<Custodian> where it.size > 0, "must name a custodian"
+
+pub fn milligrams(mass: Mg) -> Text { "{mass.text().without_trailing_zeros()} mg" }
+
+// Names are compared exactly, so a stray space mustn't be able to make a second one. They are also
+// printed, so they can't hold a line break or a terminal's control code.
+fn is_name(text: Str) -> Bool {
+  not text.is_empty()
+    and unicode.trim(text) == text
+    and not text.chars.any(c => c.is_unsafe_to_print())
+}

@@ -16,3 +16,18 @@ pub data Permit {
 
 // Takes a new sample from the fossil. The permit's researcher then holds all of it.
 pub data Cut { permit: PermitId, sample: SampleId, mg: Portion }
+
+// Part of a sample that leaves its researcher's hands, by being consumed or returned.
+pub data Part { sample: SampleId, mg: Portion }
+
+// Hands out returned material as a new sample, with no cut.
+pub data Loan {
+  leftover: SampleId,
+  sample: SampleId,
+  researcher: Researcher,
+  mg: Portion,
+  report_due: Date,
+}
+
+// Material that was destroyed outside any permit, as by sampling from before the records began.
+pub data WriteOff { specimen: SpecimenId, mg: Portion }

@@ -1,8 +1,8 @@
 // The accounts of one fossil individual: its limit, what has been cut, and what has been promised.
 import time { Date }
-import ./events { Cut, Permit }
+import ./events { Cut, Loan, Part, Permit }
 import ./refusal { Refusal }
-import ./values { Custodians, Mass, Material, Mg, PermitId, SampleId, SpecimenId }
+import ./values { Custodians, Mass, Material, Mg, PermitId, Portion, SampleId, SpecimenId }
 
 pub data Fragment { id: SpecimenId, custodians: Custodians }
 
@@ -24,14 +24,26 @@ pub type Individual {
   pub readonly limit: Mass,
   // All that has ever left the fossil.
   pub readonly sampled: Mass = 0,
+  pub readonly written_off: Mass = 0,
   pub readonly reservations: List<Reservation> = [],
   pub readonly samples: List<Sample> = [],
 }
-  // Every sampled milligram is consumed, held or returned.
-  claim @sampled == @samples.sum(sample => sample.consumed + sample.held + sample.returned)
+  // Every sampled milligram is consumed, held or returned. A write-off counts as consumed.
+  claim @sampled == @written_off + @samples.sum(it => it.consumed + it.held + it.returned)
+
+  // Nothing undoes a cut.
+  claim every method { @sampled >= old @sampled }
 
 pub fn Individual.new(take fragment: Fragment, limit: Mass) -> Individual {
   Individual { fragments: [fragment], limit }
+}
+
+pub fn Individual.consumed(self) -> Mass { @written_off + @samples.sum(it => it.consumed) }
+pub fn Individual.held(self) -> Mass { @samples.sum(it => it.held) }
+pub fn Individual.returned(self) -> Mass { @samples.sum(it => it.returned) }
+
+pub proof fn totals_add_up(fossil: Individual) {
+  claim fossil.consumed() + fossil.held() + fossil.returned() == fossil.sampled
 }
 
 // What the permits that are still in force on a day could yet take.
@@ -104,6 +116,61 @@ pub fn Individual.cut(edit self, cut: Cut, on: Date) {
 
   @sampled += cut.mg
   @reservations[at].unused -= cut.mg
+}
+
+// This records what has already happened, so the limit doesn't apply.
+pub fn Individual.write_off(edit self, mg: Portion, on: Date) {
+  claim if succeeds {
+    @sampled == old @sampled + mg and @written_off == old @written_off + mg
+  }
+
+  claim if fails { identical(self, old self) }
+
+  @check_countable(mg, on)
+  @sampled += mg
+  @written_off += mg
+}
+
+pub fn Individual.consume(edit self, part: Part) {
+  claim @sampled == old @sampled
+  claim if fails { identical(self, old self) }
+
+  edit sample = @samples[@find_sample(part.sample)]
+  if part.mg > sample.held { fail Refusal.over_held(sample.held) }
+  sample.held -= part.mg
+  sample.consumed += part.mg
+}
+
+pub fn Individual.take_back(edit self, part: Part) {
+  claim @sampled == old @sampled
+  claim if fails { identical(self, old self) }
+
+  edit sample = @samples[@find_sample(part.sample)]
+  if part.mg > sample.held { fail Refusal.over_held(sample.held) }
+  sample.held -= part.mg
+  sample.returned += part.mg
+}
+
+// The mass moves from the leftover to the new sample, so it's never counted twice.
+pub fn Individual.lend(edit self, loan: Loan) {
+  claim @sampled == old @sampled
+  claim if fails { identical(self, old self) }
+
+  at = @find_sample(loan.leftover)
+  Sample { specimen, material, returned, .. } = @samples[at]
+  if loan.mg > returned { fail Refusal.over_leftover(returned) }
+  @samples.push(Sample { id: loan.sample, specimen, material, held: loan.mg })
+  @samples[at].returned -= loan.mg
+}
+
+// Every total is at most what's sampled plus what's reserved. A permit keeps that within the limit,
+// and whatever else adds to it has to pass this check, so that no total can overflow.
+fn Individual.check_countable(self, more: Mass, on: Date) {
+  if more.checked_add(@sampled + @reserved(on)) is none { fail Refusal.too_much_to_count }
+}
+
+fn Individual.find_sample(self, id: SampleId) -> Int {
+  @samples.find_last_where(it => it.id == id) else fail Refusal.unknown_sample(id)
 }
 
 fn Individual.find_reservation(self, id: PermitId) -> Int {

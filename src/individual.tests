@@ -48,3 +48,47 @@ test "a lowered limit binds a permit that was already granted" {
   expect jaw.cut(Cut { permit: "p1", sample: "s1", mg: 60 }, day(2)) fails :over_limit(50)
   jaw.cut(Cut { permit: "p1", sample: "s1", mg: 50 }, day(2))
 }
+
+// Of the 50 mg sample s1, 30 mg were consumed, 15 mg came back and 5 mg are still held.
+fn sampled_jaw() -> Individual {
+  var jaw = permitted_jaw()
+  jaw.cut(Cut { permit: "p1", sample: "s1", mg: 50 }, day(2))
+  jaw.consume(Part { sample: "s1", mg: 30 })
+  jaw.take_back(Part { sample: "s1", mg: 15 })
+  jaw
+}
+
+fn Individual.totals(self) -> (Mg, Mg, Mg) { (@consumed(), @held(), @returned()) }
+
+test "returned material doesn't give allowance back" {
+  jaw = sampled_jaw()
+  expect jaw.totals() == (30, 5, 15)
+  expect jaw.available(day(11)) == 50
+}
+
+test "only what is held can be consumed or returned" {
+  var jaw = sampled_jaw()
+  expect jaw.consume(Part { sample: "s1", mg: 5.001 }) fails :over_held(5)
+  expect jaw.take_back(Part { sample: "s1", mg: 5.001 }) fails :over_held(5)
+  expect jaw.consume(Part { sample: "s9", mg: 1 }) fails :unknown_sample("s9")
+}
+
+test "a leftover is lent once, and takes no allowance" {
+  var jaw = sampled_jaw()
+  loan = Loan { leftover: "s1", sample: "s2", researcher: "bo", mg: 10, report_due: day(20) }
+  jaw.lend(loan)
+  expect jaw.totals() == (30, 15, 5) and jaw.sampled == 50
+  expect jaw.lend(Loan { ..loan, sample: "s3" }) fails :over_leftover(5)
+}
+
+test "a write-off counts as consumed, even past the limit" {
+  var jaw = sampled_jaw()
+  jaw.write_off(70, day(3))
+  expect jaw.totals() == (100, 5, 15) and jaw.available(day(11)) == 0
+  expect jaw.cut(Cut { permit: "p1", sample: "s2", mg: 1 }, day(3)) fails :over_limit(0)
+}
+
+test "a write-off that would overflow the totals is refused" {
+  var jaw = permitted_jaw()
+  expect jaw.write_off(Mg.units(Int.max_value()), day(2)) fails :too_much_to_count
+}

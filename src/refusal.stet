@@ -1,10 +1,14 @@
 import time { Date }
-import ./values { Mass, PermitId }
+import ./values { Mass, PermitId, SampleId }
 
 // Why an entry or a question was refused.
 pub type Refusal =
   | unknown_permit(PermitId)
+  | unknown_sample(SampleId)
   | over_allowance(available: Mass)
   | permit_expired(last_day: Date)
   | over_permit(unused: Mass)
   | over_limit(room: Mass)
+  | over_held(held: Mass)
+  | over_leftover(returned: Mass)
+  | too_much_to_count

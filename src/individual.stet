@@ -163,6 +163,32 @@ pub fn Individual.lend(edit self, loan: Loan) {
   @samples[at].returned -= loan.mg
 }
 
+// Takes over the fragments and the history of what has turned out to be the same individual.
+pub fn Individual.absorb(edit self, other: Individual, on: Date) {
+  claim if succeeds {
+    @fragments == old @fragments + other.fragments
+      and @reservations == old @reservations + other.reservations
+      and @samples == old @samples + other.samples
+      and @sampled == old @sampled + other.sampled
+      and @limit == min(old @limit, other.limit)
+  }
+
+  claim if fails { identical(self, old self) }
+
+  // Neither side gains any allowance by it.
+  claim if succeeds {
+    @available(on) <= min((old self).available(on), other.available(on))
+  }
+
+  @check_countable(other.sampled + other.reserved(on), on)
+  @fragments.extend(other.fragments)
+  @reservations.extend(other.reservations)
+  @samples.extend(other.samples)
+  @sampled += other.sampled
+  @written_off += other.written_off
+  @limit = min(@limit, other.limit)
+}
+
 // Every total is at most what's sampled plus what's reserved. A permit keeps that within the limit,
 // and whatever else adds to it has to pass this check, so that no total can overflow.
 fn Individual.check_countable(self, more: Mass, on: Date) {

@@ -92,3 +92,31 @@ test "a write-off that would overflow the totals is refused" {
   var jaw = permitted_jaw()
   expect jaw.write_off(Mg.units(Int.max_value()), day(2)) fails :too_much_to_count
 }
+
+test "joined fragments share their histories and the smaller limit" {
+  var skull = fossil("skull", 500)
+  skull.write_off(20, day(1))
+  skull.absorb(sampled_jaw(), day(3))
+  expect skull.fragments.map(it => it.id) == ["skull", "jaw"]
+  expect skull.limit == 100 and skull.sampled == 70 and skull.totals() == (50, 5, 15)
+  expect skull.reserved(day(3)) == 10 and skull.available(day(3)) == 20
+
+  // The jaw's permit and sample carry on.
+  skull.cut(Cut { permit: "p1", sample: "s2", mg: 10 }, day(4))
+  skull.consume(Part { sample: "s1", mg: 5 })
+}
+
+test "permits that a join has overcommitted are cut first come, first served" {
+  var jaw = permitted_jaw(), tooth = fossil("tooth", 100)
+  tooth.reserve(permit("p2", 70, "tooth"), day(1))
+  jaw.absorb(tooth, day(2))
+  jaw.cut(Cut { permit: "p2", sample: "s1", mg: 70 }, day(3))
+  expect jaw.cut(Cut { permit: "p1", sample: "s2", mg: 60 }, day(3)) fails :over_limit(30)
+}
+
+test "a join that would overflow the totals is refused" {
+  most = Mg.units(Int.max_value())
+  var jaw = permitted_jaw(), tooth = fossil("tooth", most)
+  tooth.reserve(permit("p2", most, "tooth"), day(1))
+  expect jaw.absorb(tooth, day(2)) fails :too_much_to_count
+}

@@ -1,6 +1,11 @@
 // What curators record.
 import time { Date }
-import ./values { Material, PermitId, Portion, Researcher, SampleId, SpecimenId }
+import ./values { Custodian, Material, PermitId, Portion, Researcher, SampleId, SpecimenId }
+
+// A custodian agrees that a researcher may sample a specimen, through the day `until`.
+pub data Consent { custodian: Custodian, researcher: Researcher, specimen: SpecimenId, until: Date }
+
+pub data Withdrawal { custodian: Custodian, researcher: Researcher, specimen: SpecimenId }
 
 // Lets a researcher cut up to `mg` from a specimen, in one cut or several, through the day
 // `expires`. The results for each of those samples are owed by `report_due`.

@@ -5,6 +5,7 @@ import ./values { Mass, PermitId, SampleId }
 pub type Refusal =
   | unknown_permit(PermitId)
   | unknown_sample(SampleId)
+  | no_such_consent
   | over_allowance(available: Mass)
   | permit_expired(last_day: Date)
   | over_permit(unused: Mass)

@@ -1,10 +1,12 @@
 import time { Date }
-import ./values { Mass, PermitId, SampleId }
+import ./values { Mass, PermitId, Researcher, SampleId }
 
 // Why an entry or a question was refused.
 pub type Refusal =
   | unknown_permit(PermitId)
   | unknown_sample(SampleId)
+  | unknown_researcher(Researcher)
+  | name_taken(Text)
   | no_such_consent
   | over_allowance(available: Mass)
   | permit_expired(last_day: Date)

@@ -1,0 +1,54 @@
+// The researchers, and the reports that each of them still owes.
+import time { Date }
+import ./refusal { Refusal }
+import ./values { Researcher, SampleId }
+
+pub data Report { sample: SampleId, due: Date }
+
+pub type Researchers { pub readonly owed: Map<Researcher, List<Report>> }
+
+pub fn Researchers.new() -> Researchers { Researchers { owed: Map() } }
+
+pub fn Researchers.enroll(edit self, name: Researcher) {
+  // Enrolling again can't wipe out what someone owes.
+  claim fails == (old @owed).has(name)
+  claim if fails { identical(self, old self) }
+
+  if @owed.has(name) { fail Refusal.name_taken(Text(name)) }
+  @owed[name] = []
+}
+
+// An unknown name is never taken for a newcomer, or a misspelling would get past a block.
+pub fn Researchers.check_enrolled(self, name: Researcher) {
+  if not @owed.has(name) { fail Refusal.unknown_researcher(name) }
+}
+
+pub fn Researchers.expect_report(edit self, name: Researcher, take report: Report) {
+  require @owed.has(name)
+  claim @owed[name] == (old @owed)[name] + [report]
+
+  @owed[name].push(report)
+}
+
+// Further results for a sample that has been reported on are welcome, and change nothing.
+pub fn Researchers.receive_results(edit self, name: Researcher, sample: SampleId) {
+  require @owed.has(name)
+  claim @owed[name] == (old @owed)[name].filter(report => report.sample != sample)
+
+  @owed[name].retain(report => report.sample != sample)
+}
+
+// The reports that block a researcher on a day, in the order that the samples were taken.
+pub fn Researchers.overdue(self, name: Researcher, on: Date) -> List<Report> {
+  claim succeeds == @owed.has(name)
+  claim if succeeds {
+    every report in @owed[name] { result.has(report) == (on > report.due) }
+  }
+
+  claim if succeeds {
+    result.is_empty() == every report in @owed[name] { on <= report.due }
+  }
+
+  @check_enrolled(name)
+  @owed[name].filter(report => report.due < on)
+}

@@ -1,6 +1,17 @@
 // What curators record.
 import time { Date }
-import ./values { Custodian, Material, PermitId, Portion, Researcher, SampleId, SpecimenId }
+import ./values {
+  Custodian, Custodians, Mass, Material, PermitId, Portion, Researcher, SampleId, SpecimenId,
+}
+
+// `limit_mg` is the most that may be sampled over the specimen's lifetime.
+pub data Specimen { id: SpecimenId, limit_mg: Mass, custodians: Custodians }
+
+// Replaces one specimen's custodians.
+pub data Custody { specimen: SpecimenId, custodians: Custodians }
+
+// Recognizes two specimens, and all that's already joined to either, as one individual.
+pub data Join { specimen: SpecimenId, other: SpecimenId }
 
 // A custodian agrees that a researcher may sample a specimen, through the day `until`.
 pub data Consent { custodian: Custodian, researcher: Researcher, specimen: SpecimenId, until: Date }

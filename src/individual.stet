@@ -1,6 +1,6 @@
 // The accounts of one fossil individual: its limit, what has been cut, and what has been promised.
 import time { Date }
-import ./events { Cut, Loan, Part, Permit }
+import ./events { Custody, Cut, Loan, Part, Permit }
 import ./refusal { Refusal }
 import ./values { Custodians, Mass, Material, Mg, PermitId, Portion, SampleId, SpecimenId }
 
@@ -66,6 +66,12 @@ pub fn Individual.available(self, on: Date) -> Mass {
 
 // The limit may be set below what has been sampled or promised, which stops further cuts.
 pub fn Individual.set_limit(edit self, limit: Mass) { @limit = limit }
+
+pub fn Individual.set_custodians(edit self, custody: Custody) {
+  for edit fragment in @fragments {
+    if fragment.id == custody.specimen { fragment.custodians = custody.custodians }
+  }
+}
 
 pub fn Individual.reserve(edit self, take permit: Permit, on: Date) {
   claim succeeds == (old @sampled + promised(old @reservations, on) + permit.mg <= @limit)

@@ -4,8 +4,26 @@ import ./values {
   Custodian, Custodians, Mass, Material, PermitId, Portion, Researcher, SampleId, SpecimenId,
 }
 
+pub data Entry { on: Date, event: Event }
+
+pub type Event =
+  | researcher(Enrollment)
+  | specimen(Specimen)
+  | limit(Limit)
+  | custody(Custody)
+  | join(Join)
+  | consent(Consent)
+  | withdrawal(Withdrawal)
+  | permit(Permit)
+  | write_off(WriteOff)
+
+pub data Enrollment { id: Researcher }
+
 // `limit_mg` is the most that may be sampled over the specimen's lifetime.
 pub data Specimen { id: SpecimenId, limit_mg: Mass, custodians: Custodians }
+
+// Replaces the limit of the whole individual that the specimen is part of.
+pub data Limit { specimen: SpecimenId, limit_mg: Mass }
 
 // Replaces one specimen's custodians.
 pub data Custody { specimen: SpecimenId, custodians: Custodians }

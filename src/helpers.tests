@@ -1,6 +1,7 @@
 import time { Date }
-import ./events { Permit }
-import ./values { PermitId, Portion, SpecimenId }
+import ./events { Consent, Enrollment, Entry, Event, Permit, Specimen }
+import ./ledger { Ledger }
+import ./values { Custodian, PermitId, Portion, Researcher, SpecimenId }
 
 // A day of January 2026.
 pub fn day(number: Int) -> Date { Date.of(2026, 1, number) else panic("January has 31 days") }
@@ -16,4 +17,28 @@ pub fn permit(id: PermitId, mg: Portion, specimen: SpecimenId = "jaw") -> Permit
     expires: day(10),
     report_due: day(20),
   }
+}
+
+// A consent that lasts through the 30th.
+pub fn consent(
+  custodian: Custodian,
+  researcher: Researcher = "ada",
+  specimen: SpecimenId = "jaw",
+) -> Event {
+  :consent(Consent { custodian, researcher, specimen, until: day(30) })
+}
+
+pub fn record(edit ledger: Ledger, on: Int, event: Event) {
+  ledger.record(Entry { on: day(on), event })
+}
+
+// The museum has the jaw and has agreed to Ada's sampling it. The elders have the tooth.
+pub fn institute() -> Ledger {
+  var ledger = Ledger()
+  record(edit ledger, 1, :researcher(Enrollment { id: "ada" }))
+  record(edit ledger, 1, :researcher(Enrollment { id: "bo" }))
+  record(edit ledger, 1, :specimen(Specimen { id: "jaw", limit_mg: 100, custodians: ["museum"] }))
+  record(edit ledger, 1, :specimen(Specimen { id: "tooth", limit_mg: 80, custodians: ["elders"] }))
+  record(edit ledger, 1, consent("museum"))
+  ledger
 }

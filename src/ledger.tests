@@ -1,0 +1,50 @@
+import ./events { Custody, Join, Limit, Withdrawal }
+import ./helpers { consent, day, institute, permit, record }
+
+test "a permit is granted once, and reserves its allowance against the next" {
+  var ledger = institute()
+  record(edit ledger, 2, :permit(permit("p1", 60)))
+  expect record(edit ledger, 2, :permit(permit("p1", 1))) fails :name_taken("p1")
+  expect record(edit ledger, 10, :permit(permit("p2", 60))) fails :over_allowance(40)
+  record(edit ledger, 11, :permit(Permit { ..permit("p2", 100), expires: day(15) }))
+}
+
+test "a join brings in the other fragment's custodians and limit" {
+  var ledger = institute()
+  record(edit ledger, 2, :join(Join { specimen: "jaw", other: "tooth" }))
+  expect record(edit ledger, 2, :permit(permit("p1", 90))) fails :consent_missing(["elders"])
+  record(edit ledger, 2, consent("elders"))
+  expect record(edit ledger, 2, :permit(permit("p1", 90))) fails :over_allowance(80)
+  record(edit ledger, 2, :limit(Limit { specimen: "tooth", limit_mg: 150 }))
+  record(edit ledger, 2, :permit(permit("p1", 90)))
+}
+
+test "no permit is granted after a withdrawal" {
+  var ledger = institute()
+  record(edit ledger, 2, :withdrawal(Withdrawal {
+    custodian: "museum",
+    researcher: "ada",
+    specimen: "jaw",
+  }))
+
+  expect record(edit ledger, 2, :permit(permit("p1", 1))) fails :consent_missing(["museum"])
+}
+
+test "a new custodian has to consent for itself" {
+  var ledger = institute()
+  expect record(edit ledger, 2, consent("elders")) fails :not_a_custodian("elders")
+  record(edit ledger, 2, :custody(Custody { specimen: "jaw", custodians: ["elders"] }))
+  expect record(edit ledger, 2, :permit(permit("p1", 1))) fails :consent_missing(["elders"])
+}
+
+test "dates that can't be right are refused" {
+  var ledger = institute()
+  record(edit ledger, 11, consent("museum"))
+  expect record(edit ledger, 10, consent("museum")) fails :out_of_order(_)
+  expect record(edit ledger, 31, consent("museum")) fails :already_past(_)
+  expect record(edit ledger, 11, :permit(permit("p1", 1))) fails :already_past(_)
+  expect record(edit ledger, 11, :permit(Permit {
+    ..permit("p1", 1),
+    expires: day(21),
+  })) fails :report_due_before_expiry
+}

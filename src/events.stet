@@ -15,6 +15,11 @@ pub type Event =
   | consent(Consent)
   | withdrawal(Withdrawal)
   | permit(Permit)
+  | cut(Cut)
+  | consumed(Part)
+  | returned(Part)
+  | loan(Loan)
+  | results(Results)
   | write_off(WriteOff)
 
 pub data Enrollment { id: Researcher }
@@ -62,6 +67,9 @@ pub data Loan {
   mg: Portion,
   report_due: Date,
 }
+
+// The report on a sample has been delivered.
+pub data Results { sample: SampleId }
 
 // Material that was destroyed outside any permit, as by sampling from before the records began.
 pub data WriteOff { specimen: SpecimenId, mg: Portion }

@@ -1,5 +1,5 @@
 import time { Date }
-import ./events { Consent, Enrollment, Entry, Event, Permit, Specimen }
+import ./events { Consent, Cut, Enrollment, Entry, Event, Part, Permit, Specimen }
 import ./ledger { Ledger }
 import ./values { Custodian, PermitId, Portion, Researcher, SpecimenId }
 
@@ -40,5 +40,15 @@ pub fn institute() -> Ledger {
   record(edit ledger, 1, :specimen(Specimen { id: "jaw", limit_mg: 100, custodians: ["museum"] }))
   record(edit ledger, 1, :specimen(Specimen { id: "tooth", limit_mg: 80, custodians: ["elders"] }))
   record(edit ledger, 1, consent("museum"))
+  ledger
+}
+
+// By the 3rd, Ada has cut 50 mg of her 60 as s1, consumed 30 mg of it and returned 15 mg.
+pub fn after_sampling() -> Ledger {
+  var ledger = institute()
+  record(edit ledger, 2, :permit(permit("p1", 60)))
+  record(edit ledger, 2, :cut(Cut { permit: "p1", sample: "s1", mg: 50 }))
+  record(edit ledger, 3, :consumed(Part { sample: "s1", mg: 30 }))
+  record(edit ledger, 3, :returned(Part { sample: "s1", mg: 15 }))
   ledger
 }

@@ -3,21 +3,22 @@
 import time { Date }
 import ./collection { Collection }
 import ./consents { Consents }
-import ./events { Consent, Entry, Permit }
+import ./events { Consent, Cut, Entry, Loan, Permit }
 import ./refusal { Refusal }
-import ./researchers { Researchers }
-import ./values { PermitId, Researcher, SpecimenId }
+import ./researchers { Report, Researchers }
+import ./values { PermitId, Researcher, SampleId, SpecimenId }
 
 pub type Ledger {
   pub readonly latest: Date? = none,
   pub readonly collection: Collection,
   pub readonly consents: Consents,
   pub readonly researchers: Researchers,
-  permits: Map<PermitId, Origin> = Map(),
+  pub readonly permits: Map<PermitId, Terms> = Map(),
+  pub readonly samples: Map<SampleId, Terms> = Map(),
 }
 
-// The specimen that a permit or a sample belongs to, and the researcher who was given it.
-data Origin { specimen: SpecimenId, researcher: Researcher }
+// Who was given a permit or a sample, of which specimen, and when the results are owed.
+pub data Terms { researcher: Researcher, specimen: SpecimenId, report_due: Date }
 
 pub fn Ledger.new() -> Ledger {
   Ledger { collection: Collection(), consents: Consents(), researchers: Researchers() }
@@ -38,6 +39,12 @@ pub fn Ledger.record(edit self, entry: Entry) {
     :consent(consent) => @accept_consent(consent, on)
     :withdrawal(withdrawal) => @consents.withdraw(withdrawal)
     :permit(permit) => @grant(permit, on)
+    :cut(cut) => @cut(cut, on)
+    :consumed(part) => @collection.individual(@sample_terms(part.sample).specimen).consume(part)
+    :returned(part) => @collection.individual(@sample_terms(part.sample).specimen).take_back(part)
+    :loan(loan) => @lend(loan, on)
+    :results(results) =>
+      @researchers.receive_results(@sample_terms(results.sample).researcher, results.sample)
     :write_off(lost) => @collection.individual(lost.specimen).write_off(lost.mg, on)
   }
 
@@ -66,11 +73,51 @@ fn Ledger.grant(edit self, permit: Permit, on: Date) {
   if permit.expires < on { fail Refusal.already_past(permit.expires) }
   if permit.report_due < permit.expires { fail Refusal.report_due_before_expiry }
 
-  origin = Origin { specimen: permit.specimen, researcher: permit.researcher }
-  @check_standing(origin.researcher, on)
-  @check_consent(origin, on)
-  @collection.individual(origin.specimen).reserve(permit, on)
-  @permits[permit.id] = origin
+  terms = Terms {
+    researcher: permit.researcher,
+    specimen: permit.specimen,
+    report_due: permit.report_due,
+  }
+
+  @check_standing(terms.researcher, on)
+  @check_consent(terms, on)
+  @collection.individual(terms.specimen).reserve(permit, on)
+  @permits[permit.id] = terms
+}
+
+// An overdue report only blocks new applications, but consent has to be current at every cut.
+fn Ledger.cut(edit self, cut: Cut, on: Date) {
+  @check_new_sample(cut.sample)
+  terms = @permits.get(cut.permit) else fail Refusal.unknown_permit(cut.permit)
+  @check_consent(terms, on)
+  @collection.individual(terms.specimen).cut(cut, on)
+  @hand_out(cut.sample, terms)
+}
+
+// Leftovers get destroyed too, so a loan needs all that a permit does, except for allowance.
+fn Ledger.lend(edit self, loan: Loan, on: Date) {
+  @check_new_sample(loan.sample)
+  if loan.report_due < on { fail Refusal.already_past(loan.report_due) }
+
+  specimen = @sample_terms(loan.leftover).specimen
+  terms = Terms { researcher: loan.researcher, specimen, report_due: loan.report_due }
+  @check_standing(terms.researcher, on)
+  @check_consent(terms, on)
+  @collection.individual(specimen).lend(loan)
+  @hand_out(loan.sample, terms)
+}
+
+fn Ledger.hand_out(edit self, sample: SampleId, terms: Terms) {
+  @researchers.expect_report(terms.researcher, Report { sample, due: terms.report_due })
+  @samples[sample] = terms
+}
+
+fn Ledger.sample_terms(self, sample: SampleId) -> Terms {
+  @samples.get(sample) else fail Refusal.unknown_sample(sample)
+}
+
+fn Ledger.check_new_sample(self, sample: SampleId) {
+  if @samples.has(sample) { fail Refusal.name_taken(Text(sample)) }
 }
 
 fn Ledger.check_standing(self, researcher: Researcher, on: Date) {
@@ -80,8 +127,8 @@ fn Ledger.check_standing(self, researcher: Researcher, on: Date) {
   }
 }
 
-fn Ledger.check_consent(self, origin: Origin, on: Date) {
-  fragments = @collection.individual(origin.specimen).fragments
-  missing = @consents.missing(fragments, origin.researcher, origin.specimen, on)
+fn Ledger.check_consent(self, terms: Terms, on: Date) {
+  fragments = @collection.individual(terms.specimen).fragments
+  missing = @consents.missing(fragments, terms.researcher, terms.specimen, on)
   if not missing.is_empty() { fail Refusal.consent_missing(missing) }
 }

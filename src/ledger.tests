@@ -1,5 +1,5 @@
-import ./events { Custody, Join, Limit, Withdrawal }
-import ./helpers { consent, day, institute, permit, record }
+import ./events { Custody, Join, Limit, Results, Withdrawal }
+import ./helpers { after_sampling, consent, day, institute, permit, record }
 
 test "a permit is granted once, and reserves its allowance against the next" {
   var ledger = institute()
@@ -47,4 +47,43 @@ test "dates that can't be right are refused" {
     ..permit("p1", 1),
     expires: day(21),
   })) fails :report_due_before_expiry
+}
+
+fn cut(sample: SampleId) -> Cut { Cut { permit: "p1", sample, mg: 1 } }
+
+fn loan(researcher: Researcher) -> Loan {
+  Loan { leftover: "s1", sample: "s2", researcher, mg: 10, report_due: day(25) }
+}
+
+test "a sample's name is used once" {
+  var ledger = after_sampling()
+  expect record(edit ledger, 4, :cut(cut("s1"))) fails :name_taken("s1")
+  expect record(edit ledger, 4, :loan(Loan { ..loan("ada"), sample: "s1" })) fails :name_taken("s1")
+}
+
+test "a permit that was granted before a join waits for the new custodians" {
+  var ledger = after_sampling()
+  record(edit ledger, 4, :join(Join { specimen: "tooth", other: "jaw" }))
+  expect record(edit ledger, 4, :cut(cut("s2"))) fails :consent_missing(["elders"])
+  record(edit ledger, 4, consent("elders"))
+  record(edit ledger, 4, :cut(cut("s2")))
+}
+
+test "an overdue report blocks permits and loans until it's delivered" {
+  var ledger = after_sampling()
+  next = Permit { ..permit("p2", 1), expires: day(25), report_due: day(25) }
+  expect record(edit ledger, 21, :permit(next)) fails :reports_overdue(["s1"])
+  expect record(edit ledger, 21, :loan(loan("ada"))) fails :reports_overdue(["s1"])
+  record(edit ledger, 21, :results(Results { sample: "s1" }))
+  record(edit ledger, 21, :permit(next))
+}
+
+test "a loan needs consent, and its borrower owes the report" {
+  var ledger = after_sampling()
+  expect record(edit ledger, 4, :loan(loan("bo"))) fails :consent_missing(["museum"])
+  record(edit ledger, 4, consent("museum", "bo"))
+  record(edit ledger, 4, :loan(loan("bo")))
+  record(edit ledger, 5, :results(Results { sample: "s1" }))
+  expect ledger.researchers.overdue("ada", day(26)).is_empty()
+  expect ledger.researchers.overdue("bo", day(26)) == [Report { sample: "s2", due: day(25) }]
 }

@@ -2,7 +2,7 @@
 // answers questions about the day of its latest entry or any day after it.
 import time { Date }
 import ./collection { Collection }
-import ./consents { Consents }
+import ./consents { Consents, is_current }
 import ./events { Consent, Cut, Entry, Loan, Permit }
 import ./refusal { Refusal }
 import ./researchers { Report, Researchers }
@@ -24,9 +24,43 @@ pub fn Ledger.new() -> Ledger {
   Ledger { collection: Collection(), consents: Consents(), researchers: Researchers() }
 }
 
+// Every custodian of every fragment of the individual has agreed, and still does on that day.
+pub spec fn has_consent(
+  ledger: Ledger,
+  researcher: Researcher,
+  specimen: SpecimenId,
+  on: Date,
+) -> Bool {
+  ledger.collection.individual(specimen) returns fossil and every fragment in fossil.fragments {
+    every custodian in fragment.custodians {
+      is_current(ledger.consents, (custodian, researcher, specimen), on)
+    }
+  }
+}
+
+pub spec fn may_apply(ledger: Ledger, researcher: Researcher, on: Date) -> Bool {
+  ledger.researchers.owed.get(researcher) is some(reports)
+    and every report in reports { on <= report.due }
+}
+
 // Adds the next entry of the history, or fails with a Refusal and changes nothing.
 pub fn Ledger.record(edit self, entry: Entry) {
   claim if fails { identical(self, old self) }
+  claim if succeeds and entry.event is :permit(permit) {
+    has_consent(old self, permit.researcher, permit.specimen, entry.on)
+      and may_apply(old self, permit.researcher, entry.on)
+  }
+
+  claim if succeeds and entry.event is :cut(cut) {
+    (old @permits).get(cut.permit) is some(terms)
+      and has_consent(old self, terms.researcher, terms.specimen, entry.on)
+  }
+
+  claim if succeeds and entry.event is :loan(loan) {
+    (old @samples).get(loan.leftover) is some(terms)
+      and has_consent(old self, loan.researcher, terms.specimen, entry.on)
+      and may_apply(old self, loan.researcher, entry.on)
+  }
 
   on = entry.on
   @check_date(on)

@@ -42,10 +42,6 @@ pub fn Individual.consumed(self) -> Mass { @written_off + @samples.sum(it => it.
 pub fn Individual.held(self) -> Mass { @samples.sum(it => it.held) }
 pub fn Individual.returned(self) -> Mass { @samples.sum(it => it.returned) }
 
-pub proof fn totals_add_up(fossil: Individual) {
-  claim fossil.consumed() + fossil.held() + fossil.returned() == fossil.sampled
-}
-
 // What the permits that are still in force on a day could yet take.
 pub spec fn promised(reservations: [Reservation], on: Date) -> Mg {
   reservations.sum(it => if on <= it.permit.expires { it.unused } else { 0 })

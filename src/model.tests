@@ -1,0 +1,240 @@
+// A slow, plain reading of the rules, to compare the library with. It keeps no accounts, and works
+// out each answer from the list of entries. It must not call any of the library's code.
+import time { Date }
+import ./events { Entry, Permit }
+import ./requests { Assessment, Leftover, Request }
+import ./researchers { Report }
+import ./summary { Allowance }
+import ./values { Custodian, Material, Mg, PermitId, Researcher, SampleId, SpecimenId }
+
+pub data Model { log: List<Entry> = [] }
+
+data Issue {
+  id: SampleId,
+  to: Researcher,
+  specimen: SpecimenId,
+  material: Material,
+  mg: Mg,
+  due: Date,
+}
+
+fn Model.total(self, mass: fn(Entry) -> Mg?) -> Mg { @log.sum(entry => mass(entry) else 0) }
+
+pub fn Model.has_researcher(self, name: Researcher) -> Bool {
+  @log.any(entry => entry.event is :researcher(it) and it.id == name)
+}
+
+pub fn Model.has_specimen(self, id: SpecimenId) -> Bool {
+  @log.any(entry => entry.event is :specimen(it) and it.id == id)
+}
+
+fn Model.permits(self) -> List<Permit> {
+  @log.filter_map(entry => if entry.event is :permit(it) { it } else { none })
+}
+
+fn Model.permit(self, id: PermitId) -> Permit? { @permits().first_where(it => it.id == id) }
+
+fn Model.issue(self, id: SampleId) -> Issue? {
+  for entry in @log {
+    if entry.event is :cut(cut) and cut.sample == id {
+      Permit { researcher, specimen, material, report_due, .. } = try @permit(cut.permit)
+      return Issue { id, to: researcher, specimen, material, mg: cut.mg, due: report_due }
+    }
+
+    if entry.event is :loan(loan) and loan.sample == id {
+      return Issue {
+        ..try @issue(loan.leftover),
+        id,
+        to: loan.researcher,
+        mg: loan.mg,
+        due: loan.report_due,
+      }
+    }
+  }
+
+  none
+}
+
+fn Model.issues(self) -> List<Issue> {
+  @log.filter_map(entry => match entry.event {
+    :cut(cut) => @issue(cut.sample)
+    :loan(loan) => @issue(loan.sample)
+    else => none
+  })
+}
+
+// The specimens that joins connect to this one.
+fn Model.kin(self, id: SpecimenId) -> List<SpecimenId> {
+  var kin: List<SpecimenId> = [id], size = 0
+  while size < kin.size {
+    size = kin.size
+    for entry in @log {
+      if entry.event is :join(join) and (kin.has(join.specimen) or kin.has(join.other)) {
+        kin.push_unique(join.specimen)
+        kin.push_unique(join.other)
+      }
+    }
+  }
+
+  kin.sorted()
+}
+
+fn Model.limit(self, id: SpecimenId) -> Mg {
+  earlier = Model { log: copy @log[..@log.size - 1] }
+  match @log[@log.size - 1].event {
+    :specimen(it) if it.id == id => it.limit_mg
+    :limit(it) if @kin(id).has(it.specimen) => it.limit_mg
+    :join(it) if @kin(id).has(it.specimen) =>
+      min(earlier.limit(it.specimen), earlier.limit(it.other))
+    else => earlier.limit(id)
+  }
+}
+
+fn Model.custodians(self, id: SpecimenId) -> List<Custodian> {
+  for _, entry in reverse @log {
+    if entry.event is :custody(it) and it.specimen == id { return it.custodians }
+    if entry.event is :specimen(it) and it.id == id { return it.custodians }
+  }
+
+  []
+}
+
+fn Model.consent(self, custodian: Custodian, researcher: Researcher, id: SpecimenId) -> Date? {
+  scope = (custodian, researcher, id)
+  for _, entry in reverse @log {
+    if entry.event is :consent(it) and (it.custodian, it.researcher, it.specimen) == scope {
+      return it.until
+    }
+
+    if entry.event is :withdrawal(it) and (it.custodian, it.researcher, it.specimen) == scope {
+      return none
+    }
+  }
+
+  none
+}
+
+fn Model.missing(self, researcher: Researcher, id: SpecimenId, on: Date) -> List<Custodian> {
+  required = Set.of(@kin(id).flat_map(it => @custodians(it))).keys().sorted()
+  required.filter(it => not (@consent(it, researcher, id) is some(until) and until >= on))
+}
+
+pub fn Model.overdue(self, researcher: Researcher, on: Date) -> List<Report> {
+  @issues()
+    .filter(it => it.to == researcher and on > it.due)
+    .filter(
+      it => not @log.any(entry => entry.event is :results(results) and results.sample == it.id)
+    )
+    .map(it => Report { sample: it.id, due: it.due })
+}
+
+fn Model.cut_under(self, id: PermitId) -> Mg {
+  @total(entry => if entry.event is :cut(it) and it.permit == id { it.mg } else { none })
+}
+
+fn Model.consumed(self, id: SampleId) -> Mg {
+  @total(entry => if entry.event is :consumed(it) and it.sample == id { it.mg } else { none })
+}
+
+fn Model.given_back(self, id: SampleId) -> Mg {
+  @total(entry => if entry.event is :returned(it) and it.sample == id { it.mg } else { none })
+}
+
+fn Model.held(self, issue: Issue) -> Mg { issue.mg - @consumed(issue.id) - @given_back(issue.id) }
+
+fn Model.left_over(self, id: SampleId) -> Mg {
+  @given_back(id)
+    - @total(entry => if entry.event is :loan(it) and it.leftover == id { it.mg } else { none })
+}
+
+fn Model.written_off(self, kin: [SpecimenId]) -> Mg {
+  @total(entry => if entry.event is :write_off(it) and kin.has(it.specimen) { it.mg } else { none })
+}
+
+fn Model.sampled(self, id: SpecimenId) -> Mg {
+  kin = @kin(id)
+  @written_off(kin) + @permits().filter(it => kin.has(it.specimen)).sum(it => @cut_under(it.id))
+}
+
+pub fn Model.allowance(self, id: SpecimenId, on: Date) -> Allowance {
+  kin = @kin(id)
+  issues = @issues().filter(it => kin.has(it.specimen))
+  in_force = @permits().filter(it => kin.has(it.specimen) and it.expires >= on)
+  reserved_mg = in_force.sum(it => it.mg - @cut_under(it.id))
+  limit_mg = @limit(id)
+  balance = limit_mg - @sampled(id) - reserved_mg
+  Allowance {
+    specimens: kin,
+    limit_mg,
+    consumed_mg: @written_off(kin) + issues.sum(it => @consumed(it.id)),
+    held_mg: issues.sum(it => @held(it)),
+    returned_mg: issues.sum(it => @left_over(it.id)),
+    reserved_mg,
+    available_mg: if balance > 0 { balance } else { 0 },
+    excess_mg: if balance < 0 { -balance } else { 0 },
+  }
+}
+
+pub fn Model.assess(self, request: Request, on: Date) -> Assessment {
+  allowance = @allowance(request.specimen, on)
+  missing_consent = @missing(request.researcher, request.specimen, on)
+  overdue = @overdue(request.researcher, on)
+  fits = request.mg <= allowance.available_mg
+  leftovers = @issues()
+    .filter(it => allowance.specimens.has(it.specimen) and it.material == request.material)
+    .map(it => Leftover { sample: it.id, specimen: it.specimen, mg: @left_over(it.id) })
+    .filter(it => it.mg != 0)
+  Assessment {
+    can_proceed: fits and missing_consent.size + overdue.size == 0,
+    missing_consent,
+    overdue,
+    available_mg: allowance.available_mg,
+    shortfall_mg: if fits { 0 } else { request.mg - allowance.available_mg },
+    leftovers: leftovers.sorted_by(it => it.sample).sorted_by(it => -it.mg),
+    leftovers_would_serve: request.mg <= leftovers.sum(it => it.mg),
+  }
+}
+
+pub fn Model.accepts(self, entry: Entry) -> Bool {
+  on = entry.on
+  if @log.any(earlier => earlier.on > on) { return false }
+  match entry.event {
+    :researcher(it) => not @has_researcher(it.id)
+    :specimen(it) => not @has_specimen(it.id)
+    :limit(it) => @has_specimen(it.specimen)
+    :custody(it) => @has_specimen(it.specimen)
+    :write_off(it) => @has_specimen(it.specimen)
+    :join(it) =>
+      @has_specimen(it.specimen) and @has_specimen(it.other) and not @kin(it.specimen).has(it.other)
+    :consent(it) => @has_researcher(it.researcher)
+      and it.until >= on
+      and @kin(it.specimen).any(id => @custodians(id).has(it.custodian))
+    :withdrawal(it) => @consent(it.custodian, it.researcher, it.specimen) is not none
+    :permit(it) => @permit(it.id) is none
+      and on <= it.expires <= it.report_due
+      and @has_specimen(it.specimen)
+      and @assess(
+        Request {
+          researcher: it.researcher,
+          specimen: it.specimen,
+          material: it.material,
+          mg: it.mg,
+        },
+        on,
+      ).can_proceed
+    :cut(it) => @issue(it.sample) is none
+      and @permit(it.permit) is some(permit)
+      and on <= permit.expires
+      and @missing(permit.researcher, permit.specimen, on).is_empty()
+      and @cut_under(permit.id) + it.mg <= permit.mg
+      and @sampled(permit.specimen) + it.mg <= @limit(permit.specimen)
+    :consumed(it) | :returned(it) => @issue(it.sample) is some(issue) and it.mg <= @held(issue)
+    :loan(it) => @issue(it.sample) is none
+      and @issue(it.leftover) is some(issue)
+      and on <= it.report_due
+      and it.mg <= @left_over(issue.id)
+      and @missing(it.researcher, issue.specimen, on).is_empty()
+      and @overdue(it.researcher, on).is_empty()
+    :results(it) => @issue(it.sample) is not none
+  }
+}

@@ -1,0 +1,109 @@
+// Runs random histories through the library and the model, and compares every answer.
+import random { Rng }
+import time { Date }
+import ./events {
+  Consent, Custody, Cut, Enrollment, Entry, Event, Join, Limit, Loan, Part, Permit, Results,
+  Specimen, Withdrawal, WriteOff,
+}
+import ./helpers { day }
+import ./ledger { Ledger }
+import ./model { Model }
+import ./requests { Request, assess }
+import ./summary { allowances, standings }
+import ./values { Custodian, Material, Mg, PermitId, Researcher, SampleId, SpecimenId }
+
+fn near(edit rng: Rng, on: Date, most_days: Int) -> Date {
+  on.plus_days(rng.below(most_days + 2) - 1) else panic("the histories are short")
+}
+
+// There are few names and masses, so that entries often collide or land exactly on a limit. Those
+// for permits and samples move on as they get used.
+fn random_event(edit rng: Rng, ledger: Ledger, on: Date) -> Event {
+  specimen = SpecimenId("f{rng.below(4)}")
+  researcher = Researcher("r{rng.below(2)}")
+  custodian = Custodian("c{rng.below(2)}")
+  custodians = [custodian, Custodian("c{rng.below(2)}")]
+  material = Material("m{rng.below(2)}")
+  permit = PermitId("p{ledger.permits.size - rng.below(4)}")
+  sample = SampleId("s{ledger.samples.size - rng.below(4)}")
+  new_sample = SampleId("s{ledger.samples.size - rng.below(8) / 7}")
+  mg = Mg.units(500 * (1 + rng.below(3)))
+  limit_mg = Mg(rng.below(30))
+  expires = near(edit rng, on, 5)
+  report_due = near(edit rng, expires, 3)
+  match rng.below(60) {
+    0..=3 => :researcher(Enrollment { id: researcher })
+    4..=8 => :specimen(Specimen { id: specimen, limit_mg, custodians })
+    9 => :limit(Limit { specimen, limit_mg })
+    10 => :custody(Custody { specimen, custodians })
+    11 => :join(Join { specimen, other: SpecimenId("f{rng.below(4)}") })
+    12 => :withdrawal(Withdrawal { custodian, researcher, specimen })
+    13 => :write_off(WriteOff { specimen, mg })
+    14..=27 => :consent(Consent { custodian, researcher, specimen, until: near(edit rng, on, 30) })
+    28..=37 => :permit(Permit {
+      id: permit,
+      researcher,
+      specimen,
+      material,
+      mg: mg * 3,
+      expires,
+      report_due,
+    })
+    38..=46 => :cut(Cut { permit, sample: new_sample, mg: mg + 0.5 })
+    47..=49 => :consumed(Part { sample, mg })
+    50..=54 => :returned(Part { sample, mg })
+    55..=58 => :loan(Loan { leftover: sample, sample: new_sample, researcher, mg, report_due })
+    else => :results(Results { sample })
+  }
+}
+
+fn compare_answers(edit rng: Rng, ledger: Ledger, model: Model, on: Date) {
+  specimens = List.filled_by(4, n => SpecimenId("f{n}")).filter(id => model.has_specimen(id))
+  expected = specimens.map(id => model.allowance(id, on)).sorted_by(it => it.specimens)
+  expect allowances(ledger, on) == expected.chunks_by(it => it.specimens[0]).map(same => same[0])
+
+  names = List.filled_by(2, n => Researcher("r{n}")).filter(name => model.has_researcher(name))
+  expect standings(ledger, on).map(it => (it.researcher, it.overdue))
+    == names.map(name => (name, model.overdue(name, on)))
+
+  request = Request {
+    researcher: rng.choice(names) else return,
+    specimen: rng.choice(specimens) else return,
+    material: Material("m{rng.below(2)}"),
+    mg: Mg.units(500 * (1 + rng.below(6))),
+  }
+
+  expect assess(ledger, request, on) == model.assess(request, on)
+}
+
+// Returns the entries that were accepted.
+fn compare_history(seed: u64) -> List<Entry> {
+  var rng = random.new(seed), ledger = Ledger(), model = Model {}, on = day(1)
+  for _ in 0..500 {
+    if rng.below(15) == 0 { on = near(edit rng, ledger.latest else on, 2) }
+    entry = Entry { on, event: random_event(edit rng, ledger, on) }
+    is_accepted = {
+      ledger.record(entry)
+      true
+    } catch _ {
+      false
+    }
+
+    expect is_accepted == model.accepts(entry)
+    if not is_accepted { continue }
+    model.log.push(entry)
+    compare_answers(edit rng, ledger, model, on.plus_days(rng.below(3)) else on)
+  }
+
+  model.log
+}
+
+test "the library agrees with the model on histories that have every kind of entry" {
+  set_time_limit(120s)
+  entries = List.filled_by(200, seed => u64(seed)).flat_map(compare_history)
+
+  // Loans need the most to have gone before them, so they show that the histories go deep.
+  expect entries.count(entry => entry.event is :loan(_)) >= 50
+  expect entries.count(entry => entry.event is :join(_)) >= 50
+  expect entries.count(entry => entry.event is :results(_)) >= 50
+}

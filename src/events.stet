@@ -1,4 +1,5 @@
 // What curators record.
+import json { Json }
 import time { Date }
 import ./values {
   Custodian, Custodians, Mass, Material, PermitId, Portion, Researcher, SampleId, SpecimenId,
@@ -21,6 +22,8 @@ pub type Event =
   | loan(Loan)
   | results(Results)
   | write_off(WriteOff)
+
+pub Event is Json { tag = :member("type") }
 
 pub data Enrollment { id: Researcher }
 

@@ -1,5 +1,5 @@
 import time { Date }
-import ./values { Custodian, Mass, PermitId, Researcher, SampleId, SpecimenId }
+import ./values { Custodian, Mass, PermitId, Researcher, SampleId, SpecimenId, listed, milligrams }
 
 // Why an entry or a question was refused.
 pub type Refusal =
@@ -23,3 +23,30 @@ pub type Refusal =
   | over_held(held: Mass)
   | over_leftover(returned: Mass)
   | too_much_to_count
+
+pub Refusal is Shown {
+  fn text(self) -> Text {
+    match self {
+      :out_of_order(latest) => "the history has already reached {latest}"
+      :already_past(day) => "{day} has already passed"
+      :report_due_before_expiry => "the report would be due before the permit expires"
+      :unknown_specimen(id) => "there is no specimen {id}"
+      :unknown_permit(id) => "there is no permit {id}"
+      :unknown_sample(id) => "there is no sample {id}"
+      :unknown_researcher(name) => "there is no researcher {name}"
+      :name_taken(name) => "the name {name} is already in use"
+      :already_joined => "those specimens are already one individual"
+      :not_a_custodian(name) => "{name} isn't a custodian of that individual"
+      :no_such_consent => "there is no such consent to withdraw"
+      :consent_missing(names) => "consent is missing from {listed(names)}"
+      :reports_overdue(ids) => "the researcher's results are overdue for {listed(ids)}"
+      :over_allowance(mass) => "the allowance has only {milligrams(mass)} available"
+      :permit_expired(last_day) => "the permit's last day was {last_day}"
+      :over_permit(mass) => "the permit has only {milligrams(mass)} left"
+      :over_limit(mass) => "the lifetime limit leaves only {milligrams(mass)}"
+      :over_held(mass) => "the researcher holds only {milligrams(mass)} of that sample"
+      :over_leftover(mass) => "that sample has only {milligrams(mass)} left over"
+      :too_much_to_count => "the individual's total mass would be too large to count"
+    }
+  }
+}

@@ -19,6 +19,8 @@ pub type Custodians = List<Custodian> where it.size > 0, "must name a custodian"
 
 pub fn milligrams(mass: Mg) -> Text { "{mass.text().without_trailing_zeros()} mg" }
 
+pub fn listed<T: Shown>(names: [T]) -> Text { names.map(name => "{name}").join(", ") }
+
 // Names are compared exactly, so a stray space mustn't be able to make a second one. They are also
 // printed, so they can't hold a line break or a terminal's control code.
 fn is_name(text: Str) -> Bool {

@@ -1,0 +1,52 @@
+// Reads a history that has one JSON object on each line.
+import format
+import json { Json }
+import time { Date }
+import ./events { Entry, Event }
+import ./ledger { Ledger }
+import ./refusal { Refusal }
+
+pub data Folded { ledger: Ledger, later_entries: Size }
+
+// Lines are numbered from 1.
+pub data BadLine { number: Int, cause: Cause }
+pub type Cause = malformed(Text) | refused(Refusal)
+
+pub BadLine is Shown {
+  fn text(self) -> Text {
+    match @cause {
+      :malformed(reason) => "line {@number}: {reason}"
+      :refused(refusal) => "line {@number}: {refusal}"
+    }
+  }
+}
+
+data Line is Json { on: Date, event: format.Flat<Event> }
+
+// Returns the ledger as it stood at the end of a day, or fails with the first BadLine. The entries
+// after that day are checked too, since one that's out of order among them may belong before it.
+pub fn fold(history: Str, through: Date) -> Folded {
+  var ledger = Ledger(), snapshot: Ledger? = none, later_entries: Size = 0
+  for index, line in history.lines() {
+    if line.is_blank() { continue }
+    number = index + 1
+    entry = parse(line) catch e { fail BadLine { number, cause: :malformed(describe(e)) } }
+    if entry.on > through {
+      if snapshot is none { snapshot = copy ledger }
+      later_entries += 1
+    }
+
+    ledger.record(entry) catch refusal { fail BadLine { number, cause: :refused(refusal) } }
+  }
+
+  Folded { ledger: snapshot else ledger, later_entries }
+}
+
+// An unknown field is refused, since it may be a condition that its author expects to be kept.
+fn parse(line: Str) -> Entry {
+  Line { on, event } = json.decode_strict<Line>(line)
+  Entry { on, event: event.value }
+}
+
+// The JSON reader sees one line at a time, so its own line number would mislead.
+fn describe(error: json.Error) -> Text { copy "{error}".trim_prefix("line 1: ") }

@@ -1,0 +1,64 @@
+// Words the library's answers for the command's user.
+import unicode
+import ./requests { Assessment }
+import ./researchers { Report }
+import ./summary { Allowance, Standing }
+import ./values { listed, milligrams }
+
+pub fn status(allowances: [Allowance], standings: [Standing]) -> Text {
+  var fossils: List<List<Text>> = [
+    ["Fossil (mg)", "Limit", "Consumed", "Held", "Returned", "Reserved", "Available"],
+  ]
+  for allowance in allowances { fossils.push(allowance_row(allowance)) }
+
+  var researchers: List<List<Text>> = [["Researcher", "May apply"]]
+  for standing in standings {
+    verdict = if standing.may_apply { "yes" } else { "no, overdue: {reports(standing.overdue)}" }
+    researchers.push([Text(standing.researcher), verdict])
+  }
+
+  unicode.format_table(fossils, [:left, :right, :right, :right, :right, :right, :right])
+    + "\n"
+    + unicode.format_table(researchers, [])
+}
+
+pub fn assessment(answer: Assessment) -> Text {
+  var text = if answer.can_proceed {
+    "The request can proceed.\n"
+  } else {
+    "The request can't proceed.\n"
+  }
+
+  text += "Available: {milligrams(answer.available_mg)}"
+  if answer.shortfall_mg > 0 { text += ", which is {milligrams(answer.shortfall_mg)} short" }
+  text += "\n"
+  if not answer.missing_consent.is_empty() {
+    text += "Consent missing: {listed(answer.missing_consent)}\n"
+  }
+
+  if not answer.overdue.is_empty() { text += "Reports overdue: {reports(answer.overdue)}\n" }
+  if answer.leftovers.is_empty() { return text + "Leftovers: none of that material\n" }
+
+  verdict = if answer.leftovers_would_serve { "would serve" } else { "wouldn't be enough" }
+  leftovers = answer.leftovers.map(it => "{milligrams(it.mg)} of {it.sample} (from {it.specimen})")
+  text + "Leftovers {verdict}: {leftovers.join(", ")}\n"
+}
+
+fn allowance_row(it: Allowance) -> List<Text> {
+  var row: List<Text> = [it.specimens.map(id => Text(id)).join(" + ")]
+  for mass in [
+    it.limit_mg,
+    it.consumed_mg,
+    it.held_mg,
+    it.returned_mg,
+    it.reserved_mg,
+    it.available_mg,
+  ] {
+    row.push(mass.text())
+  }
+
+  if it.excess_mg > 0 { row.push("over the limit by {milligrams(it.excess_mg)}") }
+  row
+}
+
+fn reports(overdue: [Report]) -> Text { overdue.map(it => "{it.sample} (due {it.due})").join(", ") }

@@ -1,0 +1,88 @@
+// These tests run the real main on a simulated machine.
+import server/scenarios { CommandResult, run_command, write_file }
+
+const demo: [u8] = embed "../demo/history.jsonl"
+
+fn with_demo(scene: fn()) {
+  scenarios.run(main, autostart: false, () => {
+    write_file("demo", demo)
+    scene()
+  })
+}
+
+fn append(line: Str) { write_file("demo", concat([demo, line])) }
+
+fn ask(options: Str) -> CommandResult { run_command("request demo --on 2027-01-08 {options}") }
+
+test "status shows every fossil and every researcher" with scenarios {
+  expected = """
+    Fossil (mg)        Limit  Consumed    Held  Returned  Reserved  Available
+    femur-3          900.000     0.000   0.000     0.000   300.000    600.000
+    jaw-1 + molar-7  400.000   170.500  20.000    49.500     0.000    160.000
+
+    Researcher  May apply
+    Amara       yes
+    Bruno       no, overdue: S2 (due 2026-12-15)
+
+    """
+  with_demo(() => {
+    expect run_command("status demo --on 2027-01-08") == CommandResult { stdout: expected }
+  })
+}
+
+test "status points out a fossil that's over its limit" with scenarios {
+  with_demo(() => {
+    append(`{"on":"2027-01-02","type":"limit","specimen":"molar-7","limit_mg":200}`)
+    expect run_command("status demo --on 2027-01-08").stdout
+      .contains("0.000  over the limit by 40 mg\n")
+  })
+}
+
+test "an answer for an earlier day says that entries were left out" with scenarios {
+  with_demo(() => {
+    result = run_command("status demo --on 2026-03-08")
+    expect result.exit_code == 0 and result.stdout.contains("\nmolar-7 ")
+    expect result.stderr == "allowances: left out 8 entries dated after 2026-03-08\n"
+  })
+}
+
+test "a request that can proceed exits with 0" with scenarios {
+  with_demo(() => {
+    expect ask("--researcher Amara --specimen femur-3 --material bone --mg 600") == CommandResult {
+      stdout: "The request can proceed.\nAvailable: 600 mg\nLeftovers: none of that material\n",
+    }
+  })
+}
+
+test "a request that can't proceed exits with 1, and says why" with scenarios {
+  expected = """
+    The request can't proceed.
+    Available: 160 mg, which is 40 mg short
+    Consent missing: National Museum, Valley Elders
+    Reports overdue: S2 (due 2026-12-15)
+    Leftovers wouldn't be enough: 49.5 mg of S1 (from jaw-1)
+
+    """
+  with_demo(() => {
+    expect ask("--researcher Bruno --specimen molar-7 --material enamel --mg 200")
+      == CommandResult { exit_code: 1, stdout: expected }
+    expect ask("--researcher Amara --specimen jaw-1 --material enamel --mg 40").stdout
+      .ends_with("\nLeftovers would serve: 49.5 mg of S1 (from jaw-1)\n")
+  })
+}
+
+test "a wrong option or history exits with 2, and gives no answer" with scenarios {
+  with_demo(() => {
+    expect ask("--researcher Amara --specimen femur-3 --material bone --mg 0").exit_code == 2
+    expect ask("--researcher amara --specimen femur-3 --material bone --mg 1")
+      == CommandResult { exit_code: 2, stderr: "allowances: there is no researcher amara\n" }
+    expect run_command("status nothing --on 2027-01-08")
+      == CommandResult { exit_code: 2, stderr: "allowances: \"nothing\": no such file or folder\n" }
+
+    append(`{"on":"2027-01-02","type":"cut","permit":"P2","sample":"S3","mg":301}`)
+    expect run_command("status demo --on 2027-01-08") == CommandResult {
+      exit_code: 2,
+      stderr: "allowances: line 18: the permit has only 300 mg left\n",
+    }
+  })
+}

@@ -1,0 +1,28 @@
+#!/bin/sh
+# Runs the built program on a history far larger than an institute's: 50,000 specimens that are
+# each sampled once and then all joined into one individual, in 400,000 entries.
+set -e
+
+awk -v count=50000 'BEGIN {
+  day = "{\"on\":\"2026-01-01\",\"type\":"
+  for (i = 0; i < 500; i++) print day "\"researcher\",\"id\":\"r" i "\"}"
+  for (i = 0; i < count; i++) {
+    who = "\"researcher\":\"r" i % 500 "\",\"specimen\":\"f" i "\""
+    print day "\"specimen\",\"id\":\"f" i "\",\"limit_mg\":1000000,\"custodians\":[\"museum\"]}"
+    print day "\"consent\",\"custodian\":\"museum\"," who ",\"until\":\"2030-01-01\"}"
+    print day "\"permit\",\"id\":\"p" i "\"," who ",\"material\":\"bone\",\"mg\":10,\"expires\":\"2026-06-01\",\"report_due\":\"2026-12-01\"}"
+    print day "\"cut\",\"permit\":\"p" i "\",\"sample\":\"s" i "\",\"mg\":8}"
+    print day "\"consumed\",\"sample\":\"s" i "\",\"mg\":5}"
+    print day "\"returned\",\"sample\":\"s" i "\",\"mg\":1}"
+    print day "\"results\",\"sample\":\"s" i "\"}"
+  }
+  for (i = 1; i < count; i++) print day "\"join\",\"specimen\":\"f" i "\",\"other\":\"f" i - 1 "\"}"
+}' > history.jsonl
+
+"$PROGRAM" status history.jsonl --on 2026-06-01 > status.txt
+totals=$(awk 'NR == 2 { print $(NF-5), $(NF-4), $(NF-3), $(NF-2), $(NF-1), $NF }' status.txt)
+test "$totals" = "1000000.000 250000.000 100000.000 50000.000 100000.000 500000.000"
+
+"$PROGRAM" request history.jsonl --on 2026-06-02 \
+  --researcher r0 --specimen f0 --material bone --mg 600000 > request.txt
+test "$(head -n 1 request.txt)" = "The request can proceed."

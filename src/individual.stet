@@ -34,6 +34,9 @@ pub type Individual {
   // Nothing undoes a cut.
   claim every method { @sampled >= old @sampled }
 
+  // Nothing but a cut or the calendar releases a reservation.
+  claim every method except [reserve, cut, absorb] { @reservations == old @reservations }
+
 pub fn Individual.new(take fragment: Fragment, limit: Mass) -> Individual {
   Individual { fragments: [fragment], limit }
 }

@@ -4,9 +4,10 @@ import time { Date }
 import ./collection { Collection }
 import ./consents { Consents, is_current }
 import ./events { Consent, Cut, Entry, Loan, Permit }
+import ./individual { promised }
 import ./refusal { Refusal }
 import ./researchers { Report, Researchers }
-import ./values { PermitId, Researcher, SampleId, SpecimenId }
+import ./values { PermitId, Portion, Researcher, SampleId, SpecimenId }
 
 pub type Ledger {
   pub readonly latest: Date? = none,
@@ -43,17 +44,26 @@ pub spec fn may_apply(ledger: Ledger, researcher: Researcher, on: Date) -> Bool 
     and every report in reports { on <= report.due }
 }
 
+// The individual could bear this much more, even if every permit in force were used in full.
+pub spec fn has_allowance(ledger: Ledger, specimen: SpecimenId, mg: Portion, on: Date) -> Bool {
+  ledger.collection.individual(specimen) returns fossil
+    and fossil.sampled + promised(fossil.reservations, on) + mg <= fossil.limit
+}
+
 // Adds the next entry of the history, or fails with a Refusal and changes nothing.
 pub fn Ledger.record(edit self, entry: Entry) {
   claim if fails { identical(self, old self) }
   claim if succeeds and entry.event is :permit(permit) {
     has_consent(old self, permit.researcher, permit.specimen, entry.on)
       and may_apply(old self, permit.researcher, entry.on)
+      and has_allowance(old self, permit.specimen, permit.mg, entry.on)
   }
 
   claim if succeeds and entry.event is :cut(cut) {
     (old @permits).get(cut.permit) is some(terms)
       and has_consent(old self, terms.researcher, terms.specimen, entry.on)
+      and @collection.individual(terms.specimen) returns fossil
+      and fossil.sampled <= fossil.limit
   }
 
   claim if succeeds and entry.event is :loan(loan) {

@@ -1,8 +1,7 @@
 // Says whether a new request can proceed, and if not, all that stands in its way.
 import time { Date }
 import ./consents { is_current }
-import ./individual { promised }
-import ./ledger { Ledger, has_consent, may_apply }
+import ./ledger { Ledger, has_allowance, has_consent, may_apply }
 import ./researchers { Report }
 import ./values { Custodian, Mass, Material, Portion, Researcher, SampleId, SpecimenId }
 
@@ -26,11 +25,10 @@ pub data Assessment {
 // This reserves nothing. To grant the request, record a permit.
 pub fn assess(ledger: Ledger, request: Request, on: Date) -> Assessment {
   claim if succeeds {
-    ledger.collection.individual(request.specimen) returns fossil
-      and result.can_proceed
-        == (has_consent(ledger, request.researcher, request.specimen, on)
-          and may_apply(ledger, request.researcher, on)
-          and fossil.sampled + promised(fossil.reservations, on) + request.mg <= fossil.limit)
+    result.can_proceed
+      == (has_consent(ledger, request.researcher, request.specimen, on)
+        and may_apply(ledger, request.researcher, on)
+        and has_allowance(ledger, request.specimen, request.mg, on))
   }
 
   ledger.check_date(on)

@@ -18,3 +18,18 @@ SPEC.md is silent on these. Where there was a choice, the program takes the one 
 5. No request passes without current consent from every required custodian.
 6. A researcher with an overdue report can't apply again until the results are delivered.
 7. A refused entry changes nothing.
+
+## Other rules
+- A consent, a permit and a report's deadline all include their last day. One that has already passed when it is entered is refused. Entries of one day take effect in the order of their lines.
+- A later consent replaces an earlier one of the same custodian, researcher and specimen, even if it ends sooner.
+- A consent is refused unless it comes from one of the individual's custodians. A withdrawal is refused unless it matches a consent.
+- A change of custody erases no consent, so one that's still current counts again if its custodian comes back.
+- Consent has to be current at each cut, so a withdrawal, a new custodian or a join can halt a granted permit. It keeps its reservation meanwhile.
+- A permit may be used in several cuts. It can't be canceled or extended, and its report can't be due before it expires.
+- A join, a write-off or a lowered limit can leave an individual over its limit, which `status` points out. Its permits are then cut first come, first served, up to the limit.
+- A join can't be undone, and is refused for specimens that are already one individual.
+- Every sample owes a report, even one that comes back untouched. A permit that was never used owes none. Results may be delivered more than once.
+- An overdue report blocks new permits and loans, but not cuts under a permit that was already granted.
+- A loan takes no allowance, but needs consent for the specimen that the leftover came from.
+- Names, including those of materials, are compared exactly. They can't be empty, begin or end with a space, or hold a control character. An id can't be used twice for the same kind of thing.
+- A researcher or a specimen that hasn't been entered is an error, and so is an unknown field. The whole history is checked, even the entries after the day that's asked about.

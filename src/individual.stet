@@ -101,6 +101,12 @@ pub fn Individual.cut(edit self, cut: Cut, on: Date) {
     promised(@reservations, on) == promised(old @reservations, on) - cut.mg
   }
 
+  claim @reservations.size == (old @reservations).size
+  claim every at, was in old @reservations {
+    @reservations[at].permit == was.permit
+      and (was.permit.id == cut.permit or @reservations[at].unused == was.unused)
+  }
+
   claim if fails { identical(self, old self) }
 
   at = @find_reservation(cut.permit)

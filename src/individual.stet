@@ -56,9 +56,14 @@ pub fn Individual.reserved(self, on: Date) -> Mass {
   @reservations.sum(it => if it.permit.expires < on { 0 } else { it.unused })
 }
 
+// What the limit would leave if every permit in force on a day were used in full.
+pub spec fn spare(fossil: Individual, on: Date) -> Mg {
+  max(fossil.limit - fossil.sampled - promised(fossil.reservations, on), 0)
+}
+
 // What a new permit could be granted for.
 pub fn Individual.available(self, on: Date) -> Mass {
-  claim result == max(@limit - @sampled - promised(@reservations, on), 0)
+  claim result == spare(self, on)
 
   max(@limit - @sampled - @reserved(on), 0)
 }
@@ -186,9 +191,11 @@ pub fn Individual.absorb(edit self, other: Individual, on: Date) {
 
   claim if fails { identical(self, old self) }
 
-  // Neither side gains any allowance by it.
+  // Neither side gains any allowance by it, on that day or any other.
   claim if succeeds {
-    @available(on) <= min((old self).available(on), other.available(on))
+    every day: Date {
+      spare(self, day) <= min(spare(old self, day), spare(other, day))
+    }
   }
 
   @check_countable(other.sampled + other.reserved(on), on)

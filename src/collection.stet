@@ -1,7 +1,7 @@
 // Follows each specimen to the individual that it's now known to be part of.
 import time { Date }
 import ./events { Join, Specimen }
-import ./individual { Fragment, Individual }
+import ./individual { Fragment, Individual, combines }
 import ./refusal { Refusal }
 import ./values { SpecimenId }
 
@@ -11,9 +11,33 @@ pub type Collection {
   homes: Map<SpecimenId, SpecimenId>,
 }
 
+// Every specimen leads to an individual that lists it as a fragment, and to no other. This is
+// claimed by the Ledger, since a Collection lends out its individuals to be edited.
+pub spec fn Collection.is_consistent(self) -> Bool {
+  (every id, home in @homes {
+    @individuals.get(home) is some(fossil)
+      and any fragment in fossil.fragments { fragment.id == id }
+  })
+    and every home, fossil in @individuals {
+      @homes.get(home) == home
+        and every fragment in fossil.fragments { @homes.get(fragment.id) == home }
+    }
+}
+
+// The accounts that a specimen leads to, or none if it hasn't been entered.
+pub spec fn Collection.account(self, specimen: SpecimenId) -> Individual? {
+  @individuals.get(try @homes.get(specimen))
+}
+
+// Both specimens have been entered, and are parts of the same individual.
+pub spec fn Collection.are_one(self, a: SpecimenId, b: SpecimenId) -> Bool {
+  @homes.has(a) and @homes.get(a) == @homes.get(b)
+}
+
 pub fn Collection.new() -> Collection { Collection { individuals: Map(), homes: Map() } }
 
 pub fn Collection.add(edit self, specimen: Specimen) {
+  claim if (old self).is_consistent() { @is_consistent() }
   claim if fails { identical(self, old self) }
 
   // Adding it again would give a sampled fossil a fresh allowance.
@@ -27,7 +51,41 @@ pub fn Collection.individual(self, specimen: SpecimenId) -> edit Individual fail
   @individuals[@home(specimen)]
 }
 
+// The specimen is part of one of the two individuals that a join names.
+pub spec fn Collection.is_joined_by(self, join: Join, id: SpecimenId) -> Bool {
+  @are_one(id, join.specimen) or @are_one(id, join.other)
+}
+
+// These accounts combine those of the two individuals that a join names, in either order.
+pub spec fn Collection.joins_into(self, join: Join, whole: Individual) -> Bool {
+  @account(join.specimen) is some(first)
+    and @account(join.other) is some(second)
+    and (combines(whole, first, second) or combines(whole, second, first))
+}
+
 pub fn Collection.join(edit self, join: Join, on: Date) {
+  proved require @is_consistent()
+  spec before = old self
+
+  claim @is_consistent()
+
+  // All that was part of either individual now leads to the combined accounts.
+  claim if succeeds {
+    every id: SpecimenId {
+      if before.is_joined_by(join, id) {
+        @are_one(id, join.specimen)
+          and @account(id) is some(whole)
+          and before.joins_into(join, whole)
+      }
+    }
+  }
+
+  // Every other specimen stays where it was, with the same accounts.
+  claim every id: SpecimenId {
+    before.is_joined_by(join, id)
+      or (@homes.get(id) == before.homes.get(id) and @account(id) == before.account(id))
+  }
+
   claim if fails { identical(self, old self) }
 
   first = @home(join.specimen)
@@ -40,7 +98,38 @@ pub fn Collection.join(edit self, join: Join, on: Date) {
   other = copy @individuals[moved]
   @individuals[kept].absorb(other, on)
   @individuals.swap_remove(moved)
-  for fragment in other.fragments { @homes[fragment.id] = kept }
+  for at, fragment in other.fragments {
+    invariant every id: SpecimenId {
+      @homes.get(id)
+        == if other.fragments[..at].any(it => it.id == id) {
+          some(kept)
+        } else {
+          before.homes.get(id)
+        }
+    }
+
+    @homes[fragment.id] = kept
+  }
+
+  prove every id: SpecimenId {
+    @homes.get(id) == if before.homes.get(id) == moved { some(kept) } else { before.homes.get(id) }
+  }
+
+  prove every id, home in @homes {
+    before.homes.has(id) and home != moved and @individuals.has(home)
+  }
+
+  prove every fragment in other.fragments { @individuals[kept].fragments.has(fragment) }
+  prove every fragment in before.individuals[kept].fragments {
+    @individuals[kept].fragments.has(fragment)
+  }
+
+  prove every id, home in @homes {
+    any fragment in @individuals[home].fragments { fragment.id == id }
+  } by {
+    cases before.homes.get(id) == moved
+    cases before.homes.get(id) == kept
+  }
 }
 
 fn Collection.home(self, specimen: SpecimenId) -> SpecimenId {

@@ -72,6 +72,13 @@ pub fn Individual.available(self, on: Date) -> Mass {
 pub fn Individual.set_limit(edit self, limit: Mass) { @limit = limit }
 
 pub fn Individual.set_custodians(edit self, custody: Custody) {
+  claim @fragments.size == (old @fragments).size
+  claim every at, was in old @fragments {
+    @fragments[at].id == was.id
+      and @fragments[at].custodians
+        == if was.id == custody.specimen { custody.custodians } else { was.custodians }
+  }
+
   for edit fragment in @fragments {
     if fragment.id == custody.specimen { fragment.custodians = custody.custodians }
   }
@@ -179,16 +186,19 @@ pub fn Individual.lend(edit self, loan: Loan) {
   @samples[at].returned -= loan.mg
 }
 
+// The whole has both parts' fragments and histories, under the smaller of their limits.
+pub spec fn combines(whole: Individual, first: Individual, second: Individual) -> Bool {
+  whole.fragments == first.fragments + second.fragments
+    and whole.reservations == first.reservations + second.reservations
+    and whole.samples == first.samples + second.samples
+    and whole.sampled == first.sampled + second.sampled
+    and whole.written_off == first.written_off + second.written_off
+    and whole.limit == min(first.limit, second.limit)
+}
+
 // Takes over the fragments and the history of what has turned out to be the same individual.
 pub fn Individual.absorb(edit self, other: Individual, on: Date) {
-  claim if succeeds {
-    @fragments == old @fragments + other.fragments
-      and @reservations == old @reservations + other.reservations
-      and @samples == old @samples + other.samples
-      and @sampled == old @sampled + other.sampled
-      and @limit == min(old @limit, other.limit)
-  }
-
+  claim if succeeds { combines(self, old self, other) }
   claim if fails { identical(self, old self) }
 
   // Neither side gains any allowance by it, on that day or any other.

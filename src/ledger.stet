@@ -17,6 +17,7 @@ pub type Ledger {
   pub readonly permits: Map<PermitId, Terms> = Map(),
   pub readonly samples: Map<SampleId, Terms> = Map(),
 }
+  claim @collection.is_consistent()
 
 // Who was given a permit or a sample, of which specimen, and when the results are owed.
 pub data Terms { researcher: Researcher, specimen: SpecimenId, report_due: Date }
@@ -70,6 +71,17 @@ pub fn Ledger.record(edit self, entry: Entry) {
     (old @samples).get(loan.leftover) is some(terms)
       and has_consent(old self, loan.researcher, terms.specimen, entry.on)
       and may_apply(old self, loan.researcher, entry.on)
+  }
+
+  // After a join both specimens, and all that was joined to either, lead to the combined accounts.
+  claim if succeeds and entry.event is :join(join) {
+    every id: SpecimenId {
+      if (old @collection).is_joined_by(join, id) {
+        @collection.are_one(id, join.specimen)
+          and @collection.account(id) is some(whole)
+          and (old @collection).joins_into(join, whole)
+      }
+    }
   }
 
   on = entry.on

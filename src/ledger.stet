@@ -2,7 +2,8 @@
 // answers questions about the day of its latest entry or any day after it.
 import time { Date }
 import ./collection { Collection }
-import ./consents { Consents, is_current }
+import ./consents { Consents, Scope, is_current }
+import ./effects
 import ./events { Consent, Cut, Entry, Loan, Permit }
 import ./individual { promised }
 import ./refusal { Refusal }
@@ -18,6 +19,15 @@ pub type Ledger {
   pub readonly samples: Map<SampleId, Terms> = Map(),
 }
   claim @collection.is_consistent()
+
+  // A report is only owed for a sample that the researcher was given.
+  claim every name, reports in @researchers.owed {
+    every report in reports {
+      @samples.get(report.sample) is some(terms)
+        and terms.researcher == name
+        and terms.report_due == report.due
+    }
+  }
 
 // Who was given a permit or a sample, of which specimen, and when the results are owed.
 pub data Terms { researcher: Researcher, specimen: SpecimenId, report_due: Date }
@@ -71,6 +81,46 @@ pub fn Ledger.record(edit self, entry: Entry) {
     (old @samples).get(loan.leftover) is some(terms)
       and has_consent(old self, loan.researcher, terms.specimen, entry.on)
       and may_apply(old self, loan.researcher, entry.on)
+  }
+
+  // The entry is filed where it belongs, and every other record stays as it was.
+  claim if succeeds {
+    every scope: Scope {
+      @consents.last_days.get(scope) == effects.consent_after(old self, entry.event, scope)
+    }
+  }
+
+  claim if succeeds {
+    every id: PermitId {
+      @permits.get(id) == effects.permit_after(old self, entry.event, id)
+    }
+  }
+
+  claim if succeeds {
+    every id: SampleId {
+      @samples.get(id) == effects.sample_after(old self, entry.event, id)
+    }
+  }
+
+  claim if succeeds {
+    every name: Researcher {
+      @researchers.owed.has(name)
+        == ((old @researchers).owed.has(name) or (entry.event is :researcher(it) and it.id == name))
+    }
+  }
+
+  claim if succeeds {
+    every name, reports in @researchers.owed {
+      reports == effects.reports_after(old self, entry.event, name)
+    }
+  }
+
+  // Nothing but its own results gets a researcher out of a report, and they always do.
+  claim every name, reports in (old @researchers).owed {
+    every report in reports {
+      (@researchers.owed.get(name) is some(owed) and owed.has(report))
+        == not (succeeds and entry.event is :results(it) and it.sample == report.sample)
+    }
   }
 
   // After a join both specimens, and all that was joined to either, lead to the combined accounts.
@@ -164,6 +214,8 @@ fn Ledger.lend(edit self, loan: Loan, on: Date) {
 }
 
 fn Ledger.hand_out(edit self, sample: SampleId, terms: Terms) {
+  proved require not @samples.has(sample)
+
   @researchers.expect_report(terms.researcher, Report { sample, due: terms.report_due })
   @samples[sample] = terms
 }

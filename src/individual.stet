@@ -71,13 +71,18 @@ pub fn Individual.available(self, on: Date) -> Mass {
 // The limit may be set below what has been sampled or promised, which stops further cuts.
 pub fn Individual.set_limit(edit self, limit: Mass) { @limit = limit }
 
-pub fn Individual.set_custodians(edit self, custody: Custody) {
-  claim @fragments.size == (old @fragments).size
-  claim every at, was in old @fragments {
-    @fragments[at].id == was.id
-      and @fragments[at].custodians
-        == if was.id == custody.specimen { custody.custodians } else { was.custodians }
+// The fragment that's named has its new custodians, and the others keep theirs.
+pub spec fn changes_custody(custody: Custody, was: [Fragment], now: [Fragment]) -> Bool {
+  opaque
+  now.size == was.size and every at, it in was {
+    now[at].id == it.id
+      and now[at].custodians
+        == if it.id == custody.specimen { custody.custodians } else { it.custodians }
   }
+}
+
+pub fn Individual.set_custodians(edit self, custody: Custody) {
+  claim changes_custody(custody, old @fragments, @fragments)
 
   for edit fragment in @fragments {
     if fragment.id == custody.specimen { fragment.custodians = custody.custodians }
@@ -100,7 +105,25 @@ pub fn Individual.reserve(edit self, take permit: Permit, on: Date) {
   @reservations.push(Reservation { unused: permit.mg, permit })
 }
 
+// The mass moves from the permit's reservation to a new sample, which is held.
+pub spec fn cuts(cut: Cut, was: Individual, now: Individual) -> Bool {
+  opaque
+  any at, it in was.reservations {
+    it.permit.id == cut.permit
+      and cut.mg <= it.unused
+      and now.reservations
+        == was.reservations.with_item_at(at, Reservation { ..it, unused: it.unused - cut.mg })
+      and now.samples
+        == was.samples + [new_sample(cut.sample, it.permit.specimen, it.permit.material, cut.mg)]
+  }
+}
+
+spec fn new_sample(id: SampleId, specimen: SpecimenId, material: Material, mg: Portion) -> Sample {
+  Sample { id, specimen, material, held: mg, consumed: 0, returned: 0 }
+}
+
 pub fn Individual.cut(edit self, cut: Cut, on: Date) {
+  claim if succeeds { cuts(cut, old self, self) }
   claim if succeeds { @sampled == old @sampled + cut.mg and @sampled <= old @limit }
   claim if succeeds {
     any it in old @reservations {
@@ -154,7 +177,34 @@ pub fn Individual.write_off(edit self, mg: Portion, on: Date) {
   @written_off += mg
 }
 
+// The sample at one position has gained these masses, and nothing else in the list has changed.
+spec fn shifts(
+  was: [Sample],
+  now: [Sample],
+  at: Int,
+  held: Mg,
+  consumed: Mg,
+  returned: Mg,
+) -> Bool {
+  0 <= at < was.size
+    and now.size == was.size
+    and now == was.with_item_at(at, now[at])
+    and (now[at].id, now[at].specimen, now[at].material)
+      == (was[at].id, was[at].specimen, was[at].material)
+    and now[at].held == was[at].held + held
+    and now[at].consumed == was[at].consumed + consumed
+    and now[at].returned == was[at].returned + returned
+}
+
+pub spec fn consumes(part: Part, was: [Sample], now: [Sample]) -> Bool {
+  opaque
+  any at, it in was {
+    it.id == part.sample and shifts(was, now, at, held: -part.mg, consumed: part.mg, returned: 0)
+  }
+}
+
 pub fn Individual.consume(edit self, part: Part) {
+  claim if succeeds { consumes(part, old @samples, @samples) }
   claim @sampled == old @sampled
   claim if fails { identical(self, old self) }
 
@@ -164,7 +214,15 @@ pub fn Individual.consume(edit self, part: Part) {
   sample.consumed += part.mg
 }
 
+pub spec fn takes_back(part: Part, was: [Sample], now: [Sample]) -> Bool {
+  opaque
+  any at, it in was {
+    it.id == part.sample and shifts(was, now, at, held: -part.mg, consumed: 0, returned: part.mg)
+  }
+}
+
 pub fn Individual.take_back(edit self, part: Part) {
+  claim if succeeds { takes_back(part, old @samples, @samples) }
   claim @sampled == old @sampled
   claim if fails { identical(self, old self) }
 
@@ -175,7 +233,17 @@ pub fn Individual.take_back(edit self, part: Part) {
 }
 
 // The mass moves from the leftover to the new sample, so it's never counted twice.
+pub spec fn lends(loan: Loan, was: [Sample], now: [Sample]) -> Bool {
+  opaque
+  now.size == was.size + 1 and any at, it in was {
+    it.id == loan.leftover
+      and shifts(was, now[..was.size], at, held: 0, consumed: 0, returned: -loan.mg)
+      and now[was.size] == new_sample(loan.sample, it.specimen, it.material, loan.mg)
+  }
+}
+
 pub fn Individual.lend(edit self, loan: Loan) {
+  claim if succeeds { lends(loan, old @samples, @samples) }
   claim @sampled == old @sampled
   claim if fails { identical(self, old self) }
 

@@ -2,7 +2,7 @@
 // answers questions about the day of its latest entry or any day after it.
 import time { Date }
 import ./collection { Collection }
-import ./consents { Consents, Scope, is_current }
+import ./consents { Consents, is_current }
 import ./effects
 import ./events { Consent, Cut, Entry, Loan, Permit }
 import ./individual { promised }
@@ -83,37 +83,7 @@ pub fn Ledger.record(edit self, entry: Entry) {
       and may_apply(old self, loan.researcher, entry.on)
   }
 
-  // The entry is filed where it belongs, and every other record stays as it was.
-  claim if succeeds {
-    every scope: Scope {
-      @consents.last_days.get(scope) == effects.consent_after(old self, entry.event, scope)
-    }
-  }
-
-  claim if succeeds {
-    every id: PermitId {
-      @permits.get(id) == effects.permit_after(old self, entry.event, id)
-    }
-  }
-
-  claim if succeeds {
-    every id: SampleId {
-      @samples.get(id) == effects.sample_after(old self, entry.event, id)
-    }
-  }
-
-  claim if succeeds {
-    every name: Researcher {
-      @researchers.owed.has(name)
-        == ((old @researchers).owed.has(name) or (entry.event is :researcher(it) and it.id == name))
-    }
-  }
-
-  claim if succeeds {
-    every name, reports in @researchers.owed {
-      reports == effects.reports_after(old self, entry.event, name)
-    }
-  }
+  claim if succeeds { effects.applies(old self, entry.event, self) }
 
   // Nothing but its own results gets a researcher out of a report, and they always do.
   claim every name, reports in (old @researchers).owed {
@@ -164,6 +134,12 @@ pub fn Ledger.check_date(self, on: Date) {
 }
 
 fn Ledger.accept_consent(edit self, consent: Consent, on: Date) {
+  claim if succeeds {
+    effects.applies(old self, :consent(consent), self)
+  } else {
+    identical(self, old self)
+  }
+
   @researchers.check_enrolled(consent.researcher)
   fragments = @collection.individual(consent.specimen).fragments
   if not fragments.any(fragment => fragment.custodians.has(consent.custodian)) {
@@ -175,6 +151,18 @@ fn Ledger.accept_consent(edit self, consent: Consent, on: Date) {
 }
 
 fn Ledger.grant(edit self, permit: Permit, on: Date) {
+  claim if succeeds {
+    effects.applies(old self, :permit(permit), self)
+  } else {
+    identical(self, old self)
+  }
+
+  claim if succeeds {
+    has_consent(old self, permit.researcher, permit.specimen, on)
+      and may_apply(old self, permit.researcher, on)
+      and has_allowance(old self, permit.specimen, permit.mg, on)
+  }
+
   if @permits.has(permit.id) { fail Refusal.name_taken(Text(permit.id)) }
   if permit.expires < on { fail Refusal.already_past(permit.expires) }
   if permit.report_due < permit.expires { fail Refusal.report_due_before_expiry }
@@ -193,6 +181,19 @@ fn Ledger.grant(edit self, permit: Permit, on: Date) {
 
 // An overdue report only blocks new applications, but consent has to be current at every cut.
 fn Ledger.cut(edit self, cut: Cut, on: Date) {
+  claim if succeeds {
+    effects.applies(old self, :cut(cut), self)
+  } else {
+    identical(self, old self)
+  }
+
+  claim if succeeds {
+    (old @permits).get(cut.permit) is some(terms)
+      and has_consent(old self, terms.researcher, terms.specimen, on)
+      and @collection.individual(terms.specimen) returns fossil
+      and fossil.sampled <= fossil.limit
+  }
+
   @check_new_sample(cut.sample)
   terms = @permits.get(cut.permit) else fail Refusal.unknown_permit(cut.permit)
   @check_consent(terms, on)
@@ -202,6 +203,18 @@ fn Ledger.cut(edit self, cut: Cut, on: Date) {
 
 // Leftovers get destroyed too, so a loan needs all that a permit does, except for allowance.
 fn Ledger.lend(edit self, loan: Loan, on: Date) {
+  claim if succeeds {
+    effects.applies(old self, :loan(loan), self)
+  } else {
+    identical(self, old self)
+  }
+
+  claim if succeeds {
+    (old @samples).get(loan.leftover) is some(terms)
+      and has_consent(old self, loan.researcher, terms.specimen, on)
+      and may_apply(old self, loan.researcher, on)
+  }
+
   @check_new_sample(loan.sample)
   if loan.report_due < on { fail Refusal.already_past(loan.report_due) }
 

@@ -144,7 +144,8 @@ spec fn is_account_after(
 ) -> Bool {
   collection = before.collection
   if event is :specimen(it) and it.id == id {
-    account is some(now)
+    collection.account(id) is none
+      and account is some(now)
       and now.fragments == [Fragment { id, custodians: it.custodians }]
       and now.limit == it.limit_mg
       and now.sampled == 0

@@ -4,7 +4,7 @@ import time { Date }
 import ./collection { Collection }
 import ./consents { Consents, is_current }
 import ./effects
-import ./events { Consent, Cut, Entry, Loan, Permit }
+import ./events { Consent, Cut, Entry, Event, Loan, Permit }
 import ./individual { promised }
 import ./refusal { Refusal }
 import ./researchers { Report, Researchers }
@@ -27,6 +27,11 @@ pub type Ledger {
         and terms.researcher == name
         and terms.report_due == report.due
     }
+  }
+
+  // A ledger only changes as an entry would change it, so guarantees.stet covers any new method.
+  claim every pub method {
+    identical(self, old self) or any event: Event { effects.applies(old self, event, self) }
   }
 
 // Who was given a permit or a sample, of which specimen, and when the results are owed.
@@ -61,6 +66,11 @@ pub spec fn has_allowance(ledger: Ledger, specimen: SpecimenId, mg: Portion, on:
     and fossil.sampled + promised(fossil.reservations, on) + mg <= fossil.limit
 }
 
+// No entry so far is dated after that day.
+pub spec fn is_in_order(ledger: Ledger, on: Date) -> Bool {
+  not (ledger.latest is some(latest) and latest > on)
+}
+
 // Adds the next entry of the history, or fails with a Refusal and changes nothing.
 pub fn Ledger.record(edit self, entry: Entry) {
   claim if fails { identical(self, old self) }
@@ -85,13 +95,8 @@ pub fn Ledger.record(edit self, entry: Entry) {
 
   claim if succeeds { effects.applies(old self, entry.event, self) }
 
-  // Nothing but its own results gets a researcher out of a report, and they always do.
-  claim every name, reports in (old @researchers).owed {
-    every report in reports {
-      (@researchers.owed.get(name) is some(owed) and owed.has(report))
-        == not (succeeds and entry.event is :results(it) and it.sample == report.sample)
-    }
-  }
+  // Entries are in order of date, so a permit that has expired never comes back into force.
+  claim if succeeds { is_in_order(old self, entry.on) and @latest == entry.on }
 
   // After a join both specimens, and all that was joined to either, lead to the combined accounts.
   claim if succeeds and entry.event is :join(join) {

@@ -1,0 +1,130 @@
+// The harm that no entry can do. Ledger.record either changes nothing or does what effects.applies
+// says, so each of these holds of it. They would catch a mistake made in both the code and that
+// spec.
+import time { Date }
+import ./effects { applies }
+import ./events { Cut, Event, Permit, Withdrawal }
+import ./individual { Individual, combines, promised, spare }
+import ./ledger { Ledger, has_consent, may_apply }
+import ./researchers { Report }
+import ./values { Researcher, SampleId, SpecimenId }
+
+// No specimen is lost, or made less sampled than it was.
+pub proof fn sampling_is_never_undone(before: Ledger, event: Event, after: Ledger, id: SpecimenId) {
+  require applies(before, event, after)
+
+  claim if before.collection.account(id) is some(was) {
+    after.collection.account(id) is some(now) and now.sampled >= was.sampled
+  }
+}
+
+// Only a curator's new limit frees any of a specimen's allowance, for any day.
+pub proof fn allowance_is_never_freed(
+  before: Ledger,
+  event: Event,
+  after: Ledger,
+  id: SpecimenId,
+  day: Date,
+) {
+  require applies(before, event, after), event is not :limit(_)
+
+  claim if before.collection.account(id) is some(was) {
+    after.collection.account(id) is some(now) and spare(now, day) <= spare(was, day)
+  }
+
+  if event is :join(join)
+      and before.collection.account(join.specimen) is some(first)
+      and before.collection.account(join.other) is some(second)
+      and after.collection.account(id) is some(whole) {
+    combining_frees_nothing(whole, first, second, day)
+    combining_frees_nothing(whole, second, first, day)
+  }
+}
+
+// A reservation stays with its specimen, and only a cut under that permit changes it.
+pub proof fn reservations_stay(before: Ledger, event: Event, after: Ledger, id: SpecimenId) {
+  require applies(before, event, after)
+
+  claim if before.collection.account(id) is some(was) {
+    after.collection.account(id) is some(now) and every it in was.reservations {
+      now.reservations.has(it) or (event is :cut(cut) and cut.permit == it.permit.id)
+    }
+  }
+}
+
+// A permit counts against every fragment of its individual, through its last day and no longer.
+pub proof fn a_permit_is_counted(
+  before: Ledger,
+  permit: Permit,
+  after: Ledger,
+  id: SpecimenId,
+  day: Date,
+) {
+  require applies(before, :permit(permit), after), before.collection.are_one(id, permit.specimen)
+
+  claim before.collection.account(id) is some(was)
+    and after.collection.account(id) is some(now)
+    and promised(now.reservations, day)
+      == promised(was.reservations, day) + if day <= permit.expires { permit.mg } else { 0 }
+}
+
+// A cut counts against every fragment of the individual that its permit was for.
+pub proof fn a_cut_is_counted(before: Ledger, cut: Cut, after: Ledger, id: SpecimenId) {
+  require applies(before, :cut(cut), after)
+  require before.permits.get(cut.permit) is some(terms)
+    and before.collection.are_one(id, terms.specimen)
+
+  claim before.collection.account(id) is some(was)
+    and after.collection.account(id) is some(now)
+    and now.sampled == was.sampled + cut.mg
+}
+
+// Once one of an individual's custodians withdraws, the researcher has no consent on any day.
+pub proof fn a_withdrawal_stops_sampling(before: Ledger, it: Withdrawal, after: Ledger, day: Date) {
+  require applies(before, :withdrawal(it), after)
+  require before.collection.account(it.specimen) is some(fossil)
+    and any fragment in fossil.fragments { fragment.custodians.has(it.custodian) }
+
+  claim not has_consent(after, it.researcher, it.specimen, day)
+}
+
+// Nothing but its own results gets a researcher out of a report, and they always do.
+pub proof fn only_results_clear_a_report(
+  before: Ledger,
+  event: Event,
+  after: Ledger,
+  name: Researcher,
+  report: Report,
+) {
+  require applies(before, event, after)
+  require before.researchers.owed.get(name) is some(reports) and reports.has(report)
+
+  claim after.researchers.owed.get(name) is some(owed)
+    and owed.has(report) == not (event is :results(it) and it.sample == report.sample)
+}
+
+// Whoever is given a sample can't apply after its report is due, until the results come.
+pub proof fn a_new_sample_owes_a_report(
+  before: Ledger,
+  event: Event,
+  after: Ledger,
+  id: SampleId,
+  day: Date,
+) {
+  require applies(before, event, after), not before.samples.has(id)
+
+  claim if after.samples.get(id) is some(terms) and day > terms.report_due {
+    not may_apply(after, terms.researcher, day)
+  }
+}
+
+proof fn combining_frees_nothing(
+  whole: Individual,
+  first: Individual,
+  second: Individual,
+  day: Date,
+) {
+  claim if combines(whole, first, second) {
+    spare(whole, day) <= min(spare(first, day), spare(second, day))
+  }
+}

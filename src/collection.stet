@@ -63,29 +63,26 @@ pub spec fn Collection.joins_into(self, join: Join, whole: Individual) -> Bool {
     and (combines(whole, first, second) or combines(whole, second, first))
 }
 
+// All that was part of either individual now leads to the combined accounts. Every other specimen
+// stays where it was, with the same accounts.
+pub spec fn is_joined(before: Collection, join: Join, after: Collection) -> Bool {
+  not before.are_one(join.specimen, join.other) and every id: SpecimenId {
+    if before.is_joined_by(join, id) {
+      after.are_one(id, join.specimen)
+        and after.account(id) is some(whole)
+        and before.joins_into(join, whole)
+    } else {
+      after.homes.get(id) == before.homes.get(id) and after.account(id) == before.account(id)
+    }
+  }
+}
+
 pub fn Collection.join(edit self, join: Join, on: Date) {
   proved require @is_consistent()
   spec before = old self
 
   claim @is_consistent()
-
-  // All that was part of either individual now leads to the combined accounts.
-  claim if succeeds {
-    every id: SpecimenId {
-      if before.is_joined_by(join, id) {
-        @are_one(id, join.specimen)
-          and @account(id) is some(whole)
-          and before.joins_into(join, whole)
-      }
-    }
-  }
-
-  // Every other specimen stays where it was, with the same accounts.
-  claim every id: SpecimenId {
-    before.is_joined_by(join, id)
-      or (@homes.get(id) == before.homes.get(id) and @account(id) == before.account(id))
-  }
-
+  claim if succeeds { is_joined(before, join, self) }
   claim if fails { identical(self, old self) }
 
   first = @home(join.specimen)

@@ -1,10 +1,11 @@
 // The library's front door. A Ledger takes a history one entry at a time, in order of date, and
 // answers questions about the day of its latest entry or any day after it.
 import time { Date }
-import ./collection { Collection }
+import ./collection { Collection, is_joined }
 import ./consents { Consents, is_current }
 import ./effects
-import ./events { Consent, Cut, Entry, Event, Loan, Permit }
+import ./events { Consent, Cut, Entry, Event, Join, Loan, Part, Permit, Specimen }
+import ./filing
 import ./individual { promised }
 import ./refusal { Refusal }
 import ./researchers { Report, Researchers }
@@ -20,14 +21,9 @@ pub type Ledger {
 }
   claim @collection.is_consistent()
 
-  // A report is only owed for a sample that the researcher was given.
-  claim every name, reports in @researchers.owed {
-    every report in reports {
-      @samples.get(report.sample) is some(terms)
-        and terms.researcher == name
-        and terms.report_due == report.due
-    }
-  }
+  claim filing.lists_reports(@researchers, @samples)
+  claim filing.lists_permits(@collection, @permits)
+  claim filing.lists_samples(@collection, @samples)
 
   // A ledger only changes as an entry would change it, so guarantees.stet covers any new method.
   claim every pub method {
@@ -36,6 +32,10 @@ pub type Ledger {
 
 // Who was given a permit or a sample, of which specimen, and when the results are owed.
 pub data Terms { researcher: Researcher, specimen: SpecimenId, report_due: Date }
+
+pub spec fn terms_of(permit: Permit) -> Terms {
+  Terms { researcher: permit.researcher, specimen: permit.specimen, report_due: permit.report_due }
+}
 
 pub fn Ledger.new() -> Ledger {
   Ledger { collection: Collection(), consents: Consents(), researchers: Researchers() }
@@ -98,31 +98,22 @@ pub fn Ledger.record(edit self, entry: Entry) {
   // Entries are in order of date, so a permit that has expired never comes back into force.
   claim if succeeds { is_in_order(old self, entry.on) and @latest == entry.on }
 
-  // After a join both specimens, and all that was joined to either, lead to the combined accounts.
-  claim if succeeds and entry.event is :join(join) {
-    every id: SpecimenId {
-      if (old @collection).is_joined_by(join, id) {
-        @collection.are_one(id, join.specimen)
-          and @collection.account(id) is some(whole)
-          and (old @collection).joins_into(join, whole)
-      }
-    }
-  }
+  claim if succeeds and entry.event is :join(join) { is_joined(old @collection, join, @collection) }
 
   on = entry.on
   @check_date(on)
   match entry.event {
     :researcher(enrollment) => @researchers.enroll(enrollment.id)
-    :specimen(specimen) => @collection.add(specimen)
+    :specimen(specimen) => @add_specimen(specimen)
     :limit(limit) => @collection.individual(limit.specimen).set_limit(limit.limit_mg)
     :custody(custody) => @collection.individual(custody.specimen).set_custodians(custody)
-    :join(join) => @collection.join(join, on)
+    :join(join) => @join(join, on)
     :consent(consent) => @accept_consent(consent, on)
     :withdrawal(withdrawal) => @consents.withdraw(withdrawal)
     :permit(permit) => @grant(permit, on)
     :cut(cut) => @cut(cut, on)
-    :consumed(part) => @collection.individual(@sample_terms(part.sample).specimen).consume(part)
-    :returned(part) => @collection.individual(@sample_terms(part.sample).specimen).take_back(part)
+    :consumed(part) => @consume(part)
+    :returned(part) => @take_back(part)
     :loan(loan) => @lend(loan, on)
     :results(results) =>
       @researchers.receive_results(@sample_terms(results.sample).researcher, results.sample)
@@ -136,6 +127,30 @@ pub fn Ledger.record(edit self, entry: Entry) {
 // into force after its allowance had been given to another.
 pub fn Ledger.check_date(self, on: Date) {
   if @latest is some(latest) and on < latest { fail Refusal.out_of_order(latest) }
+}
+
+fn Ledger.add_specimen(edit self, specimen: Specimen) {
+  claim if succeeds {
+    effects.applies(old self, :specimen(specimen), self)
+  } else {
+    identical(self, old self)
+  }
+
+  @collection.add(specimen)
+}
+
+fn Ledger.join(edit self, join: Join, on: Date) {
+  claim if succeeds {
+    effects.applies(old self, :join(join), self)
+  } else {
+    identical(self, old self)
+  }
+
+  claim if succeeds { is_joined(old @collection, join, @collection) }
+
+  @collection.join(join, on)
+  proof filing.join_keeps_permits_listed(old @collection, join, @collection, @permits)
+  proof filing.join_keeps_samples_listed(old @collection, join, @collection, @samples)
 }
 
 fn Ledger.accept_consent(edit self, consent: Consent, on: Date) {
@@ -203,7 +218,29 @@ fn Ledger.cut(edit self, cut: Cut, on: Date) {
   terms = @permits.get(cut.permit) else fail Refusal.unknown_permit(cut.permit)
   @check_consent(terms, on)
   @collection.individual(terms.specimen).cut(cut, on)
-  @hand_out(cut.sample, terms)
+  prove filing.adds_sample(old @collection, @collection, cut.sample, terms.specimen)
+  hand_out(edit @researchers, edit @samples, cut.sample, terms)
+  proof filing.new_sample_is_listed(old self, cut.sample, terms.specimen, @collection, @samples)
+}
+
+fn Ledger.consume(edit self, part: Part) {
+  claim if succeeds {
+    effects.applies(old self, :consumed(part), self)
+  } else {
+    identical(self, old self)
+  }
+
+  @collection.individual(@sample_terms(part.sample).specimen).consume(part)
+}
+
+fn Ledger.take_back(edit self, part: Part) {
+  claim if succeeds {
+    effects.applies(old self, :returned(part), self)
+  } else {
+    identical(self, old self)
+  }
+
+  @collection.individual(@sample_terms(part.sample).specimen).take_back(part)
 }
 
 // Leftovers get destroyed too, so a loan needs all that a permit does, except for allowance.
@@ -228,14 +265,23 @@ fn Ledger.lend(edit self, loan: Loan, on: Date) {
   @check_standing(terms.researcher, on)
   @check_consent(terms, on)
   @collection.individual(specimen).lend(loan)
-  @hand_out(loan.sample, terms)
+  prove filing.adds_sample(old @collection, @collection, loan.sample, specimen)
+  hand_out(edit @researchers, edit @samples, loan.sample, terms)
+  proof filing.new_sample_is_listed(old self, loan.sample, specimen, @collection, @samples)
 }
 
-fn Ledger.hand_out(edit self, sample: SampleId, terms: Terms) {
-  proved require not @samples.has(sample)
+// This takes fields, since the Ledger's claims don't hold until it has filed the new sample.
+fn hand_out(
+  edit researchers: Researchers,
+  edit samples: Map<SampleId, Terms>,
+  sample: SampleId,
+  terms: Terms,
+) {
+  proved require not samples.has(sample), filing.lists_reports(researchers, samples)
+  claim filing.lists_reports(researchers, samples)
 
-  @researchers.expect_report(terms.researcher, Report { sample, due: terms.report_due })
-  @samples[sample] = terms
+  researchers.expect_report(terms.researcher, Report { sample, due: terms.report_due })
+  samples[sample] = terms
 }
 
 fn Ledger.sample_terms(self, sample: SampleId) -> Terms {
@@ -247,6 +293,8 @@ fn Ledger.check_new_sample(self, sample: SampleId) {
 }
 
 fn Ledger.check_standing(self, researcher: Researcher, on: Date) {
+  claim succeeds == may_apply(self, researcher, on)
+
   overdue = @researchers.overdue(researcher, on)
   if not overdue.is_empty() {
     fail Refusal.reports_overdue(overdue.map(report => report.sample))
@@ -254,7 +302,12 @@ fn Ledger.check_standing(self, researcher: Researcher, on: Date) {
 }
 
 fn Ledger.check_consent(self, terms: Terms, on: Date) {
+  claim succeeds == has_consent(self, terms.researcher, terms.specimen, on)
+
   fragments = @collection.individual(terms.specimen).fragments
   missing = @consents.missing(fragments, terms.researcher, terms.specimen, on)
-  if not missing.is_empty() { fail Refusal.consent_missing(missing) }
+  if not missing.is_empty() {
+    prove not is_current(@consents, (missing[0], terms.researcher, terms.specimen), on)
+    fail Refusal.consent_missing(missing)
+  }
 }

@@ -26,6 +26,7 @@ pub fn Researchers.check_enrolled(self, name: Researcher) {
 pub fn Researchers.expect_report(edit self, name: Researcher, take report: Report) {
   require @owed.has(name)
   claim @owed[name] == (old @owed)[name] + [report]
+  claim every other: Researcher { other == name or @owed.get(other) == (old @owed).get(other) }
 
   @owed[name].push(report)
 }
@@ -34,6 +35,7 @@ pub fn Researchers.expect_report(edit self, name: Researcher, take report: Repor
 pub fn Researchers.receive_results(edit self, name: Researcher, sample: SampleId) {
   require @owed.has(name)
   claim @owed[name] == (old @owed)[name].filter(report => report.sample != sample)
+  claim every other: Researcher { other == name or @owed.get(other) == (old @owed).get(other) }
 
   @owed[name].retain(report => report.sample != sample)
 }

@@ -1,0 +1,202 @@
+// Says that a ledger's permits and samples agree with its accounts, so that an entry which names
+// one is checked against the right terms and reaches the right record. None of this is compiled.
+import ./collection { Collection, is_joined }
+import ./events { Join }
+import ./individual { Individual, combines }
+import ./ledger { Ledger, Terms, terms_of }
+import ./researchers { Researchers }
+import ./values { PermitId, SampleId, SpecimenId }
+
+// Each reservation is in the accounts once, with its own specimen's individual and with its terms.
+pub spec fn lists_permits(collection: Collection, permits: Map<PermitId, Terms>) -> Bool {
+  opaque
+  every home, fossil in collection.individuals {
+    has_own_permits(collection, home, fossil, permits)
+  }
+}
+
+spec fn has_own_permits(
+  collection: Collection,
+  home: SpecimenId,
+  fossil: Individual,
+  permits: Map<PermitId, Terms>,
+) -> Bool {
+  every at, it in fossil.reservations {
+    permits.get(it.permit.id) == terms_of(it.permit)
+      and collection.are_one(it.permit.specimen, home)
+      and every earlier in 0..at { fossil.reservations[earlier].permit.id != it.permit.id }
+  }
+}
+
+// The same is true of each sample.
+pub spec fn lists_samples(collection: Collection, samples: Map<SampleId, Terms>) -> Bool {
+  opaque
+  every home, fossil in collection.individuals {
+    has_own_samples(collection, home, fossil, samples)
+  }
+}
+
+spec fn has_own_samples(
+  collection: Collection,
+  home: SpecimenId,
+  fossil: Individual,
+  samples: Map<SampleId, Terms>,
+) -> Bool {
+  every at, it in fossil.samples {
+    samples.get(it.id) is some(terms)
+      and terms.specimen == it.specimen
+      and collection.are_one(it.specimen, home)
+      and every earlier in 0..at { fossil.samples[earlier].id != it.id }
+  }
+}
+
+// A report is only owed for a sample that the researcher was given, by the day in its terms.
+pub spec fn lists_reports(researchers: Researchers, samples: Map<SampleId, Terms>) -> Bool {
+  opaque
+  every name, reports in researchers.owed {
+    every report in reports {
+      samples.get(report.sample) is some(terms)
+        and terms.researcher == name
+        and terms.report_due == report.due
+    }
+  }
+}
+
+pub proof fn join_keeps_permits_listed(
+  before: Collection,
+  join: Join,
+  after: Collection,
+  permits: Map<PermitId, Terms>,
+) {
+  require before.is_consistent(), after.is_consistent(), is_joined(before, join, after)
+  require lists_permits(before, permits)
+
+  claim lists_permits(after, permits)
+
+  prove every id: SpecimenId {
+    if before.account(id) is some(fossil) { has_own_permits(before, id, fossil, permits) }
+  }
+
+  prove every home, fossil in after.individuals {
+    has_own_permits(after, home, fossil, permits)
+  } by {
+    prove after.account(home) == fossil
+    if before.is_joined_by(join, home) {
+      first = before.account(join.specimen) else never
+      second = before.account(join.other) else never
+      prove has_own_permits(before, join.specimen, first, permits)
+        and has_own_permits(before, join.other, second, permits)
+      prove has_own_permits(after, home, first, permits)
+        and has_own_permits(after, home, second, permits)
+      prove every a in first.reservations {
+        every b in second.reservations { a.permit.id != b.permit.id }
+      }
+
+      cases combines(fossil, first, second)
+    } else {
+      prove has_own_permits(before, home, fossil, permits)
+    }
+  }
+}
+
+pub proof fn join_keeps_samples_listed(
+  before: Collection,
+  join: Join,
+  after: Collection,
+  samples: Map<SampleId, Terms>,
+) {
+  require before.is_consistent(), after.is_consistent(), is_joined(before, join, after)
+  require lists_samples(before, samples)
+
+  claim lists_samples(after, samples)
+
+  prove every id: SpecimenId {
+    if before.account(id) is some(fossil) { has_own_samples(before, id, fossil, samples) }
+  }
+
+  prove every home, fossil in after.individuals {
+    has_own_samples(after, home, fossil, samples)
+  } by {
+    prove after.account(home) == fossil
+    if before.is_joined_by(join, home) {
+      first = before.account(join.specimen) else never
+      second = before.account(join.other) else never
+      prove has_own_samples(before, join.specimen, first, samples)
+        and has_own_samples(before, join.other, second, samples)
+      prove has_own_samples(after, home, first, samples)
+        and has_own_samples(after, home, second, samples)
+      prove every a in first.samples {
+        every b in second.samples { a.id != b.id }
+      }
+
+      cases combines(fossil, first, second)
+    } else {
+      prove has_own_samples(before, home, fossil, samples)
+    }
+  }
+}
+
+// A cut or a loan has added the sample `id`, of this specimen, to the end of the individual's list.
+pub spec fn adds_sample(
+  before: Collection,
+  after: Collection,
+  id: SampleId,
+  specimen: SpecimenId,
+) -> Bool {
+  before.account(specimen) is some(was)
+    and after.account(specimen) is some(now)
+    and now.samples.size == was.samples.size + 1
+    and now.samples[was.samples.size].id == id
+    and now.samples[was.samples.size].specimen == specimen
+    and every at, it in was.samples {
+      now.samples[at].id == it.id and now.samples[at].specimen == it.specimen
+    }
+}
+
+pub proof fn new_sample_is_listed(
+  before: Ledger,
+  id: SampleId,
+  specimen: SpecimenId,
+  after: Collection,
+  samples: Map<SampleId, Terms>,
+) {
+  require after.is_consistent(), adds_sample(before.collection, after, id, specimen)
+  require every a: SpecimenId {
+    every b: SpecimenId { after.are_one(a, b) == before.collection.are_one(a, b) }
+  }
+
+  require every other: SpecimenId {
+    before.collection.are_one(other, specimen)
+      or after.account(other) == before.collection.account(other)
+  }
+
+  require not before.samples.has(id), samples.get(id)?.specimen == specimen
+  require every other, terms in before.samples { samples.get(other) == terms }
+
+  claim lists_samples(after, samples)
+
+  prove every other: SpecimenId {
+    if before.collection.account(other) is some(fossil) {
+      has_own_samples(before.collection, other, fossil, before.samples)
+    }
+  }
+
+  prove every home, fossil in after.individuals {
+    has_own_samples(after, home, fossil, samples)
+  } by {
+    prove after.account(home) == fossil
+    was = before.collection.account(home) else never
+    prove has_own_samples(before.collection, home, was, before.samples)
+    if before.collection.are_one(home, specimen) {
+      prove fossil.samples.size == was.samples.size + 1
+      prove every at, it in was.samples {
+        fossil.samples[at].id == it.id
+          and fossil.samples[at].specimen == it.specimen
+          and it.id != id
+      }
+
+      prove fossil.samples[was.samples.size].id == id
+        and fossil.samples[was.samples.size].specimen == specimen
+    }
+  }
+}

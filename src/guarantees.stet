@@ -2,10 +2,11 @@
 // says, so each of these holds of it. They would catch a mistake made in both the code and that
 // spec.
 import time { Date }
+import ./admission { admits }
 import ./effects { applies }
-import ./events { Cut, Event, Permit, Withdrawal }
-import ./individual { Individual, combines, promised, spare }
-import ./ledger { Ledger, has_consent, may_apply }
+import ./events { Cut, Entry, Event, Permit, Withdrawal }
+import ./individual { Individual, Reservation, combines, cuts, promised, spare }
+import ./ledger { Ledger, has_consent, is_in_order, may_apply }
 import ./researchers { Report }
 import ./values { Researcher, SampleId, SpecimenId }
 
@@ -77,6 +78,59 @@ pub proof fn a_cut_is_counted(before: Ledger, cut: Cut, after: Ledger, id: Speci
   claim before.collection.account(id) is some(was)
     and after.collection.account(id) is some(now)
     and now.sampled == was.sampled + cut.mg
+}
+
+// If a specimen can bear all its permits, it still can after the entry and on every later day. Only
+// a new limit, a join or a write-off can overcommit it.
+pub proof fn the_limit_is_kept(
+  before: Ledger,
+  entry: Entry,
+  after: Ledger,
+  id: SpecimenId,
+  day: Date,
+) {
+  require admits(before, entry), applies(before, entry.event, after), day >= entry.on
+  require entry.event is not :limit(_) | :join(_) | :write_off(_)
+  require before.collection.account(id) is some(was) and is_within_limit(was, entry.on)
+
+  claim after.collection.account(id) is some(now) and is_within_limit(now, day)
+
+  was = before.collection.account(id) else never
+  now = after.collection.account(id) else never
+  prove promised(now.reservations, day) <= promised(now.reservations, entry.on)
+  if entry.event is :cut(cut)
+      and before.permits.get(cut.permit) is some(terms)
+      and before.collection.are_one(id, terms.specimen) {
+    prove cuts(cut, was, now)
+    prove every it in was.reservations {
+      if it.permit.id == cut.permit { entry.on <= it.permit.expires }
+    }
+
+    prove promised(now.reservations, entry.on) == promised(was.reservations, entry.on) - cut.mg
+  }
+}
+
+pub spec fn is_within_limit(fossil: Individual, on: Date) -> Bool {
+  fossil.sampled + promised(fossil.reservations, on) <= fossil.limit
+}
+
+// A reservation is good: unless its specimen is overcommitted, all of it can be cut while there's
+// consent, through its last day.
+pub proof fn a_reservation_can_be_cut(
+  ledger: Ledger,
+  id: SpecimenId,
+  it: Reservation,
+  cut: Cut,
+  on: Date,
+) {
+  require ledger.collection.account(id) is some(fossil)
+    and fossil.reservations.has(it)
+    and is_within_limit(fossil, on)
+  require cut.permit == it.permit.id, cut.mg <= it.unused, not ledger.samples.has(cut.sample)
+  require is_in_order(ledger, on), on <= it.permit.expires
+  require has_consent(ledger, it.permit.researcher, it.permit.specimen, on)
+
+  claim admits(ledger, Entry { on, event: :cut(cut) })
 }
 
 // Once one of an individual's custodians withdraws, the researcher has no consent on any day.

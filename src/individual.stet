@@ -285,9 +285,16 @@ pub fn Individual.absorb(edit self, other: Individual, on: Date) {
   @limit = min(@limit, other.limit)
 }
 
+// This much more still leaves what's sampled and reserved within the range of a mass.
+pub spec fn can_count(fossil: Individual, more: Mg, on: Date) -> Bool {
+  fossil.sampled + promised(fossil.reservations, on) + more <= Mg.units(Int.max_value())
+}
+
 // Every total is at most what's sampled plus what's reserved. A permit keeps that within the limit,
 // and whatever else adds to it has to pass this check, so that no total can overflow.
 fn Individual.check_countable(self, more: Mass, on: Date) {
+  claim succeeds == can_count(self, more, on)
+
   if more.checked_add(@sampled + @reserved(on)) is none { fail Refusal.too_much_to_count }
 }
 

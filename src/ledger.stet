@@ -1,6 +1,7 @@
 // The library's front door. A Ledger takes a history one entry at a time, in order of date, and
 // answers questions about the day of its latest entry or any day after it.
 import time { Date }
+import ./admission
 import ./collection { Collection, is_joined }
 import ./consents { Consents, is_current }
 import ./effects
@@ -73,6 +74,7 @@ pub spec fn is_in_order(ledger: Ledger, on: Date) -> Bool {
 
 // Adds the next entry of the history, or fails with a Refusal and changes nothing.
 pub fn Ledger.record(edit self, entry: Entry) {
+  claim succeeds == admission.admits(old self, entry)
   claim if fails { identical(self, old self) }
   claim if succeeds and entry.event is :permit(permit) {
     has_consent(old self, permit.researcher, permit.specimen, entry.on)
@@ -130,6 +132,7 @@ pub fn Ledger.check_date(self, on: Date) {
 }
 
 fn Ledger.add_specimen(edit self, specimen: Specimen) {
+  claim succeeds == ((old @collection).account(specimen.id) is none)
   claim if succeeds {
     effects.applies(old self, :specimen(specimen), self)
   } else {
@@ -140,6 +143,7 @@ fn Ledger.add_specimen(edit self, specimen: Specimen) {
 }
 
 fn Ledger.join(edit self, join: Join, on: Date) {
+  claim succeeds == admission.admits_join(old self, join, on)
   claim if succeeds {
     effects.applies(old self, :join(join), self)
   } else {
@@ -154,6 +158,7 @@ fn Ledger.join(edit self, join: Join, on: Date) {
 }
 
 fn Ledger.accept_consent(edit self, consent: Consent, on: Date) {
+  claim succeeds == admission.admits_consent(old self, consent, on)
   claim if succeeds {
     effects.applies(old self, :consent(consent), self)
   } else {
@@ -171,16 +176,11 @@ fn Ledger.accept_consent(edit self, consent: Consent, on: Date) {
 }
 
 fn Ledger.grant(edit self, permit: Permit, on: Date) {
+  claim succeeds == admission.admits_permit(old self, permit, on)
   claim if succeeds {
     effects.applies(old self, :permit(permit), self)
   } else {
     identical(self, old self)
-  }
-
-  claim if succeeds {
-    has_consent(old self, permit.researcher, permit.specimen, on)
-      and may_apply(old self, permit.researcher, on)
-      and has_allowance(old self, permit.specimen, permit.mg, on)
   }
 
   if @permits.has(permit.id) { fail Refusal.name_taken(Text(permit.id)) }
@@ -201,17 +201,11 @@ fn Ledger.grant(edit self, permit: Permit, on: Date) {
 
 // An overdue report only blocks new applications, but consent has to be current at every cut.
 fn Ledger.cut(edit self, cut: Cut, on: Date) {
+  claim succeeds == admission.admits_cut(old self, cut, on)
   claim if succeeds {
     effects.applies(old self, :cut(cut), self)
   } else {
     identical(self, old self)
-  }
-
-  claim if succeeds {
-    (old @permits).get(cut.permit) is some(terms)
-      and has_consent(old self, terms.researcher, terms.specimen, on)
-      and @collection.individual(terms.specimen) returns fossil
-      and fossil.sampled <= fossil.limit
   }
 
   @check_new_sample(cut.sample)
@@ -224,6 +218,7 @@ fn Ledger.cut(edit self, cut: Cut, on: Date) {
 }
 
 fn Ledger.consume(edit self, part: Part) {
+  claim succeeds == admission.is_held(old self, part)
   claim if succeeds {
     effects.applies(old self, :consumed(part), self)
   } else {
@@ -234,6 +229,7 @@ fn Ledger.consume(edit self, part: Part) {
 }
 
 fn Ledger.take_back(edit self, part: Part) {
+  claim succeeds == admission.is_held(old self, part)
   claim if succeeds {
     effects.applies(old self, :returned(part), self)
   } else {
@@ -245,16 +241,11 @@ fn Ledger.take_back(edit self, part: Part) {
 
 // Leftovers get destroyed too, so a loan needs all that a permit does, except for allowance.
 fn Ledger.lend(edit self, loan: Loan, on: Date) {
+  claim succeeds == admission.admits_loan(old self, loan, on)
   claim if succeeds {
     effects.applies(old self, :loan(loan), self)
   } else {
     identical(self, old self)
-  }
-
-  claim if succeeds {
-    (old @samples).get(loan.leftover) is some(terms)
-      and has_consent(old self, loan.researcher, terms.specimen, on)
-      and may_apply(old self, loan.researcher, on)
   }
 
   @check_new_sample(loan.sample)

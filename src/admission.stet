@@ -1,0 +1,82 @@
+// Which entries a ledger accepts. Ledger.record is proved to accept these and no others. None of
+// this is compiled, and it mustn't call the code that makes these checks.
+import time { Date }
+import ./events { Consent, Cut, Entry, Join, Loan, Part, Permit }
+import ./individual { Individual, can_count, promised }
+import ./ledger { Ledger, has_allowance, has_consent, is_in_order, may_apply }
+
+pub spec fn admits(ledger: Ledger, entry: Entry) -> Bool {
+  on = entry.on
+  collection = ledger.collection
+  is_in_order(ledger, on) and match entry.event {
+    :researcher(it) => not ledger.researchers.owed.has(it.id)
+    :specimen(it) => collection.account(it.id) is none
+    :limit(it) => collection.account(it.specimen) is not none
+    :custody(it) => collection.account(it.specimen) is not none
+    :join(it) => admits_join(ledger, it, on)
+    :consent(it) => admits_consent(ledger, it, on)
+    :withdrawal(it) => ledger.consents.last_days.has((it.custodian, it.researcher, it.specimen))
+    :permit(it) => admits_permit(ledger, it, on)
+    :cut(it) => admits_cut(ledger, it, on)
+    :consumed(it) | :returned(it) => is_held(ledger, it)
+    :loan(it) => admits_loan(ledger, it, on)
+    :results(it) => ledger.samples.has(it.sample)
+    :write_off(it) =>
+      collection.account(it.specimen) is some(fossil) and can_count(fossil, it.mg, on)
+  }
+}
+
+pub spec fn admits_join(ledger: Ledger, join: Join, on: Date) -> Bool {
+  opaque
+  not ledger.collection.are_one(join.specimen, join.other)
+    and ledger.collection.account(join.specimen) is some(first)
+    and ledger.collection.account(join.other) is some(second)
+    and can_count(first, second.sampled + promised(second.reservations, on), on)
+}
+
+pub spec fn admits_consent(ledger: Ledger, consent: Consent, on: Date) -> Bool {
+  opaque
+  on <= consent.until
+    and ledger.researchers.owed.has(consent.researcher)
+    and ledger.collection.account(consent.specimen) is some(fossil)
+    and any fragment in fossil.fragments { fragment.custodians.has(consent.custodian) }
+}
+
+pub spec fn admits_permit(ledger: Ledger, permit: Permit, on: Date) -> Bool {
+  opaque
+  not ledger.permits.has(permit.id)
+    and on <= permit.expires <= permit.report_due
+    and has_consent(ledger, permit.researcher, permit.specimen, on)
+    and may_apply(ledger, permit.researcher, on)
+    and has_allowance(ledger, permit.specimen, permit.mg, on)
+}
+
+pub spec fn admits_cut(ledger: Ledger, cut: Cut, on: Date) -> Bool {
+  opaque
+  not ledger.samples.has(cut.sample)
+    and ledger.permits.get(cut.permit) is some(terms)
+    and has_consent(ledger, terms.researcher, terms.specimen, on)
+    and ledger.collection.account(terms.specimen) is some(fossil)
+    and fossil.sampled + cut.mg <= fossil.limit
+    and any it in fossil.reservations {
+      it.permit.id == cut.permit and on <= it.permit.expires and cut.mg <= it.unused
+    }
+}
+
+pub spec fn is_held(ledger: Ledger, part: Part) -> Bool {
+  opaque
+  ledger.samples.get(part.sample) is some(terms)
+    and ledger.collection.account(terms.specimen) is some(fossil)
+    and any it in fossil.samples { it.id == part.sample and part.mg <= it.held }
+}
+
+pub spec fn admits_loan(ledger: Ledger, loan: Loan, on: Date) -> Bool {
+  opaque
+  not ledger.samples.has(loan.sample)
+    and on <= loan.report_due
+    and ledger.samples.get(loan.leftover) is some(terms)
+    and has_consent(ledger, loan.researcher, terms.specimen, on)
+    and may_apply(ledger, loan.researcher, on)
+    and ledger.collection.account(terms.specimen) is some(fossil)
+    and any it in fossil.samples { it.id == loan.leftover and loan.mg <= it.returned }
+}

@@ -1,9 +1,10 @@
 // Says whether a new request can proceed, and if not, all that stands in its way.
 import time { Date }
 import ./consents { is_current }
-import ./ledger { Ledger, has_allowance, has_consent, may_apply }
-import ./researchers { Report }
-import ./values { Custodian, Mass, Material, Portion, Researcher, SampleId, SpecimenId }
+import ./individual { Individual, spare }
+import ./ledger { Ledger, has_allowance, has_consent, is_in_order, may_apply }
+import ./researchers { Report, overdue_reports }
+import ./values { Custodian, Mass, Material, Mg, Portion, Researcher, SampleId, SpecimenId }
 
 pub data Request { researcher: Researcher, specimen: SpecimenId, material: Material, mg: Portion }
 
@@ -22,13 +23,61 @@ pub data Assessment {
   leftovers_would_serve: Bool,
 }
 
+// How much of a material has come back from all of an individual's samples, and not been lent.
+pub spec fn returned_of(fossil: Individual, material: Material) -> Mg {
+  fossil.samples.sum(it => if it.material == material { it.returned } else { 0 })
+}
+
+// These are the samples of that material that have something left, and no others.
+pub spec fn lists_leftovers(leftovers: [Leftover], fossil: Individual, material: Material) -> Bool {
+  (every it in fossil.samples {
+    if it.material == material and it.returned > 0 {
+      leftovers.has(Leftover { sample: it.id, specimen: it.specimen, mg: it.returned })
+    }
+  })
+    and every leftover in leftovers {
+      leftover.mg > 0 and any it in fossil.samples {
+        it.material == material
+          and leftover == Leftover { sample: it.id, specimen: it.specimen, mg: it.returned }
+      }
+    }
+}
+
 // This reserves nothing. To grant the request, record a permit.
 pub fn assess(ledger: Ledger, request: Request, on: Date) -> Assessment {
+  claim succeeds
+    == (is_in_order(ledger, on)
+      and ledger.collection.account(request.specimen) is not none
+      and ledger.researchers.owed.has(request.researcher))
   claim if succeeds {
     result.can_proceed
       == (has_consent(ledger, request.researcher, request.specimen, on)
         and may_apply(ledger, request.researcher, on)
         and has_allowance(ledger, request.specimen, request.mg, on))
+  }
+
+  // It names every custodian who has yet to agree, and nobody else.
+  claim if succeeds and ledger.collection.account(request.specimen) is some(fossil) {
+    every custodian: Custodian {
+      result.missing_consent.has(custodian)
+        == ((any fragment in fossil.fragments { fragment.custodians.has(custodian) })
+          and not is_current(
+            ledger.consents,
+            (custodian, request.researcher, request.specimen),
+            on,
+          ))
+    }
+  }
+
+  claim if succeeds {
+    result.overdue == overdue_reports(ledger.researchers.owed[request.researcher], on)
+  }
+
+  claim if succeeds and ledger.collection.account(request.specimen) is some(fossil) {
+    result.available_mg == spare(fossil, on)
+      and result.shortfall_mg == max(request.mg - spare(fossil, on), 0)
+      and result.leftovers_would_serve == (returned_of(fossil, request.material) >= request.mg)
+      and lists_leftovers(result.leftovers, fossil, request.material)
   }
 
   ledger.check_date(on)
@@ -42,11 +91,7 @@ pub fn assess(ledger: Ledger, request: Request, on: Date) -> Assessment {
   }
 
   available_mg = fossil.available(on)
-  leftovers = fossil.samples
-    .filter(sample => sample.material == request.material and sample.returned > 0)
-    .map(sample => Leftover { sample: sample.id, specimen: sample.specimen, mg: sample.returned })
-    .sorted_by(leftover => (-leftover.mg, leftover.sample))
-
+  leftovers = find_leftovers(fossil, request.material)
   Assessment {
     can_proceed: missing_consent.is_empty() and overdue.is_empty() and request.mg <= available_mg,
     missing_consent,
@@ -56,4 +101,14 @@ pub fn assess(ledger: Ledger, request: Request, on: Date) -> Assessment {
     leftovers_would_serve: leftovers.sum(leftover => leftover.mg) >= request.mg,
     leftovers,
   }
+}
+
+fn find_leftovers(fossil: Individual, material: Material) -> List<Leftover> {
+  claim lists_leftovers(result, fossil, material)
+  claim result.sum(leftover => leftover.mg) == returned_of(fossil, material)
+
+  fossil.samples
+    .filter(sample => sample.material == material and sample.returned > 0)
+    .map(sample => Leftover { sample: sample.id, specimen: sample.specimen, mg: sample.returned })
+    .sorted_by(leftover => (-leftover.mg, leftover.sample))
 }

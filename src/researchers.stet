@@ -40,9 +40,12 @@ pub fn Researchers.receive_results(edit self, name: Researcher, sample: SampleId
   @owed[name].retain(report => report.sample != sample)
 }
 
+pub spec fn overdue_reports(owed: [Report], on: Date) -> [Report] { owed.filter(it => on > it.due) }
+
 // The reports that block a researcher on a day, in the order that the samples were taken.
 pub fn Researchers.overdue(self, name: Researcher, on: Date) -> List<Report> {
   claim succeeds == @owed.has(name)
+  claim if succeeds { result == overdue_reports(@owed[name], on) }
   claim if succeeds {
     every report in @owed[name] { result.has(report) == (on > report.due) }
   }

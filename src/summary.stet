@@ -1,8 +1,8 @@
 // How much of each fossil may still be sampled, and which researchers may apply again.
 import time { Date }
-import ./individual { Individual, promised }
-import ./ledger { Ledger, may_apply }
-import ./researchers { Report }
+import ./individual { Individual, promised, spare }
+import ./ledger { Ledger, is_in_order, may_apply }
+import ./researchers { Report, overdue_reports }
 import ./values { Mass, Researcher, SpecimenId }
 
 // One individual's accounts.
@@ -21,8 +21,29 @@ pub data Allowance {
 
 pub data Standing { researcher: Researcher, may_apply: Bool, overdue: List<Report> }
 
+// The row is a true account of that individual on that day.
+pub spec fn describes(row: Allowance, fossil: Individual, on: Date) -> Bool {
+  opaque
+  is_permutation(row.specimens, fossil.fragments.map(it => it.id))
+    and row.limit_mg == fossil.limit
+    and row.consumed_mg == fossil.written_off + fossil.samples.sum(it => it.consumed)
+    and row.held_mg == fossil.samples.sum(it => it.held)
+    and row.returned_mg == fossil.samples.sum(it => it.returned)
+    and row.reserved_mg == promised(fossil.reservations, on)
+    and row.available_mg == spare(fossil, on)
+    and row.excess_mg == max(fossil.sampled + row.reserved_mg - fossil.limit, 0)
+}
+
 // One for each individual, in order of their specimens' ids.
 pub fn allowances(ledger: Ledger, on: Date) -> List<Allowance> {
+  claim succeeds == is_in_order(ledger, on)
+  claim if succeeds { result.size == ledger.collection.individuals.size }
+  claim if succeeds {
+    every _, fossil in ledger.collection.individuals {
+      any row in result { describes(row, fossil, on) }
+    }
+  }
+
   ledger.check_date(on)
   ledger.collection.individuals
     .map((_, fossil) => allowance(fossil, on))
@@ -31,11 +52,25 @@ pub fn allowances(ledger: Ledger, on: Date) -> List<Allowance> {
 
 // One for each researcher, in order of name.
 pub fn standings(ledger: Ledger, on: Date) -> List<Standing> {
+  claim succeeds == is_in_order(ledger, on)
+  claim if succeeds {
+    is_permutation(result.map(it => it.researcher), ledger.researchers.owed.keys())
+  }
+
+  claim if succeeds {
+    every it in result {
+      it.may_apply == may_apply(ledger, it.researcher, on)
+        and ledger.researchers.owed.get(it.researcher) is some(owed)
+        and it.overdue == overdue_reports(owed, on)
+    }
+  }
+
   ledger.check_date(on)
   ledger.researchers.owed.keys().sorted().map(researcher => standing(ledger, researcher, on))
 }
 
 fn allowance(fossil: Individual, on: Date) -> Allowance {
+  claim describes(result, fossil, on)
   claim result.consumed_mg + result.held_mg + result.returned_mg == fossil.sampled
   claim result.reserved_mg == promised(fossil.reservations, on)
   claim fossil.sampled + result.reserved_mg + result.available_mg

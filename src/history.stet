@@ -3,7 +3,7 @@ import format
 import json { Json }
 import time { Date }
 import ./events { Entry, Event }
-import ./ledger { Ledger }
+import ./ledger { Ledger, is_in_order }
 import ./refusal { Refusal }
 
 pub data Folded { ledger: Ledger, later_entries: Size }
@@ -26,8 +26,44 @@ data Line is Json { on: Date, event: format.Flat<Event> }
 // Returns the ledger as it stood at the end of a day, or fails with the first BadLine. The entries
 // after that day are checked too, since one that's out of order among them may belong before it.
 pub fn fold(history: Str, through: Date) -> Folded {
+  spec lines = history.lines().filter(line => not line.is_blank())
+
+  // Every line that isn't blank is recorded as it was read, in order, and no refusal is passed
+  // over.
+  claim before Ledger.record(_, entry) {
+    lines.get(Ledger.record.calls.size) is some(line)
+      and last parse(text) returned parsed
+      and text == line
+      and parsed == entry
+  }
+
+  claim if succeeds {
+    Ledger.record.calls.size == lines.size and Ledger.record never failed
+  }
+
+  // No later entry gets into the answer.
+  claim if succeeds { is_in_order(result.ledger, through) }
+
+  // If there are later entries, the answer is the ledger that the first of them was recorded in.
+  claim if succeeds {
+    every Ledger.record(was, entry) returned _ {
+      if entry.on > through and is_in_order(was, through) { identical(result.ledger, was) }
+    }
+  }
+
   var ledger = Ledger(), snapshot: Ledger? = none, later_entries: Size = 0
   for index, line in history.lines() {
+    invariant Ledger.record.calls.size
+      == history.lines()[..index].filter(it => not it.is_blank()).size
+    invariant Ledger.record never failed
+    invariant is_in_order(snapshot else ledger, through)
+    invariant (snapshot is none) == is_in_order(ledger, through)
+    invariant every Ledger.record(was, entry) returned _ {
+      if entry.on > through and is_in_order(was, through) {
+        snapshot is some(kept) and identical(kept, was)
+      }
+    }
+
     if line.is_blank() { continue }
     number = index + 1
     entry = parse(line) catch e { fail BadLine { number, cause: :malformed(describe(e)) } }

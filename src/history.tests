@@ -1,3 +1,7 @@
+import ./events {
+  Consent, Custody, Cut, Enrollment, Join, Limit, Loan, Part, Permit, Results, Specimen, Withdrawal,
+  WriteOff,
+}
 import ./helpers { day }
 
 const jaw: Str =
@@ -44,4 +48,111 @@ test "a damaged history is read or refused, and never causes a panic" (position:
   at = Int(position) % history.size
   if byte is some(other) { history[at] = other } else { history.truncate(at) }
   expect complaint(history.utf8_lossy()).cut(' ').0 is "none" | "line"
+}
+
+test "a field that's given twice is refused, since either value could be the one meant" {
+  expect complaint("{jaw}\n{write_off(2, `100,"mg":1`)}") == `line 2: "mg": appears twice`
+}
+
+// An entry's line, given all that follows its date.
+fn dated(on: Str, rest: Str) -> Text { "\{\"on\":\"{on}\",\"type\":{rest}}" }
+
+fn event(rest: Str) -> Event { parse(dated("2026-01-01", rest)).event }
+
+test "each kind of entry is read into its own fields" {
+  expect parse(dated("2026-01-07", `"researcher","id":"r"`))
+    == Entry { on: day(7), event: :researcher(Enrollment { id: "r" }) }
+  expect event(`"specimen","id":"f","limit_mg":0,"custodians":["c","d"]`)
+    == :specimen(Specimen { id: "f", limit_mg: 0, custodians: ["c", "d"] })
+  expect event(`"limit","specimen":"f","limit_mg":2.5`)
+    == :limit(Limit { specimen: "f", limit_mg: 2.5 })
+  expect event(`"custody","specimen":"f","custodians":["d"]`)
+    == :custody(Custody { specimen: "f", custodians: ["d"] })
+  expect event(`"join","specimen":"f","other":"g"`) == :join(Join { specimen: "f", other: "g" })
+  expect event(`"consent","custodian":"c","researcher":"r","specimen":"f","until":"2026-01-09"`)
+    == :consent(Consent { custodian: "c", researcher: "r", specimen: "f", until: day(9) })
+  expect event(`"withdrawal","custodian":"c","researcher":"r","specimen":"f"`)
+    == :withdrawal(Withdrawal { custodian: "c", researcher: "r", specimen: "f" })
+  expect event(
+    `"permit","id":"p","researcher":"r","specimen":"f","material":"m","mg":3,`
+      + `"expires":"2026-01-08","report_due":"2026-01-09"`
+  )
+    == :permit(Permit {
+      id: "p",
+      researcher: "r",
+      specimen: "f",
+      material: "m",
+      mg: 3,
+      expires: day(8),
+      report_due: day(9),
+    })
+
+  expect event(`"cut","permit":"p","sample":"s","mg":0.001`)
+    == :cut(Cut { permit: "p", sample: "s", mg: 0.001 })
+  expect event(`"consumed","sample":"s","mg":1`) == :consumed(Part { sample: "s", mg: 1 })
+  expect event(`"returned","sample":"s","mg":1`) == :returned(Part { sample: "s", mg: 1 })
+  expect event(
+    `"loan","leftover":"s","sample":"t","researcher":"r","mg":1,"report_due":"2026-01-09"`
+  ) == :loan(Loan { leftover: "s", sample: "t", researcher: "r", mg: 1, report_due: day(9) })
+  expect event(`"results","sample":"s"`) == :results(Results { sample: "s" })
+  expect event(`"write_off","specimen":"f","mg":1e2`)
+    == :write_off(WriteOff { specimen: "f", mg: 100 })
+}
+
+const demo: [u8] = embed "../demo/history.jsonl"
+
+// Why the demo's history is refused if these entries are added to it on one day.
+fn refusal(on: Str, entries: [Str]) -> Text {
+  history = demo.utf8_lossy() + entries.map(rest => dated(on, rest)).join("\n")
+  copy complaint(history).trim_prefix("line {17 + entries.size}: ")
+}
+
+fn permit(researcher: Str, specimen: Str, mg: Int, report_due: Str = "2027-03-01") -> Text {
+  `"permit","id":"P3","material":"bone","expires":"2027-02-01",`
+    + "\"researcher\":\"{researcher}\",\"specimen\":\"{specimen}\",\"mg\":{mg},"
+    + "\"report_due\":\"{report_due}\""
+}
+
+test "a refused permit says what stands in its way" {
+  on = "2027-01-02"
+  expect refusal(on, [permit("Amara", "femur-3", 600)]) == "none"
+  expect refusal(on, [permit("Amara", "femur-3", 601)]) == "the allowance has only 600 mg available"
+  expect refusal(on, [permit("Amara", "molar-7", 1)])
+    == "consent is missing from National Museum, Valley Elders"
+  expect refusal(on, [permit("Bruno", "jaw-1", 1)]) == "the researcher's results are overdue for S2"
+  expect refusal(on, [permit("Amara", "femur-3", 1, "2027-01-31")])
+    == "the report would be due before the permit expires"
+  expect refusal("2027-02-02", [permit("Amara", "femur-3", 1)]) == "2027-02-01 has already passed"
+}
+
+test "a refused cut says what stands in its way" {
+  on = "2027-01-02"
+  cut = `"cut","permit":"P2","sample":"S3","mg":300`
+  expect refusal("2027-03-31", [cut]) == "none"
+  expect refusal("2027-04-01", [cut]) == "the permit's last day was 2027-03-31"
+  expect refusal(on, [cut, cut]) == "the name S3 is already in use"
+  expect refusal(on, [cut.replace("P2", "P9")]) == "there is no permit P9"
+  expect refusal(on, [`"limit","specimen":"femur-3","limit_mg":299`, cut])
+    == "the lifetime limit leaves only 299 mg"
+  expect refusal(on, [`"custody","specimen":"femur-3","custodians":["College"]`, cut])
+    == "consent is missing from College"
+}
+
+test "any other refused entry says what is wrong with it" {
+  on = "2027-01-02"
+  scope = `"custodian":"College","researcher":"Amara","specimen":"femur-3"`
+  expect refusal(on, [`"consent","until":"2027-02-01",` + scope])
+    == "College isn't a custodian of that individual"
+  expect refusal(on, [`"withdrawal",` + scope]) == "there is no such consent to withdraw"
+  expect refusal(on, [`"join","specimen":"molar-7","other":"jaw-1"`])
+    == "those specimens are already one individual"
+  expect refusal(on, [`"results","sample":"S9"`]) == "there is no sample S9"
+  expect refusal(on, [`"returned","sample":"S2","mg":21`])
+    == "the researcher holds only 20 mg of that sample"
+  expect refusal(on, [`"write_off","specimen":"femur-3","mg":9223372036854775`])
+    == "the individual's total mass would be too large to count"
+  expect refusal(on, [
+    `"consent","custodian":"Valley Elders","researcher":"Amara","specimen":"jaw-1","until":"2027-02-01"`,
+    `"loan","leftover":"S1","sample":"S3","researcher":"Amara","mg":50,"report_due":"2027-02-01"`,
+  ]) == "that sample has only 49.5 mg left over"
 }

@@ -91,8 +91,6 @@ pub proof fn join_keeps_permits_listed(
       prove every a in first.reservations {
         every b in second.reservations { a.permit.id != b.permit.id }
       }
-
-      cases combines(fossil, first, second)
     } else {
       prove has_own_permits(before, home, fossil, permits)
     }
@@ -184,7 +182,6 @@ pub proof fn new_sample_is_listed(
   prove every home, fossil in after.individuals {
     has_own_samples(after, home, fossil, samples)
   } by {
-    prove after.account(home) == fossil
     was = before.collection.account(home) else never
     prove has_own_samples(before.collection, home, was, before.samples)
     if before.collection.are_one(home, specimen) {
@@ -194,9 +191,6 @@ pub proof fn new_sample_is_listed(
           and fossil.samples[at].specimen == it.specimen
           and it.id != id
       }
-
-      prove fossil.samples[was.samples.size].id == id
-        and fossil.samples[was.samples.size].specimen == specimen
     }
   }
 }

@@ -55,9 +55,6 @@ pub fn fold(history: Str, through: Date) -> Folded {
   for index, line in history.lines() {
     invariant Ledger.record.calls.size
       == history.lines()[..index].filter(it => not it.is_blank()).size
-    invariant Ledger.record never failed
-    invariant is_in_order(snapshot else ledger, through)
-    invariant (snapshot is none) == is_in_order(ledger, through)
     invariant every Ledger.record(was, entry) returned _ {
       if entry.on > through and is_in_order(was, through) {
         snapshot is some(kept) and identical(kept, was)

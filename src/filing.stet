@@ -194,3 +194,32 @@ pub proof fn new_sample_is_listed(
     }
   }
 }
+
+// A cut or a loan leaves each permit where it was.
+pub proof fn permits_stay_listed(before: Ledger, specimen: SpecimenId, after: Collection) {
+  require after.is_consistent()
+  require every a: SpecimenId {
+    every b: SpecimenId { after.are_one(a, b) == before.collection.are_one(a, b) }
+  }
+
+  require every other: SpecimenId {
+    before.collection.are_one(other, specimen)
+      or after.account(other) == before.collection.account(other)
+  }
+
+  require before.collection.account(specimen) is some(was)
+    and after.account(specimen) is some(now)
+    and now.reservations.size == was.reservations.size
+    and every at, it in was.reservations { now.reservations[at].permit == it.permit }
+
+  claim lists_permits(after, before.permits)
+
+  prove every home, fossil in after.individuals {
+    has_own_permits(after, home, fossil, before.permits)
+  } by {
+    was = before.collection.account(home) else never
+    prove has_own_permits(before.collection, home, was, before.permits)
+    prove fossil.reservations.size == was.reservations.size
+    prove every at, it in fossil.reservations { it.permit == was.reservations[at].permit }
+  }
+}

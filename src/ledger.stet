@@ -5,7 +5,7 @@ import ./admission
 import ./collection { Collection, is_joined }
 import ./consents { Consents, is_current }
 import ./effects
-import ./events { Consent, Cut, Entry, Event, Join, Loan, Part, Permit, Specimen }
+import ./events { Consent, Cut, Entry, Join, Loan, Part, Permit, Specimen }
 import ./filing
 import ./individual { promised }
 import ./refusal { Refusal }
@@ -21,14 +21,17 @@ pub type Ledger {
   pub readonly samples: Map<SampleId, Terms> = Map(),
 }
   claim @collection.is_consistent()
-
   claim filing.lists_reports(@researchers, @samples)
   claim filing.lists_permits(@collection, @permits)
   claim filing.lists_samples(@collection, @samples)
 
   // A ledger only changes as an entry would change it, so guarantees.stet covers any new method.
   claim every pub method {
-    identical(self, old self) or any event: Event { effects.applies(old self, event, self) }
+    identical(self, old self) or any entry: Entry {
+      admission.admits(old self, entry)
+        and effects.applies(old self, entry.event, self)
+        and @latest == entry.on
+    }
   }
 
 // Who was given a permit or a sample, of which specimen, and when the results are owed.
@@ -39,6 +42,13 @@ pub spec fn terms_of(permit: Permit) -> Terms {
 }
 
 pub fn Ledger.new() -> Ledger {
+  claim result.latest is none
+    and result.collection.individuals.is_empty()
+    and result.consents.last_days.is_empty()
+    and result.researchers.owed.is_empty()
+    and result.permits.is_empty()
+    and result.samples.is_empty()
+
   Ledger { collection: Collection(), consents: Consents(), researchers: Researchers() }
 }
 
@@ -49,7 +59,7 @@ pub spec fn has_consent(
   specimen: SpecimenId,
   on: Date,
 ) -> Bool {
-  ledger.collection.individual(specimen) returns fossil and every fragment in fossil.fragments {
+  ledger.collection.account(specimen) is some(fossil) and every fragment in fossil.fragments {
     every custodian in fragment.custodians {
       is_current(ledger.consents, (custodian, researcher, specimen), on)
     }
@@ -63,7 +73,7 @@ pub spec fn may_apply(ledger: Ledger, researcher: Researcher, on: Date) -> Bool 
 
 // The individual could bear this much more, even if every permit in force were used in full.
 pub spec fn has_allowance(ledger: Ledger, specimen: SpecimenId, mg: Portion, on: Date) -> Bool {
-  ledger.collection.individual(specimen) returns fossil
+  ledger.collection.account(specimen) is some(fossil)
     and fossil.sampled + promised(fossil.reservations, on) + mg <= fossil.limit
 }
 
@@ -85,7 +95,7 @@ pub fn Ledger.record(edit self, entry: Entry) {
   claim if succeeds and entry.event is :cut(cut) {
     (old @permits).get(cut.permit) is some(terms)
       and has_consent(old self, terms.researcher, terms.specimen, entry.on)
-      and @collection.individual(terms.specimen) returns fossil
+      and @collection.account(terms.specimen) is some(fossil)
       and fossil.sampled <= fossil.limit
   }
 
@@ -212,6 +222,7 @@ fn Ledger.cut(edit self, cut: Cut, on: Date) {
   terms = @permits.get(cut.permit) else fail Refusal.unknown_permit(cut.permit)
   @check_consent(terms, on)
   @collection.individual(terms.specimen).cut(cut, on)
+  proof filing.permits_stay_listed(old self, terms.specimen, @collection)
   prove filing.adds_sample(old @collection, @collection, cut.sample, terms.specimen)
   hand_out(edit @researchers, edit @samples, cut.sample, terms)
   proof filing.new_sample_is_listed(old self, cut.sample, terms.specimen, @collection, @samples)
@@ -256,6 +267,7 @@ fn Ledger.lend(edit self, loan: Loan, on: Date) {
   @check_standing(terms.researcher, on)
   @check_consent(terms, on)
   @collection.individual(specimen).lend(loan)
+  proof filing.permits_stay_listed(old self, specimen, @collection)
   prove filing.adds_sample(old @collection, @collection, loan.sample, specimen)
   hand_out(edit @researchers, edit @samples, loan.sample, terms)
   proof filing.new_sample_is_listed(old self, loan.sample, specimen, @collection, @samples)

@@ -1,8 +1,8 @@
 // Says that a ledger's permits and samples agree with its accounts, so that an entry which names
 // one is checked against the right terms and reaches the right record. None of this is compiled.
 import ./collection { Collection, is_joined }
-import ./events { Join }
-import ./individual { Individual, combines }
+import ./events { Join, Permit }
+import ./individual { Individual, Reservation, combines }
 import ./ledger { Ledger, Terms, terms_of }
 import ./researchers { Researchers }
 import ./values { PermitId, SampleId, SpecimenId }
@@ -159,15 +159,7 @@ pub proof fn new_sample_is_listed(
   samples: Map<SampleId, Terms>,
 ) {
   require after.is_consistent(), adds_sample(before.collection, after, id, specimen)
-  require every a: SpecimenId {
-    every b: SpecimenId { after.are_one(a, b) == before.collection.are_one(a, b) }
-  }
-
-  require every other: SpecimenId {
-    before.collection.are_one(other, specimen)
-      or after.account(other) == before.collection.account(other)
-  }
-
+  require keeps_others(before.collection, after, specimen)
   require not before.samples.has(id), samples.get(id)?.specimen == specimen
   require every other, terms in before.samples { samples.get(other) == terms }
 
@@ -198,15 +190,7 @@ pub proof fn new_sample_is_listed(
 // A cut or a loan leaves each permit where it was.
 pub proof fn permits_stay_listed(before: Ledger, specimen: SpecimenId, after: Collection) {
   require after.is_consistent()
-  require every a: SpecimenId {
-    every b: SpecimenId { after.are_one(a, b) == before.collection.are_one(a, b) }
-  }
-
-  require every other: SpecimenId {
-    before.collection.are_one(other, specimen)
-      or after.account(other) == before.collection.account(other)
-  }
-
+  require keeps_others(before.collection, after, specimen)
   require before.collection.account(specimen) is some(was)
     and after.account(specimen) is some(now)
     and now.reservations.size == was.reservations.size
@@ -222,4 +206,40 @@ pub proof fn permits_stay_listed(before: Ledger, specimen: SpecimenId, after: Co
     prove fossil.reservations.size == was.reservations.size
     prove every at, it in fossil.reservations { it.permit == was.reservations[at].permit }
   }
+}
+
+pub proof fn new_permit_is_listed(
+  before: Ledger,
+  permit: Permit,
+  after: Collection,
+  permits: Map<PermitId, Terms>,
+) {
+  require after.is_consistent(), keeps_others(before.collection, after, permit.specimen)
+  require before.collection.account(permit.specimen) is some(was)
+    and after.account(permit.specimen) is some(now)
+    and now.reservations == was.reservations + [Reservation { permit, unused: permit.mg }]
+  require not before.permits.has(permit.id), permits.get(permit.id) == terms_of(permit)
+  require every id, terms in before.permits { permits.get(id) == terms }
+
+  claim lists_permits(after, permits)
+
+  prove every home, fossil in after.individuals {
+    has_own_permits(after, home, fossil, permits)
+  } by {
+    was = before.collection.account(home) else never
+    prove has_own_permits(before.collection, home, was, before.permits)
+    prove has_own_permits(after, home, was, permits)
+    prove every it in was.reservations { it.permit.id != permit.id }
+    cases before.collection.are_one(home, permit.specimen)
+  }
+}
+
+// Every specimen is in the same individual as before, and only this one's accounts may differ.
+pub spec fn keeps_others(before: Collection, after: Collection, specimen: SpecimenId) -> Bool {
+  (every a: SpecimenId {
+    every b: SpecimenId { after.are_one(a, b) == before.are_one(a, b) }
+  })
+    and every id: SpecimenId {
+      before.are_one(id, specimen) or after.account(id) == before.account(id)
+    }
 }

@@ -133,6 +133,9 @@ pub fn Ledger.record(edit self, entry: Entry) {
   }
 
   @latest = on
+
+  // This names the entry that the claim on every pub method asks for.
+  prove admission.admits(old self, entry) and effects.applies(old self, entry.event, self)
 }
 
 // An earlier day is refused, since a permit that had expired by the latest entry would come back
@@ -207,6 +210,7 @@ fn Ledger.grant(edit self, permit: Permit, on: Date) {
   @check_consent(terms, on)
   @collection.individual(terms.specimen).reserve(permit, on)
   @permits[permit.id] = terms
+  proof filing.new_permit_is_listed(old self, permit, @collection, @permits)
 }
 
 // An overdue report only blocks new applications, but consent has to be current at every cut.

@@ -229,8 +229,6 @@ pub proof fn new_permit_is_listed(
     was = before.collection.account(home) else never
     prove has_own_permits(before.collection, home, was, before.permits)
     prove has_own_permits(after, home, was, permits)
-    prove every it in was.reservations { it.permit.id != permit.id }
-    cases before.collection.are_one(home, permit.specimen)
   }
 }
 

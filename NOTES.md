@@ -27,9 +27,10 @@ SPEC.md is silent on these. Where there was a choice, the program takes the one 
 - Consent has to be current at each cut, so a withdrawal, a new custodian or a join can halt a granted permit. It keeps its reservation meanwhile.
 - A permit may be used in several cuts. It can't be canceled or extended, and its report can't be due before it expires.
 - A join, a write-off or a lowered limit can leave an individual over its limit, which `status` points out. Its permits are then cut first come, first served, up to the limit.
+- A join or a write-off is refused if what's sampled and reserved would pass 9,223,372,036,854,775.807 mg, the most that can be counted.
 - A join can't be undone, and is refused for specimens that are already one individual.
 - Every sample owes a report, even one that comes back untouched. A permit that was never used owes none. Results may be delivered more than once.
 - An overdue report blocks new permits and loans, but not cuts under a permit that was already granted.
 - A loan takes no allowance, but needs consent for the specimen that the leftover came from.
 - Names, including those of materials, are compared exactly. They can't be empty, begin or end with a space, or hold a control character. An id can't be used twice for the same kind of thing.
-- A researcher or a specimen that hasn't been entered is an error, and so is an unknown field. The whole history is checked, even the entries after the day that's asked about.
+- A researcher or a specimen that hasn't been entered is an error, and so is a field that's unknown or given twice. The whole history is checked, even the entries after the day that's asked about.

@@ -60,17 +60,27 @@ pub fn whom_to_ask(text: Str, today: Date) -> List<Text> {
 An entry takes time in proportion to its own individual's history and its researcher's unreported samples. 350,000 entries on 50,000 fossils fold in under a second.
 
 ## What's proved
-- An individual's consumed, held and returned milligrams always add up to what was sampled, and what was sampled never goes down.
-- No permit is granted unless what's sampled, what's reserved and the new permit fit within the limit. No cut goes past the limit, or its permit's mass or last day.
-- A permit's uncut mass counts as reserved through its last day, and only a cut reduces it.
-- Joining two individuals' accounts keeps every fragment, permit and sample, and leaves no more available than either had.
-- No permit, cut or loan is accepted without a current consent on record from every custodian of every fragment. No permit or loan goes to a researcher with an overdue report on record.
-- An assessment says that a request can proceed exactly when consent, reports and allowance all allow it.
-- A refused entry changes nothing.
+These hold for a ledger of any size, and `stet prove` reports no assumptions.
+
+**Entries.** An entry is accepted exactly when src/admission.stet says so, and then it changes just what src/effects.stet says. A refused entry changes nothing, and one that's out of order is refused. src/guarantees.stet proves from those two files that no entry can do the harms ruled out below.
+
+- **Mass.** An individual's consumed, held and returned milligrams always add up to what was sampled. Each entry moves its mass within the sample that it names. A cut counts against every fragment of its permit's individual, and no entry makes a specimen less sampled than it was.
+- **The limit.** No permit is granted unless what's sampled, what's reserved and the new permit fit within the limit. No cut goes past the limit, or its permit's mass or last day. Only a join, a write-off or a new limit can put an individual over its limit. Only a new limit raises what's available on a given day.
+- **Reservations.** A permit's uncut mass counts against its whole individual through its last day, and only a cut under that permit reduces it. All of it can be cut until then, if there's consent and the individual isn't over its limit.
+- **Joins.** After a join both specimens, and all that was joined to either, lead to one account. It has every fragment, permit, sample and write-off of both, under the smaller limit. Other specimens are left alone.
+- **Consent.** No permit, cut or loan is accepted without a current consent from every custodian of every fragment. A consent stays on record until it's replaced or withdrawn. A withdrawal that matches a consent is always accepted if it's in order of date, and ends that consent.
+- **Reports.** Every cut and loan makes its researcher owe a report, which that sample's results clear and nothing else does. No permit or loan goes to a researcher with an overdue report.
+
+**Answers.** An assessment says that a request can proceed exactly when consent, reports and allowance all allow it. It names exactly the missing custodians, the overdue reports and the leftovers, and has the right masses and the right advice on whether leftovers would serve. The summaries have one true row for each individual and each researcher. All three answer unless a name is unknown or the day is before the latest entry.
+
+**Folding.** If `history.fold` succeeds, it has recorded the entry read from every line that isn't blank, in order, with none refused. Its ledger has no entry dated after the day asked for.
 
 ## What's only tested
-- That each entry reaches the right records: finding a specimen's individual after joins, changing its limit or custodians, filing a consent, permit or cut, noting that a report is owed or delivered, and moving mass to the right one of consumed, held and returned.
-- That valid entries are accepted, that entries out of order are refused, and the advice on leftovers.
-- Reading the history, and the command's output.
+- That nothing panics, as an overflow would. The proofs only cover calls that return. src/extremes.tests tries the largest masses.
+- Reading a line into an entry, which names are valid, and that `history.fold` accepts a valid history and hands back the ledger that its entries built.
+- Which reason a refusal gives, the order of rows, custodians and leftovers, and that a missing custodian is named only once.
+- The command: its options, its output and its exit codes.
 
-The first two are compared with a plain model on random histories, as well as by examples. test/large.sh runs the built program on 400,000 entries.
+The library is also compared with a separate, plain model on random histories, which checks the specs above against a second reading of the rules. test/large.sh runs the built program on 400,000 entries.
+
+At run time, masses and names are checked as they're read, and an entry is refused if it would make a total too large to count.

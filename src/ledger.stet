@@ -1,5 +1,8 @@
 // The library's front door. A Ledger takes a history one entry at a time, in order of date, and
 // answers questions about the day of its latest entry or any day after it.
+//
+// To change a rule, also change admission.stet, which says which entries are accepted, or
+// effects.stet, which says what they do. guarantees.stet then checks that it does no harm.
 import time { Date }
 import ./admission
 import ./collection { Collection, is_joined }

@@ -60,9 +60,9 @@ pub fn whom_to_ask(text: Str, today: Date) -> List<Text> {
 An entry takes time in proportion to its own individual's history and its researcher's unreported samples. 350,000 entries on 50,000 fossils fold in under a second.
 
 ## What's proved
-These hold for a ledger of any size, and `stet prove` reports no assumptions.
+These hold for a ledger of any size. The proofs assume the claims of Stet's own libraries, and nothing about this project's code.
 
-**Entries.** An entry is accepted exactly when src/admission.stet says so, and then it changes just what src/effects.stet says. A refused entry changes nothing, and one that's out of order is refused. src/guarantees.stet proves from those two files that no entry can do the harms ruled out below.
+**Entries.** An entry is accepted exactly when src/admission.stet says so, and then it changes just what src/effects.stet says. A refused entry changes nothing, and one that's out of order is refused. src/guarantees.stet checks those two files in turn, by proving from them that no entry does harm, such as undoing a cut.
 
 - **Mass.** An individual's consumed, held and returned milligrams always add up to what was sampled. Each entry moves its mass within the sample that it names. A cut counts against every fragment of its permit's individual, and no entry makes a specimen less sampled than it was.
 - **The limit.** No permit is granted unless what's sampled, what's reserved and the new permit fit within the limit. No cut goes past the limit, or its permit's mass or last day. Only a join, a write-off or a new limit can put an individual over its limit. Only a new limit raises what's available on a given day.

@@ -38,6 +38,22 @@ test "status points out a fossil that's over its limit" with scenarios {
   })
 }
 
+test "a skeleton of many fragments doesn't widen the other fossils' rows" with scenarios {
+  var lines = ""
+  for number in 0..125 {
+    start = `{"on":"2027-01-02","type":`
+    id = "\"ARA-VP-6/500-{number}\""
+    lines += start + `"specimen","limit_mg":900,"custodians":["Authority"],"id":` + id + "}\n"
+    lines += start + `"join","specimen":"femur-3","other":` + id + "}\n"
+  }
+
+  with_demo(() => {
+    append(lines)
+    expect run_command("status demo --on 2027-01-08").stdout
+      .contains("\njaw-1 + molar-7  400.000   170.500  20.000    49.500     0.000    160.000\n")
+  })
+}
+
 test "an answer for an earlier day says that entries were left out" with scenarios {
   with_demo(() => {
     result = run_command("status demo --on 2026-03-08")

@@ -1,0 +1,72 @@
+import random { Rng }
+import ./helpers { day }
+import ./values { Mg, Researcher, SpecimenId }
+
+// Most lists and names are short, and a few are very long.
+fn uneven_size(edit rng: Rng) -> Int {
+  1 + rng.below(if rng.below(6) == 0 { 300 } else { 12 })
+}
+
+fn random_name(edit rng: Rng) -> Text {
+  letters = ["x", "é", "骨"]
+  letters[rng.below(letters.size)].repeat(uneven_size(edit rng))
+}
+
+fn random_allowance(edit rng: Rng) -> Allowance {
+  count = if rng.below(2) == 0 { 1 } else { uneven_size(edit rng) }
+  Allowance {
+    specimens: List.filled_by(count, _ => SpecimenId(random_name(edit rng))),
+    limit_mg: Mg(rng.below(100_000)),
+    consumed_mg: Mg(rng.below(1000)),
+    held_mg: Mg(rng.below(1000)),
+    returned_mg: Mg(rng.below(1000)),
+    reserved_mg: Mg(rng.below(1000)),
+    available_mg: Mg(rng.below(1000)),
+    excess_mg: 0,
+  }
+}
+
+fn random_standing(edit rng: Rng) -> Standing {
+  count = if rng.below(2) == 0 { 0 } else { uneven_size(edit rng) }
+  Standing {
+    researcher: Researcher(random_name(edit rng)),
+    may_apply: count == 0,
+    overdue: List.filled(count, Report { sample: "s", due: day(1) }),
+  }
+}
+
+// All that a reader should find, with single spaces between the words.
+fn contents(allowances: [Allowance], standings: [Standing]) -> Text {
+  var text = "Fossil (mg) Limit Consumed Held Returned Reserved Available"
+  for it in allowances {
+    text += " " + it.specimens.map(id => Text(id)).join(" + ")
+    text += " {it.limit_mg} {it.consumed_mg} {it.held_mg} {it.returned_mg}"
+    text += " {it.reserved_mg} {it.available_mg}"
+  }
+
+  text += " Researcher May apply"
+  for it in standings {
+    late = it.overdue.map(report => "{report.sample} (due {report.due})").join(", ")
+    text += " {it.researcher} " + if it.may_apply { "yes" } else { "no, overdue: {late}" }
+  }
+
+  text
+}
+
+test "status says everything, in line and with little padding, however uneven its rows are" {
+  for seed in 0..200 {
+    var rng = random.new(u64(seed))
+    allowances = List.filled_by(rng.below(6), _ => random_allowance(edit rng))
+    standings = List.filled_by(rng.below(6), _ => random_standing(edit rng))
+    text = status(allowances, standings)
+    expect text.words().list().join(" ") == contents(allowances, standings)
+
+    // Each fossil's figures end under the last heading.
+    lines = text.lines()
+    expect lines.filter(line => line.ends_with(".000")).map(unicode.display_width)
+      == List.filled(allowances.size, unicode.display_width(lines[0]))
+
+    // No row pays for the length of another.
+    expect lines.all(line => not line.contains(" ".repeat(60)))
+  }
+}

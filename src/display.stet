@@ -5,6 +5,9 @@ import ./researchers { Report }
 import ./summary { Allowance, Standing }
 import ./values { listed, milligrams }
 
+// The most that a table's first column may take, which is half of a plain terminal.
+const max_label_columns = 40
+
 pub fn status(allowances: [Allowance], standings: [Standing]) -> Text {
   var fossils: List<List<Text>> = [
     ["Fossil (mg)", "Limit", "Consumed", "Held", "Returned", "Reserved", "Available"],
@@ -17,9 +20,9 @@ pub fn status(allowances: [Allowance], standings: [Standing]) -> Text {
     researchers.push([Text(standing.researcher), verdict])
   }
 
-  unicode.format_table(fossils, [:left, :right, :right, :right, :right, :right, :right])
+  labeled_table(fossils, [:left, :right, :right, :right, :right, :right, :right])
     + "\n"
-    + unicode.format_table(researchers, [])
+    + labeled_table(researchers, [])
 }
 
 pub fn assessment(answer: Assessment) -> Text {
@@ -43,6 +46,25 @@ pub fn assessment(answer: Assessment) -> Text {
   leftovers = answer.leftovers.map(it => "{milligrams(it.mg)} of {it.sample} (from {it.specimen})")
   text + "Leftovers {verdict}: {leftovers.join(", ")}\n"
 }
+
+// Each row begins with its label. One that's too wide goes on a line of its own, above the rest of
+// its row, since every other row would have to be padded to match it.
+fn labeled_table(rows: [List<Text>], alignments: [unicode.Align]) -> Text {
+  var narrowed = copy rows
+  for edit row in narrowed {
+    if is_too_wide(row[0]) { row[0] = "" }
+  }
+
+  var text = ""
+  for at, line in unicode.format_table(narrowed, alignments).lines() {
+    if is_too_wide(rows[at][0]) { text += "{rows[at][0]}\n" }
+    text += "{line}\n"
+  }
+
+  text
+}
+
+fn is_too_wide(label: Str) -> Bool { unicode.display_width(label) > max_label_columns }
 
 fn allowance_row(it: Allowance) -> List<Text> {
   var row: List<Text> = [it.specimens.map(id => Text(id)).join(" + ")]

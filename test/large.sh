@@ -20,7 +20,9 @@ awk -v count=50000 'BEGIN {
 }' > history.jsonl
 
 "$PROGRAM" status history.jsonl --on 2026-06-01 > status.txt
-totals=$(awk 'NR == 2 { print $(NF-5), $(NF-4), $(NF-3), $(NF-2), $(NF-1), $NF }' status.txt)
+
+# The fragments have line 2 to themselves, and their figures follow.
+totals=$(awk 'NR == 3 { $1 = $1; print }' status.txt)
 test "$totals" = "1000000.000 250000.000 100000.000 50000.000 100000.000 500000.000"
 
 "$PROGRAM" request history.jsonl --on 2026-06-02 \

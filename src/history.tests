@@ -156,3 +156,19 @@ test "any other refused entry says what is wrong with it" {
     `"loan","leftover":"S1","sample":"S3","researcher":"Amara","mg":50,"report_due":"2027-02-01"`,
   ]) == "that sample has only 49.5 mg left over"
 }
+
+fn specimen(id: Str) -> Text {
+  `"specimen","limit_mg":500,"custodians":["National Museum"],` + "\"id\":\"{id}\""
+}
+
+fn researcher(id: Str) -> Text { "\"researcher\",\"id\":\"{id}\"" }
+
+test "a difference that can't be seen gives no fresh allowance, and lifts no block" {
+  on = "2027-01-02"
+  expect refusal(on, [specimen("jaw-1\u{200b}")]) == `"id": can't hold an invisible character`
+  expect refusal(on, [researcher("Bruno\u{feff}")]) == `"id": can't hold an invisible character`
+  expect refusal(on, [specimen("KNM-ER 1470"), specimen("KNM-ER\u{a0}1470")])
+    == `"id": can only hold plain spaces`
+  expect refusal(on, [researcher("G\u{f3}mez"), researcher("Go\u{301}mez")])
+    == `"id": must have its accents composed, as in Unicode's NFC`
+}

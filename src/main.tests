@@ -87,6 +87,16 @@ test "a request that can't proceed exits with 1, and says why" with scenarios {
   })
 }
 
+test "a difference that can't be seen doesn't hide a material's leftovers" with scenarios {
+  with_demo(() => {
+    expect ask("--researcher Amara --specimen jaw-1 --material enamel\u{200b} --mg 40")
+      == CommandResult {
+        exit_code: 2,
+        stderr: "allowances: --material can't hold an invisible character (see --help)\n",
+      }
+  })
+}
+
 test "a wrong option or history exits with 2, and gives no answer" with scenarios {
   with_demo(() => {
     expect ask("--researcher Amara --specimen femur-3 --material bone --mg 0").exit_code == 2

@@ -8,3 +8,46 @@ test "a mass is printed without trailing zeros" {
   expect milligrams(0.25) == "0.25 mg"
   expect milligrams(0) == "0 mg"
 }
+
+// Whether the text is a name. Every kind of name has to agree.
+fn is_accepted(text: Str) -> Bool {
+  verdict = SpecimenId.of(text) is not none
+  expect [
+    PermitId.of(text) is not none,
+    SampleId.of(text) is not none,
+    Researcher.of(text) is not none,
+    Custodian.of(text) is not none,
+    Material.of(text) is not none,
+  ].all(other => other == verdict)
+
+  verdict
+}
+
+// What a reader sees.
+fn appearance(text: Str) -> Text {
+  var seen = ""
+  for c in text.chars {
+    if not unicode.is_default_ignorable(c) {
+      seen.push_char(if c.is_space() { ' ' } else { c })
+    }
+  }
+
+  unicode.nfd(seen)
+}
+
+test "whatever character is in a name, just one of the spellings that look like it is accepted" {
+  for code in 0..=0x10ffff {
+    c = Char.of(u32(code)) else continue
+    if c.is_unsafe_to_print() { continue }
+    if not (unicode.is_printable(c) or c.is_space() or unicode.is_default_ignorable(c)) { continue }
+
+    typed = "a{c}b"
+    seen = appearance(typed)
+    spellings = Set.of([typed, seen, unicode.nfc(typed), unicode.nfd(typed), unicode.nfc(seen)])
+    expect (code, spellings.count(it => is_accepted(it))) == (code, 1)
+  }
+}
+
+test "names in scripts that need a joiner are accepted" {
+  expect is_accepted(each("علی\u{200c}رضا", "ශ්\u{200d}රී ලංකා"))
+}

@@ -33,5 +33,6 @@ SPEC.md is silent on these. Where there was a choice, the program takes the one 
 - An overdue report blocks new permits and loans, but not cuts under a permit that was already granted.
 - A loan takes no allowance, but needs consent for the specimen that the leftover came from.
 - Names, including those of materials, are compared exactly. They can't be empty, begin or end with a space, or hold a control character. An id can't be used twice for the same kind of thing.
+- A name can't hold an invisible character or any space but the plain one, and its accents have to be composed (Unicode's NFC). A joiner or non-joiner is allowed inside a word in the Arabic and Indic scripts, which need them.
 - A researcher or a specimen that hasn't been entered is an error, and so is a field that's unknown or given twice. The whole history is checked, even the entries after the day that's asked about.
 - In `status`, a name or a list of fragments that's wider than 40 columns has a line of its own, and the rest of its row is on the next.

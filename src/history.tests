@@ -164,11 +164,10 @@ fn specimen(id: Str) -> Text {
 fn researcher(id: Str) -> Text { "\"researcher\",\"id\":\"{id}\"" }
 
 test "a difference that can't be seen gives no fresh allowance, and lifts no block" {
+  reason = `"id": has an invisible character, an odd space or a separate accent`
   on = "2027-01-02"
-  expect refusal(on, [specimen("jaw-1\u{200b}")]) == `"id": can't hold an invisible character`
-  expect refusal(on, [researcher("Bruno\u{feff}")]) == `"id": can't hold an invisible character`
-  expect refusal(on, [specimen("KNM-ER 1470"), specimen("KNM-ER\u{a0}1470")])
-    == `"id": can only hold plain spaces`
-  expect refusal(on, [researcher("G\u{f3}mez"), researcher("Go\u{301}mez")])
-    == `"id": must have its accents composed, as in Unicode's NFC`
+  expect refusal(on, [specimen("jaw-1\u{200b}")]) == reason
+  expect refusal(on, [researcher("Bruno\u{feff}")]) == reason
+  expect refusal(on, [specimen("KNM-ER 1470"), specimen("KNM-ER\u{a0}1470")]) == reason
+  expect refusal(on, [researcher("G\u{f3}mez"), researcher("Go\u{301}mez")]) == reason
 }

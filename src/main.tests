@@ -92,7 +92,8 @@ test "a difference that can't be seen doesn't hide a material's leftovers" with 
     expect ask("--researcher Amara --specimen jaw-1 --material enamel\u{200b} --mg 40")
       == CommandResult {
         exit_code: 2,
-        stderr: "allowances: --material can't hold an invisible character (see --help)\n",
+        stderr: "allowances: --material: has an invisible character, an odd space or a separate "
+          + "accent (see --help)\n",
       }
   })
 }

@@ -6,14 +6,30 @@ pub type Mg = Decimal(3)
 pub type Mass = Mg where it >= 0, "can't be negative"
 pub type Portion = Mg where it > 0, "must be more than 0"
 
-pub type SpecimenId = distinct Text where is_name(Str(it)), "isn't a valid name"
-pub type PermitId = distinct Text where is_name(Str(it)), "isn't a valid name"
-pub type SampleId = distinct Text where is_name(Str(it)), "isn't a valid name"
-pub type Researcher = distinct Text where is_name(Str(it)), "isn't a valid name"
-pub type Custodian = distinct Text where is_name(Str(it)), "isn't a valid name"
+pub type SpecimenId = distinct Text
+  where is_name(Str(it)), "isn't a valid name",
+    is_plainly_spelled(Str(it)), "has an invisible character, an odd space or a separate accent"
+
+pub type PermitId = distinct Text
+  where is_name(Str(it)), "isn't a valid name",
+    is_plainly_spelled(Str(it)), "has an invisible character, an odd space or a separate accent"
+
+pub type SampleId = distinct Text
+  where is_name(Str(it)), "isn't a valid name",
+    is_plainly_spelled(Str(it)), "has an invisible character, an odd space or a separate accent"
+
+pub type Researcher = distinct Text
+  where is_name(Str(it)), "isn't a valid name",
+    is_plainly_spelled(Str(it)), "has an invisible character, an odd space or a separate accent"
+
+pub type Custodian = distinct Text
+  where is_name(Str(it)), "isn't a valid name",
+    is_plainly_spelled(Str(it)), "has an invisible character, an odd space or a separate accent"
 
 // A kind of tissue, such as enamel or bone.
-pub type Material = distinct Text where is_name(Str(it)), "isn't a valid name"
+pub type Material = distinct Text
+  where is_name(Str(it)), "isn't a valid name",
+    is_plainly_spelled(Str(it)), "has an invisible character, an odd space or a separate accent"
 
 pub type Custodians = List<Custodian> where it.size > 0, "must name a custodian"
 
@@ -27,4 +43,25 @@ fn is_name(text: Str) -> Bool {
   not text.is_empty()
     and unicode.trim(text) == text
     and not text.chars.any(c => c.is_unsafe_to_print())
+}
+
+// Nor may any other difference that a reader can't see. The second name would have a fresh
+// allowance, no overdue reports or no leftovers.
+fn is_plainly_spelled(text: Str) -> Bool {
+  if text.is_ascii() { return true }
+
+  chars = text.char_list()
+  for at, c in chars {
+    if c.is_space() and c != ' ' { return false }
+    if unicode.is_default_ignorable(c) and not shapes_letters(chars, at) { return false }
+  }
+
+  unicode.nfc(text) == text
+}
+
+// The scripts from Arabic to Sinhala are spelled with a joiner or a non-joiner inside some words.
+fn shapes_letters(chars: [Char], at: Int) -> Bool {
+  chars[at] is '\u{200c}' | '\u{200d}'
+    and chars.get(at - 1) is some('\u{600}'..='\u{dff}')
+    and chars.get(at + 1) is some('\u{600}'..='\u{dff}')
 }

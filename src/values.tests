@@ -50,4 +50,5 @@ test "whatever character is in a name, just one of the spellings that look like 
 
 test "names in scripts that need a joiner are accepted" {
   expect is_accepted(each("علی\u{200c}رضا", "ශ්\u{200d}රී ලංකා"))
+  expect not is_accepted(each("علی\u{200c}", "\u{200c}علی", "علی\u{200c}\u{200c}رضا"))
 }

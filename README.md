@@ -73,11 +73,11 @@ These hold for a ledger of any size. The proofs assume the claims of Stet's own 
 
 **Answers.** An assessment says that a request can proceed exactly when consent, reports and allowance all allow it. It names exactly the missing custodians, the overdue reports and the leftovers, and has the right masses and the right advice on whether leftovers would serve. The summaries have one true row for each individual and each researcher. All three answer unless a name is unknown or the day is before the latest entry.
 
-**Folding.** If `history.fold` succeeds, it has recorded the entry read from every line that isn't blank, in order, with none refused. Its ledger has no entry dated after the day asked for.
+**Folding.** If `history.fold` succeeds, it has recorded the entry read from every line that isn't blank, in order, with none refused. It hands back exactly the ledger that the entries up to the day asked for built, starting from a new one.
 
 ## What's only tested
 - That nothing panics, as an overflow would. The proofs only cover calls that return. src/extremes.tests tries the largest masses.
-- Reading a line into an entry, which names are valid, and that `history.fold` accepts a valid history and hands back the ledger that its entries built.
+- Reading a line into an entry, which names are valid, that `history.fold` accepts a valid history, and its count of the later entries.
 - Which reason a refusal gives, the order of rows, custodians and leftovers, and that a missing custodian is named only once.
 - The command: its options, its output and its exit codes.
 

@@ -3,7 +3,7 @@ import format
 import json { Json }
 import time { Date }
 import ./events { Entry, Event }
-import ./ledger { Ledger, is_in_order }
+import ./ledger { Ledger, is_in_order, is_new }
 import ./refusal { Refusal }
 
 pub data Folded { ledger: Ledger, later_entries: Size }
@@ -44,22 +44,41 @@ pub fn fold(history: Str, through: Date) -> Folded {
   // No later entry gets into the answer.
   claim if succeeds { is_in_order(result.ledger, through) }
 
-  // If there are later entries, the answer is the ledger that the first of them was recorded in.
-  claim if succeeds {
-    every Ledger.record(was, entry) returned _ {
-      if entry.on > through and is_in_order(was, through) { identical(result.ledger, was) }
+  // The first entry goes into a new ledger, and each other into the one that the last entry left.
+  // After `returned`, a call's ledger is as that call left it.
+  claim before Ledger.record(ledger, _) {
+    if Ledger.record called {
+      last Ledger.record(left, _) returned _ and identical(ledger, left)
+    } else {
+      is_new(ledger)
     }
   }
+
+  // The answer is what the last entry up to that day left, or a new ledger if there's none.
+  claim if succeeds {
+    after Ledger.record(left, entry) returned _ {
+      if entry.on <= through and are_all_later(through) { identical(result.ledger, left) }
+    }
+  }
+
+  claim if succeeds and are_all_later(through) { is_new(result.ledger) }
 
   var ledger = Ledger(), snapshot: Ledger? = none, later_entries: Size = 0
   for index, line in history.lines() {
     invariant Ledger.record.calls.size
       == history.lines()[..index].filter(it => not it.is_blank()).size
-    invariant every Ledger.record(was, entry) returned _ {
-      if entry.on > through and is_in_order(was, through) {
-        snapshot is some(kept) and identical(kept, was)
-      }
+    invariant if Ledger.record called {
+      last Ledger.record(left, _) returned _ and identical(ledger, left)
+    } else {
+      is_new(ledger)
     }
+
+    invariant after Ledger.record(left, entry) returned _ {
+      if entry.on <= through and are_all_later(through) { identical(snapshot else ledger, left) }
+    }
+
+    invariant if are_all_later(through) { is_new(snapshot else ledger) }
+    invariant (snapshot is none) == is_in_order(ledger, through)
 
     if line.is_blank() { continue }
     number = index + 1
@@ -73,6 +92,11 @@ pub fn fold(history: Str, through: Date) -> Folded {
   }
 
   Folded { ledger: snapshot else ledger, later_entries }
+}
+
+// Each of the entries that have been recorded is dated after that day.
+spec fn are_all_later(day: Date) -> Bool {
+  every Ledger.record(_, entry) returned _ { entry.on > day }
 }
 
 // An unknown field is refused, since it may be a condition that its author expects to be kept.

@@ -44,13 +44,18 @@ pub spec fn terms_of(permit: Permit) -> Terms {
   Terms { researcher: permit.researcher, specimen: permit.specimen, report_due: permit.report_due }
 }
 
+// Nothing has been recorded in it.
+pub spec fn is_new(ledger: Ledger) -> Bool {
+  ledger.latest is none
+    and ledger.collection.individuals.is_empty()
+    and ledger.consents.last_days.is_empty()
+    and ledger.researchers.owed.is_empty()
+    and ledger.permits.is_empty()
+    and ledger.samples.is_empty()
+}
+
 pub fn Ledger.new() -> Ledger {
-  claim result.latest is none
-    and result.collection.individuals.is_empty()
-    and result.consents.last_days.is_empty()
-    and result.researchers.owed.is_empty()
-    and result.permits.is_empty()
-    and result.samples.is_empty()
+  claim is_new(result)
 
   Ledger { collection: Collection(), consents: Consents(), researchers: Researchers() }
 }

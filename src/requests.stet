@@ -80,6 +80,11 @@ pub fn assess(ledger: Ledger, request: Request, on: Date) -> Assessment {
       and lists_leftovers(result.leftovers, fossil, request.material)
   }
 
+  // Together the leftovers weigh just what came back, so none is offered twice.
+  claim if succeeds and ledger.collection.account(request.specimen) is some(fossil) {
+    result.leftovers.sum(leftover => leftover.mg) == returned_of(fossil, request.material)
+  }
+
   ledger.check_date(on)
   fossil = ledger.collection.individual(request.specimen)
   overdue = ledger.researchers.overdue(request.researcher, on)

@@ -43,7 +43,7 @@ Each line is a JSON object with a date `on`, a `type`, and that type's fields, a
 | `write_off` | `specimen`, `mg` | Material destroyed outside any permit, such as before the records began. It counts as consumed |
 
 ## The library
-`history.fold` reads that format into a `Ledger`, or you can start from `Ledger()` and `record` each of src/events.stet's entries yourself. Then ask `requests.assess`, `summary.allowances` or `summary.standings`. They fail with a `Refusal`, and none of them reads a file or the clock. In a module in src/:
+`history.fold` reads that format into a `Ledger`, or you can start from `Ledger()` and `record` each of src/events.stet's entries yourself. Then ask `requests.assess`, `summary.allowances` or `summary.standings`. They fail with a `Refusal`, and none of them reads a file or the clock. It isn't a package that another project can add, so call it from a module in src/:
 
 ```stet
 import time { Date }
@@ -60,12 +60,12 @@ pub fn whom_to_ask(text: Str, today: Date) -> List<Text> {
 An entry takes time in proportion to its own individual's history and its researcher's unreported samples. 350,000 entries on 50,000 fossils fold in under a second.
 
 ## What's proved
-These hold for a ledger of any size. The proofs assume the claims of Stet's own libraries, and nothing about this project's code.
+These hold for a ledger of any size. The proofs assume the claims of Stet's own libraries, and nothing about this project's code. They take names that are spelled differently to be different things, so they can't tell if one fossil or researcher was entered under two.
 
 **Entries.** An entry is accepted exactly when src/admission.stet says so, and then it changes just what src/effects.stet says. A refused entry changes nothing, and one that's out of order is refused. src/guarantees.stet checks those two files in turn, by proving from them that no entry does harm, such as undoing a cut.
 
-- **Mass.** An individual's consumed, held and returned milligrams always add up to what was sampled. Each entry moves its mass within the sample that it names. A cut counts against every fragment of its permit's individual, and no entry makes a specimen less sampled than it was.
-- **The limit.** No permit is granted unless what's sampled, what's reserved and the new permit fit within the limit. No cut goes past the limit, or its permit's mass or last day. Only a join, a write-off or a new limit can put an individual over its limit. Only a new limit raises what's available on a given day.
+- **Mass.** An individual's consumed, held and returned milligrams always add up to what was sampled. An entry moves just its own mass, in the samples that it names. A cut counts against every fragment of its permit's individual, and no entry makes a specimen less sampled than it was.
+- **The limit.** No permit is granted unless what's sampled, what's reserved and the new permit fit within the limit. No cut goes past the limit, or its permit's mass or last day. Only a join, a write-off or a new limit can put an individual over its limit, which means that what's sampled and reserved no longer fits. What's available only rises when a permit expires or a new limit is set.
 - **Reservations.** A permit's uncut mass counts against its whole individual through its last day, and only a cut under that permit reduces it. All of it can be cut until then, if there's consent and the individual isn't over its limit.
 - **Joins.** After a join both specimens, and all that was joined to either, lead to one account. It has every fragment, permit, sample and write-off of both, under the smaller limit. Other specimens are left alone.
 - **Consent.** No permit, cut or loan is accepted without a current consent from every custodian of every fragment. A consent stays on record until it's replaced or withdrawn. A withdrawal that matches a consent is always accepted if it's in order of date, and ends that consent.

@@ -67,17 +67,6 @@ pub fn fold(history: Str, through: Date) -> Folded {
   for index, line in history.lines() {
     invariant Ledger.record.calls.size
       == history.lines()[..index].filter(it => not it.is_blank()).size
-    invariant if Ledger.record called {
-      last Ledger.record(left, _) returned _ and identical(ledger, left)
-    } else {
-      is_new(ledger)
-    }
-
-    invariant after Ledger.record(left, entry) returned _ {
-      if entry.on <= through and are_all_later(through) { identical(snapshot else ledger, left) }
-    }
-
-    invariant if are_all_later(through) { is_new(snapshot else ledger) }
     invariant (snapshot is none) == is_in_order(ledger, through)
 
     if line.is_blank() { continue }

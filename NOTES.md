@@ -3,20 +3,8 @@
 ## Open questions
 SPEC.md is silent on these, and each says what the program does today.
 
-1. **What is the limit of a joined individual?** The smaller of the two limits, over both histories together. A curator can then set another, which covers the whole individual: a fragment keeps no limit of its own.
-2. **Does returned material give allowance back?** No. It can't be put back into the fossil.
-3. **Who are the required custodians?** Those of every fragment of the individual, whichever fragment is to be sampled.
-4. **What does a consent cover?** One researcher and one specimen, through a last day. It doesn't spread to fragments that are joined later.
-5. **When would leftovers serve?** When the returned material of the same individual and the same kind, pooled, weighs at least what was asked for. That is advice, and doesn't block a fresh cut.
-6. **What if the history breaks a rule?** The entry is refused, and the command gives no answer until it's mended. Material that really was taken without a permit is recorded as a write-off, which may pass the limit.
 7. **Are names that only look similar the same?** No. `jaw-1` can be entered again in capitals or with another kind of hyphen, and gets its own allowance. A request for `Enamel` is told that there are no leftovers when there are some of `enamel`, so a fresh cut may follow. Case could be ignored, and materials could be entered like researchers, so that an unknown one is an error.
 8. **Should leftovers be said to serve when they can't be lent yet?** They are. After a join, a leftover from another fragment needs consent for that fragment, and the answer doesn't say if that's missing. The loan is then refused.
-9. **Does a withdrawal cover the whole individual?** No, just the specimen that it names. The same custodian's consent for a joined fragment stays in force.
-10. **Does a consent survive a change of custody?** Yes. If its custodian comes back while it's still current, it counts again without being asked for.
-11. **Can a permit be canceled?** No. It reserves its mass until it expires, even if consent has been withdrawn or its last day is centuries away.
-12. **May a researcher with an overdue report still cut?** Yes, under a permit that was already granted. Only new permits and loans are blocked.
-13. **Should a request heed entries dated after it?** It doesn't. It can proceed, with a warning on standard error, even if a later permit takes the same allowance. Granting it would then make that later line be refused.
-14. **Will other projects use the library?** Only modules in this project's src/ can. `stet add` needs it laid out as a package, which would move the command and fix a public interface.
 
 ## Rules that must always hold
 1. Every sampled milligram is consumed, held or returned.
@@ -28,6 +16,18 @@ SPEC.md is silent on these, and each says what the program does today.
 7. A refused entry changes nothing.
 
 ## Other rules
+- A joined individual has the smaller of the two limits, over both histories together. A curator can then set another, which covers the whole individual: a fragment keeps no limit of its own.
+- Returned material gives no allowance back, since it can't be put back into the fossil.
+- The required custodians are those of every fragment of the individual, whichever fragment is to be sampled.
+- A consent covers one researcher and one specimen, through a last day. It doesn't spread to fragments that are joined later.
+- A withdrawal covers just the specimen that it names. The same custodian's consent for a joined fragment stays in force.
+- A consent survives a change of custody. If its custodian comes back while it's still current, it counts again without being asked for.
+- Leftovers would serve when the returned material of the same individual and the same kind, pooled, weighs at least what was asked for. That is advice, and doesn't block a fresh cut.
+- An entry that breaks a rule is refused, and the command gives no answer until it's mended. Material that really was taken without a permit is recorded as a write-off, which may pass the limit.
+- A permit can't be canceled. It reserves its mass until it expires, even if consent has been withdrawn or its last day is centuries away.
+- A researcher with an overdue report may still cut under a permit that was already granted. Only new permits and loans are blocked.
+- A request doesn't heed entries dated after it. It can proceed, with a warning on standard error, even if a later permit takes the same allowance. Granting it would then make that later line be refused.
+- Only modules in this project's src/ can use the library. It isn't laid out as a package for `stet add`.
 - A consent, a permit and a report's deadline all include their last day. One that has already passed when it is entered is refused. Entries of one day take effect in the order of their lines.
 - A later consent replaces an earlier one of the same custodian, researcher and specimen, even if it ends sooner.
 - A consent is refused unless it comes from one of the individual's custodians. A withdrawal is refused unless it matches a consent.

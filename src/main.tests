@@ -113,3 +113,27 @@ test "a wrong option or history exits with 2, and gives no answer" with scenario
     }
   })
 }
+
+// The line for an entry of the day that's asked about, given all that follows "type".
+fn entry(rest: Str) -> Text { `{"on":"2027-01-08","type":` + rest + "}\n" }
+
+fn consent(custodian: Str, researcher: Str, specimen: Str) -> Text {
+  entry(
+    `"consent","until":"2027-12-31",`
+      + "\"custodian\":\"{custodian}\",\"researcher\":\"{researcher}\",\"specimen\":\"{specimen}\""
+  )
+}
+
+test "a capital doesn't hide a material's leftovers" with scenarios {
+  expected = """
+    The request can proceed.
+    Available: 160 mg
+    Leftovers would serve: 49.5 mg of S1 (from jaw-1)
+
+    """
+  with_demo(() => {
+    append(consent("Valley Elders", "Amara", "jaw-1"))
+    expect ask("--researcher Amara --specimen jaw-1 --material Enamel --mg 40")
+      == CommandResult { stdout: expected }
+  })
+}

@@ -1,6 +1,7 @@
 // A slow, plain reading of the rules, to compare the library with. It keeps no accounts, and works
 // out each answer from the list of entries. It must not call any of the library's code.
 import time { Date }
+import unicode
 import ./events { Entry, Permit }
 import ./requests { Assessment, Leftover, Request }
 import ./researchers { Report }
@@ -17,6 +18,17 @@ data Issue {
   mg: Mg,
   due: Date,
 }
+
+fn with_hyphens(name: Str) -> Text {
+  var text = copy name
+  for dash in "\u{2010}\u{2011}\u{2012}\u{2013}\u{2014}\u{2015}\u{2212}".chars {
+    text = text.replace("{dash}", "-")
+  }
+
+  text
+}
+
+fn are_alike(a: Str, b: Str) -> Bool { unicode.equals_no_case(with_hyphens(a), with_hyphens(b)) }
 
 fn Model.total(self, mass: fn(Entry) -> Mg?) -> Mg { @log.sum(entry => mass(entry) else 0) }
 
@@ -181,7 +193,8 @@ pub fn Model.assess(self, request: Request, on: Date) -> Assessment {
   overdue = @overdue(request.researcher, on)
   fits = request.mg <= allowance.available_mg
   leftovers = @issues()
-    .filter(it => allowance.specimens.has(it.specimen) and it.material == request.material)
+    .filter(it => allowance.specimens.has(it.specimen))
+    .filter(it => are_alike(Str(it.material), Str(request.material)))
     .map(it => Leftover { sample: it.id, specimen: it.specimen, mg: @left_over(it.id) })
     .filter(it => it.mg != 0)
   Assessment {

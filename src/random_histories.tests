@@ -16,6 +16,12 @@ fn near(edit rng: Rng, on: Date, most_days: Int) -> Date {
   on.plus_days(rng.below(most_days + 2) - 1) else panic("the histories are short")
 }
 
+// One of two materials, each of which is written in several ways.
+fn random_material(edit rng: Rng) -> Material {
+  spellings = ["é-", "É-", "é\u{2013}", "É\u{2212}"]
+  Material("{spellings[rng.below(spellings.size)]}{rng.below(2)}")
+}
+
 // There are few names and masses, so that entries often collide or land exactly on a limit. Those
 // for permits and samples move on as they get used.
 fn random_event(edit rng: Rng, ledger: Ledger, on: Date) -> Event {
@@ -23,7 +29,7 @@ fn random_event(edit rng: Rng, ledger: Ledger, on: Date) -> Event {
   researcher = Researcher("r{rng.below(2)}")
   custodian = Custodian("c{rng.below(2)}")
   custodians = [custodian, Custodian("c{rng.below(2)}")]
-  material = Material("m{rng.below(2)}")
+  material = random_material(edit rng)
   permit = PermitId("p{ledger.permits.size - rng.below(4)}")
   sample = SampleId("s{ledger.samples.size - rng.below(4)}")
   new_sample = SampleId("s{ledger.samples.size - rng.below(8) / 7}")
@@ -69,7 +75,7 @@ fn compare_answers(edit rng: Rng, ledger: Ledger, model: Model, on: Date) {
   request = Request {
     researcher: rng.choice(names) else return,
     specimen: rng.choice(specimens) else return,
-    material: Material("m{rng.below(2)}"),
+    material: random_material(edit rng),
     mg: Mg.units(500 * (1 + rng.below(6))),
   }
 

@@ -1,10 +1,12 @@
 // Says whether a new request can proceed, and if not, all that stands in its way.
 import time { Date }
 import ./consents { is_current }
-import ./individual { Individual, spare }
+import ./individual { Individual, Sample, spare }
 import ./ledger { Ledger, has_allowance, has_consent, is_in_order, may_apply }
 import ./researchers { Report, overdue_reports }
-import ./values { Custodian, Mass, Material, Mg, Portion, Researcher, SampleId, SpecimenId }
+import ./values {
+  Custodian, Mass, Material, Mg, Portion, Researcher, SampleId, SpecimenId, are_alike,
+}
 
 pub data Request { researcher: Researcher, specimen: SpecimenId, material: Material, mg: Portion }
 
@@ -23,21 +25,26 @@ pub data Assessment {
   leftovers_would_serve: Bool,
 }
 
+// Materials that are alike are one material.
+spec fn is_of(sample: Sample, material: Material) -> Bool {
+  are_alike(Str(sample.material), Str(material))
+}
+
 // How much of a material has come back from all of an individual's samples, and not been lent.
 pub spec fn returned_of(fossil: Individual, material: Material) -> Mg {
-  fossil.samples.sum(it => if it.material == material { it.returned } else { 0 })
+  fossil.samples.sum(it => if is_of(it, material) { it.returned } else { 0 })
 }
 
 // These are the samples of that material that have something left, and no others.
 pub spec fn lists_leftovers(leftovers: [Leftover], fossil: Individual, material: Material) -> Bool {
   (every it in fossil.samples {
-    if it.material == material and it.returned > 0 {
+    if is_of(it, material) and it.returned > 0 {
       leftovers.has(Leftover { sample: it.id, specimen: it.specimen, mg: it.returned })
     }
   })
     and every leftover in leftovers {
       leftover.mg > 0 and any it in fossil.samples {
-        it.material == material
+        is_of(it, material)
           and leftover == Leftover { sample: it.id, specimen: it.specimen, mg: it.returned }
       }
     }
@@ -105,6 +112,20 @@ pub fn assess(ledger: Ledger, request: Request, on: Date) -> Assessment {
     shortfall_mg: max(request.mg - available_mg, 0),
     leftovers_would_serve: leftovers.sum(leftover => leftover.mg) >= request.mg,
     leftovers,
+  }
+}
+
+// Writing a request's material in a way that's alike never changes the answer.
+pub proof fn alike_materials_get_one_answer(
+  ledger: Ledger,
+  request: Request,
+  material: Material,
+  on: Date,
+) {
+  require are_alike(Str(material), Str(request.material))
+
+  claim if assess(ledger, request, on) returns answer {
+    assess(ledger, Request { ..request, material }, on) == answer
   }
 }
 

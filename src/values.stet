@@ -37,8 +37,21 @@ pub fn milligrams(mass: Mg) -> Text { "{mass.text().without_trailing_zeros()} mg
 
 pub fn listed<T: Shown>(names: [T]) -> Text { names.map(name => "{name}").join(", ") }
 
-// Names are compared exactly, so a stray space mustn't be able to make a second one. They are also
-// printed, so they can't hold a line break or a terminal's control code.
+// What's left of a name once capitals are ignored and every dash is read as a hyphen. It's only for
+// comparing, and needn't be a valid name itself.
+pub type Likeness = List<Char>
+
+pub fn likeness(name: Str) -> Likeness {
+  name.chars.map(c => match c {
+    '\u{2010}'..='\u{2015}' | '\u{2212}' => '-'
+    else => unicode.fold_char(c)
+  })
+}
+
+pub spec fn are_alike(a: Str, b: Str) -> Bool { likeness(a) == likeness(b) }
+
+// Spaces count when names are compared, so a stray one mustn't be able to make a second name. Names
+// are also printed, so they can't hold a line break or a terminal's control code.
 fn is_name(text: Str) -> Bool {
   not text.is_empty()
     and unicode.trim(text) == text

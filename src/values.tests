@@ -52,3 +52,33 @@ test "names in scripts that need a joiner are accepted" {
   expect is_accepted(each("علی\u{200c}رضا", "ශ්\u{200d}රී ලංකා"))
   expect not is_accepted(each("علی\u{200c}", "\u{200c}علی", "علی\u{200c}\u{200c}رضا"))
 }
+
+test "names that differ only in capitals and dashes are alike" {
+  expect likeness(each("JAW-1", "jaw\u{2013}1", "Jaw\u{2212}1")) == likeness("jaw-1")
+  expect likeness("ΟΔΟΣ") == likeness(each("οδος", "οδοσ"))
+  expect likeness("STRA\u{1e9e}E") == likeness("straße")
+}
+
+test "any other difference makes a different name" {
+  expect likeness(each("jaw1", "jaw 1", "jaw_1", "jaw--1", "jaw-01", "jaw-", "jáw-1", "ｊaw-1"))
+    != likeness("jaw-1")
+  expect likeness("strasse") != likeness("straße")
+  expect likeness(each("\u{130}", "\u{131}")) != likeness("i")
+}
+
+test "every character is alike to its other cases, or to the other dashes, and to nothing else" {
+  var expected = Set<(Int, Int)>()
+  for pair in unicode.case_pairs().chunks(2) { expected.add((pair[0], pair[1])) }
+  dashes = [0x2d, 0x2010, 0x2011, 0x2012, 0x2013, 0x2014, 0x2015, 0x2212]
+  for a in dashes { expected.extend(dashes.filter(b => b != a).map(b => (a, b))) }
+
+  var groups = Map<Likeness, List<Int>>(), found = Set<(Int, Int)>()
+  for code in 0..=0x10ffff {
+    c = Char.of(u32(code)) else continue
+    edit group = groups.get_or_insert(likeness("{c}"), [])
+    for other in group { found.extend([(code, other), (other, code)]) }
+    group.push(code)
+  }
+
+  expect found.difference(expected).is_empty() and expected.difference(found).is_empty()
+}

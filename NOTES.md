@@ -3,7 +3,7 @@
 ## Open questions
 SPEC.md is silent on these, and each says what the program does today.
 
-7. **Are names that only look similar the same?** No. `jaw-1` can be entered again in capitals or with another kind of hyphen, and gets its own allowance. A request for `Enamel` is told that there are no leftovers when there are some of `enamel`, so a fresh cut may follow. Case could be ignored, and materials could be entered like researchers, so that an unknown one is an error.
+7. **Are names that only look similar the same?** No. `jaw-1` can be entered again in capitals or with another kind of hyphen, and gets its own allowance.
 8. **Should leftovers be said to serve when they can't be lent yet?** They are. After a join, a leftover from another fragment needs consent for that fragment, and the answer doesn't say if that's missing. The loan is then refused.
 
 ## Rules that must always hold
@@ -14,6 +14,7 @@ SPEC.md is silent on these, and each says what the program does today.
 5. No request passes without current consent from every required custodian.
 6. A researcher with an overdue report can't apply again until the results are delivered.
 7. A refused entry changes nothing.
+8. Writing a material in a way that is alike never changes an answer.
 
 ## Other rules
 - A joined individual has the smaller of the two limits, over both histories together. A curator can then set another, which covers the whole individual: a fragment keeps no limit of its own.
@@ -38,7 +39,7 @@ SPEC.md is silent on these, and each says what the program does today.
 - A join can't be undone, and is refused for specimens that are already one individual.
 - Every sample owes a report, even one that comes back untouched. A permit that was never used owes none. Results may be delivered more than once.
 - A loan takes no allowance, but needs consent for the specimen that the leftover came from.
-- Names, including those of materials, are compared exactly. They can't be empty, begin or end with a space, or hold a control character. An id can't be used twice for the same kind of thing.
+- A name can't be empty, begin or end with a space, or hold a control character. An id can't be used twice for the same kind of thing.
 - A name can't hold an invisible character or any space but the plain one, and its accents have to be composed (Unicode's NFC). A joiner or non-joiner is allowed inside a word in the Arabic and Indic scripts, which need them.
 - A researcher or a specimen that hasn't been entered is an error, and so is a field that's unknown or given twice. The whole history is checked, even the entries after the day that's asked about.
 - In `status`, a name or a list of fragments that's wider than 40 columns has a line of its own, and the rest of its row is on the next.

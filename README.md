@@ -42,6 +42,10 @@ Each line is a JSON object with a date `on`, a `type`, and that type's fields, a
 | `results` | `sample` | That the sample's report was delivered |
 | `write_off` | `specimen`, `mg` | Material destroyed outside any permit, such as before the records began. It counts as consumed |
 
+Two names are *alike* if they are equal once capitals are ignored (Unicode's simple case folding) and the dashes U+2010 to U+2015 and U+2212 are read as `-`. Any other difference makes a different name.
+
+- Materials that are alike are one material, in permits and in requests, and their leftovers are pooled.
+
 ## The library
 `history.fold` reads that format into a `Ledger`, or you can start from `Ledger()` and `record` each of src/events.stet's entries yourself. Then ask `requests.assess`, `summary.allowances` or `summary.standings`. They fail with a `Refusal`, and none of them reads a file or the clock. It isn't a package that another project can add, so call it from a module in src/:
 

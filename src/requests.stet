@@ -5,7 +5,7 @@ import ./individual { Individual, Sample, spare }
 import ./ledger { Ledger, has_allowance, has_consent, is_in_order, may_apply }
 import ./researchers { Report, overdue_reports }
 import ./values {
-  Custodian, Mass, Material, Mg, Portion, Researcher, SampleId, SpecimenId, are_alike,
+  Custodian, Mass, Material, Mg, Portion, Researcher, SampleId, SpecimenId, are_alike, likeness,
 }
 
 pub data Request { researcher: Researcher, specimen: SpecimenId, material: Material, mg: Portion }
@@ -133,8 +133,9 @@ fn find_leftovers(fossil: Individual, material: Material) -> List<Leftover> {
   claim lists_leftovers(result, fossil, material)
   claim result.sum(leftover => leftover.mg) == returned_of(fossil, material)
 
+  wanted = likeness(Str(material))
   fossil.samples
-    .filter(sample => sample.material == material and sample.returned > 0)
+    .filter(sample => sample.returned > 0 and likeness(Str(sample.material)) == wanted)
     .map(sample => Leftover { sample: sample.id, specimen: sample.specimen, mg: sample.returned })
     .sorted_by(leftover => (-leftover.mg, leftover.sample))
 }

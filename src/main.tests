@@ -137,3 +137,20 @@ test "a capital doesn't hide a material's leftovers" with scenarios {
       == CommandResult { stdout: expected }
   })
 }
+
+test "a fossil or a researcher can't be entered again under a name that's alike" with scenarios {
+  specimen = `"specimen","limit_mg":500,"custodians":["National Museum"]`
+  (kind, id, reason) = each(
+    (specimen, "JAW\u{2013}1", "is too like jaw-1"),
+    (specimen, "Molar-7", "is too like molar-7"),
+    (specimen, "jaw-1", "is already in use"),
+    (`"researcher"`, "bruno", "is too like Bruno"),
+    (`"researcher"`, "Bruno", "is already in use"),
+  )
+
+  with_demo(() => {
+    append(entry("{kind},\"id\":\"{id}\""))
+    expect run_command("status demo --on 2027-01-08")
+      == CommandResult { exit_code: 2, stderr: "allowances: line 18: the name {id} {reason}\n" }
+  })
+}

@@ -4,13 +4,14 @@ import time { Date }
 import ./events { Consent, Cut, Entry, Join, Loan, Part, Permit }
 import ./individual { Individual, can_count, promised }
 import ./ledger { Ledger, has_allowance, has_consent, is_in_order, may_apply }
+import ./values { Researcher, SpecimenId, are_alike }
 
 pub spec fn admits(ledger: Ledger, entry: Entry) -> Bool {
   on = entry.on
   collection = ledger.collection
   is_in_order(ledger, on) and match entry.event {
-    :researcher(it) => not ledger.researchers.owed.has(it.id)
-    :specimen(it) => collection.account(it.id) is none
+    :researcher(it) => is_new_researcher(ledger, it.id)
+    :specimen(it) => is_new_specimen(ledger, it.id)
     :limit(it) => collection.account(it.specimen) is not none
     :custody(it) => collection.account(it.specimen) is not none
     :join(it) => admits_join(ledger, it, on)
@@ -23,6 +24,16 @@ pub spec fn admits(ledger: Ledger, entry: Entry) -> Bool {
     :results(it) => ledger.samples.has(it.sample)
     :write_off(it) =>
       collection.account(it.specimen) is some(fossil) and can_count(fossil, it.mg, on)
+  }
+}
+
+spec fn is_new_researcher(ledger: Ledger, name: Researcher) -> Bool {
+  every earlier, _ in ledger.researchers.owed { not are_alike(Str(earlier), Str(name)) }
+}
+
+pub spec fn is_new_specimen(ledger: Ledger, id: SpecimenId) -> Bool {
+  every earlier: SpecimenId {
+    ledger.collection.account(earlier) is none or not are_alike(Str(earlier), Str(id))
   }
 }
 

@@ -3,13 +3,17 @@ import time { Date }
 import ./events { Join, Specimen }
 import ./individual { Fragment, Individual, combines }
 import ./refusal { Refusal }
-import ./values { SpecimenId }
+import ./values { SpecimenId, are_alike }
 
 pub type Collection {
   // Each individual is kept under the id of one of its fragments, which is its home.
   pub readonly individuals: Map<SpecimenId, Individual>,
   homes: Map<SpecimenId, SpecimenId>,
 }
+  // No fossil is on record under two names that are alike.
+  claim every a, _ in @homes {
+    every b, _ in @homes { a == b or not are_alike(Str(a), Str(b)) }
+  }
 
 // Every specimen leads to an individual that lists it as a fragment, and to no other. This is
 // claimed by the Ledger, since a Collection lends out its individuals to be edited.

@@ -153,7 +153,7 @@ pub fn Ledger.check_date(self, on: Date) {
 }
 
 fn Ledger.add_specimen(edit self, specimen: Specimen) {
-  claim succeeds == ((old @collection).account(specimen.id) is none)
+  claim succeeds == admission.is_new_specimen(old self, specimen.id)
   claim if succeeds {
     effects.applies(old self, :specimen(specimen), self)
   } else {

@@ -32,11 +32,19 @@ fn are_alike(a: Str, b: Str) -> Bool { unicode.equals_no_case(with_hyphens(a), w
 
 fn Model.total(self, mass: fn(Entry) -> Mg?) -> Mg { @log.sum(entry => mass(entry) else 0) }
 
-pub fn Model.has_researcher(self, name: Researcher) -> Bool {
+pub fn Model.researchers(self) -> List<Researcher> {
+  @log.filter_map(entry => if entry.event is :researcher(it) { it.id } else { none })
+}
+
+pub fn Model.specimens(self) -> List<SpecimenId> {
+  @log.filter_map(entry => if entry.event is :specimen(it) { it.id } else { none })
+}
+
+fn Model.has_researcher(self, name: Researcher) -> Bool {
   @log.any(entry => entry.event is :researcher(it) and it.id == name)
 }
 
-pub fn Model.has_specimen(self, id: SpecimenId) -> Bool {
+fn Model.has_specimen(self, id: SpecimenId) -> Bool {
   @log.any(entry => entry.event is :specimen(it) and it.id == id)
 }
 
@@ -212,8 +220,8 @@ pub fn Model.accepts(self, entry: Entry) -> Bool {
   on = entry.on
   if @log.any(earlier => earlier.on > on) { return false }
   match entry.event {
-    :researcher(it) => not @has_researcher(it.id)
-    :specimen(it) => not @has_specimen(it.id)
+    :researcher(it) => not @researchers().any(name => are_alike(Str(name), Str(it.id)))
+    :specimen(it) => not @specimens().any(id => are_alike(Str(id), Str(it.id)))
     :limit(it) => @has_specimen(it.specimen)
     :custody(it) => @has_specimen(it.specimen)
     :write_off(it) => @has_specimen(it.specimen)

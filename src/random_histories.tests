@@ -22,11 +22,21 @@ fn random_material(edit rng: Rng) -> Material {
   Material("{spellings[rng.below(spellings.size)]}{rng.below(2)}")
 }
 
+// One of a few names, which is now and then written in another way that's alike.
+fn random_name(edit rng: Rng, prefix: Str, count: Int) -> Text {
+  name = "{prefix}-{rng.below(count)}"
+  match rng.below(60) {
+    0 => name.upper_ascii()
+    1 => name.replace("-", "\u{2010}")
+    else => name
+  }
+}
+
 // There are few names and masses, so that entries often collide or land exactly on a limit. Those
 // for permits and samples move on as they get used.
 fn random_event(edit rng: Rng, ledger: Ledger, on: Date) -> Event {
-  specimen = SpecimenId("f{rng.below(4)}")
-  researcher = Researcher("r{rng.below(2)}")
+  specimen = SpecimenId(random_name(edit rng, "f", 4))
+  researcher = Researcher(random_name(edit rng, "r", 2))
   custodian = Custodian("c{rng.below(2)}")
   custodians = [custodian, Custodian("c{rng.below(2)}")]
   material = random_material(edit rng)
@@ -42,7 +52,7 @@ fn random_event(edit rng: Rng, ledger: Ledger, on: Date) -> Event {
     4..=8 => :specimen(Specimen { id: specimen, limit_mg, custodians })
     9 => :limit(Limit { specimen, limit_mg })
     10 => :custody(Custody { specimen, custodians })
-    11 => :join(Join { specimen, other: SpecimenId("f{rng.below(4)}") })
+    11 => :join(Join { specimen, other: SpecimenId(random_name(edit rng, "f", 4)) })
     12 => :withdrawal(Withdrawal { custodian, researcher, specimen })
     13 => :write_off(WriteOff { specimen, mg })
     14..=27 => :consent(Consent { custodian, researcher, specimen, until: near(edit rng, on, 30) })
@@ -64,11 +74,11 @@ fn random_event(edit rng: Rng, ledger: Ledger, on: Date) -> Event {
 }
 
 fn compare_answers(edit rng: Rng, ledger: Ledger, model: Model, on: Date) {
-  specimens = List.filled_by(4, n => SpecimenId("f{n}")).filter(id => model.has_specimen(id))
+  specimens = model.specimens()
   expected = specimens.map(id => model.allowance(id, on)).sorted_by(it => it.specimens)
   expect allowances(ledger, on) == expected.chunks_by(it => it.specimens[0]).map(same => same[0])
 
-  names = List.filled_by(2, n => Researcher("r{n}")).filter(name => model.has_researcher(name))
+  names = model.researchers().sorted()
   expect standings(ledger, on).map(it => (it.researcher, it.overdue))
     == names.map(name => (name, model.overdue(name, on)))
 

@@ -1,11 +1,15 @@
 // The researchers, and the reports that each of them still owes.
 import time { Date }
 import ./refusal { Refusal }
-import ./values { Researcher, SampleId }
+import ./values { Researcher, SampleId, are_alike }
 
 pub data Report { sample: SampleId, due: Date }
 
 pub type Researchers { pub readonly owed: Map<Researcher, List<Report>> }
+  // Nobody is on record under two names that are alike.
+  claim every a, _ in @owed {
+    every b, _ in @owed { a == b or not are_alike(Str(a), Str(b)) }
+  }
 
 pub fn Researchers.new() -> Researchers { Researchers { owed: Map() } }
 

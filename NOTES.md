@@ -3,7 +3,6 @@
 ## Open questions
 SPEC.md is silent on these, and each says what the program does today.
 
-7. **Are names that only look similar the same?** No. `jaw-1` can be entered again in capitals or with another kind of hyphen, and gets its own allowance.
 8. **Should leftovers be said to serve when they can't be lent yet?** They are. After a join, a leftover from another fragment needs consent for that fragment, and the answer doesn't say if that's missing. The loan is then refused.
 
 ## Rules that must always hold
@@ -15,6 +14,7 @@ SPEC.md is silent on these, and each says what the program does today.
 6. A researcher with an overdue report can't apply again until the results are delivered.
 7. A refused entry changes nothing.
 8. Writing a material in a way that is alike never changes an answer.
+9. No fossil or researcher is ever on record under two names that are alike.
 
 ## Other rules
 - A joined individual has the smaller of the two limits, over both histories together. A curator can then set another, which covers the whole individual: a fragment keeps no limit of its own.

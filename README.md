@@ -45,6 +45,8 @@ Each line is a JSON object with a date `on`, a `type`, and that type's fields, a
 Two names are *alike* if they are equal once capitals are ignored (Unicode's simple case folding) and the dashes U+2010 to U+2015 and U+2212 are read as `-`. Any other difference makes a different name.
 
 - Materials that are alike are one material, in permits and in requests, and their leftovers are pooled.
+- A new specimen is refused if its id is alike to an earlier specimen's, and likewise a new researcher. Entries and requests have to spell a specimen or a researcher as it was entered.
+- Custodians, permits and samples are compared exactly.
 
 ## The library
 `history.fold` reads that format into a `Ledger`, or you can start from `Ledger()` and `record` each of src/events.stet's entries yourself. Then ask `requests.assess`, `summary.allowances` or `summary.standings`. They fail with a `Refusal`, and none of them reads a file or the clock. It isn't a package that another project can add, so call it from a module in src/:

@@ -3,17 +3,22 @@ import time { Date }
 import ./events { Join, Specimen }
 import ./individual { Fragment, Individual, combines }
 import ./refusal { Refusal }
-import ./values { SpecimenId, are_alike }
+import ./values { Likeness, SpecimenId, are_alike, likeness }
 
 pub type Collection {
   // Each individual is kept under the id of one of its fragments, which is its home.
   pub readonly individuals: Map<SpecimenId, Individual>,
   homes: Map<SpecimenId, SpecimenId>,
+  // How each specimen's id was spelled when it was entered.
+  spellings: Map<Likeness, SpecimenId>,
 }
   // No fossil is on record under two names that are alike.
   claim every a, _ in @homes {
     every b, _ in @homes { a == b or not are_alike(Str(a), Str(b)) }
   }
+
+  claim every id, _ in @homes { @spellings.get(likeness(Str(id))) == id }
+  claim every key, id in @spellings { @homes.has(id) and likeness(Str(id)) == key }
 
 // Every specimen leads to an individual that lists it as a fragment, and to no other. This is
 // claimed by the Ledger, since a Collection lends out its individuals to be edited.
@@ -38,7 +43,9 @@ pub spec fn Collection.are_one(self, a: SpecimenId, b: SpecimenId) -> Bool {
   @homes.has(a) and @homes.get(a) == @homes.get(b)
 }
 
-pub fn Collection.new() -> Collection { Collection { individuals: Map(), homes: Map() } }
+pub fn Collection.new() -> Collection {
+  Collection { individuals: Map(), homes: Map(), spellings: Map() }
+}
 
 pub fn Collection.add(edit self, specimen: Specimen) {
   claim if (old self).is_consistent() { @is_consistent() }
@@ -47,6 +54,9 @@ pub fn Collection.add(edit self, specimen: Specimen) {
   // Adding it again would give a sampled fossil a fresh allowance.
   Specimen { id, limit_mg, custodians } = specimen
   if @homes.has(id) { fail Refusal.name_taken(Text(id)) }
+  key = likeness(Str(id))
+  if @spellings.get(key) is some(earlier) { fail Refusal.name_too_like(Text(id), Text(earlier)) }
+  @spellings[key] = id
   @homes[id] = id
   @individuals[id] = Individual.new(Fragment { id, custodians }, limit_mg)
 }

@@ -1,4 +1,4 @@
-import ./events { Custody, Join, Limit, Results, Withdrawal }
+import ./events { Custody, Enrollment, Join, Limit, Results, Withdrawal }
 import ./helpers { after_sampling, consent, day, institute, permit, record }
 
 test "a permit is granted once, and reserves its allowance against the next" {
@@ -86,4 +86,22 @@ test "a loan needs consent, and its borrower owes the report" {
   record(edit ledger, 5, :results(Results { sample: "s1" }))
   expect ledger.researchers.overdue("ada", day(26)).is_empty()
   expect ledger.researchers.overdue("bo", day(26)) == [Report { sample: "s2", due: day(25) }]
+}
+
+test "an entry has to spell a specimen or a researcher as it was entered" {
+  var ledger = institute()
+  expect record(edit ledger, 2, consent("museum", "Ada")) fails :unknown_researcher("Ada")
+  expect record(edit ledger, 2, :permit(permit("p1", 1, "Jaw"))) fails :unknown_specimen("Jaw")
+}
+
+test "a researcher's name may be alike to a specimen's" {
+  var ledger = institute()
+  expect record(edit ledger, 2, :researcher(Enrollment { id: "Jaw" })) succeeds
+}
+
+test "custodians, permits and samples are compared exactly" {
+  var ledger = after_sampling()
+  expect record(edit ledger, 4, consent("Museum")) fails :not_a_custodian("Museum")
+  expect record(edit ledger, 4, :permit(permit("P1", 1))) succeeds
+  expect record(edit ledger, 4, :cut(cut("S1"))) succeeds
 }

@@ -11,6 +11,7 @@ pub type Refusal =
   | unknown_sample(SampleId)
   | unknown_researcher(Researcher)
   | name_taken(Text)
+  | name_too_like(name: Text, earlier: Text)
   | already_joined
   | not_a_custodian(Custodian)
   | no_such_consent
@@ -35,6 +36,7 @@ pub Refusal is Shown {
       :unknown_sample(id) => "there is no sample {id}"
       :unknown_researcher(name) => "there is no researcher {name}"
       :name_taken(name) => "the name {name} is already in use"
+      :name_too_like(name, earlier) => "the name {name} is too like {earlier}"
       :already_joined => "those specimens are already one individual"
       :not_a_custodian(name) => "{name} isn't a custodian of that individual"
       :no_such_consent => "there is no such consent to withdraw"

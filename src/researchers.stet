@@ -1,24 +1,34 @@
 // The researchers, and the reports that each of them still owes.
 import time { Date }
 import ./refusal { Refusal }
-import ./values { Researcher, SampleId, are_alike }
+import ./values { Likeness, Researcher, SampleId, are_alike, likeness }
 
 pub data Report { sample: SampleId, due: Date }
 
-pub type Researchers { pub readonly owed: Map<Researcher, List<Report>> }
+pub type Researchers {
+  pub readonly owed: Map<Researcher, List<Report>>,
+  // How each researcher's name was spelled when it was entered.
+  spellings: Map<Likeness, Researcher>,
+}
   // Nobody is on record under two names that are alike.
   claim every a, _ in @owed {
     every b, _ in @owed { a == b or not are_alike(Str(a), Str(b)) }
   }
 
-pub fn Researchers.new() -> Researchers { Researchers { owed: Map() } }
+  claim every name, _ in @owed { @spellings.get(likeness(Str(name))) == name }
+  claim every key, name in @spellings { @owed.has(name) and likeness(Str(name)) == key }
+
+pub fn Researchers.new() -> Researchers { Researchers { owed: Map(), spellings: Map() } }
 
 pub fn Researchers.enroll(edit self, name: Researcher) {
-  // Enrolling again can't wipe out what someone owes.
-  claim fails == (old @owed).has(name)
+  // Enrolling again can't wipe out what someone owes, or get them past a block.
+  claim fails == any earlier, _ in old @owed { are_alike(Str(earlier), Str(name)) }
   claim if fails { identical(self, old self) }
 
   if @owed.has(name) { fail Refusal.name_taken(Text(name)) }
+  key = likeness(Str(name))
+  if @spellings.get(key) is some(earlier) { fail Refusal.name_too_like(Text(name), Text(earlier)) }
+  @spellings[key] = name
   @owed[name] = []
 }
 

@@ -154,3 +154,59 @@ test "a fossil or a researcher can't be entered again under a name that's alike"
       == CommandResult { exit_code: 2, stderr: "allowances: line 18: the name {id} {reason}\n" }
   })
 }
+
+test "an answer names the consent that a loan of its leftovers would lack" with scenarios {
+  expected = """
+    The request can proceed.
+    Available: 160 mg
+    Leftovers would serve: 49.5 mg of S1 (from jaw-1)
+    Consent missing for leftovers from jaw-1: Valley Elders
+
+    """
+  with_demo(() => {
+    append(
+      consent("Valley Elders", "Amara", "molar-7") + consent("National Museum", "Amara", "molar-7")
+    )
+    expect ask("--researcher Amara --specimen molar-7 --material enamel --mg 40")
+      == CommandResult { stdout: expected }
+  })
+}
+
+// Amara is granted a permit, cuts all of it as one sample and returns that untouched.
+fn leftover(permit: Str, sample: Str, specimen: Str, material: Str, mg: Str) -> Text {
+  part = "\"sample\":\"{sample}\",\"mg\":{mg}"
+  entry(
+    `"permit","researcher":"Amara","expires":"2027-03-31","report_due":"2027-09-30",`
+      + "\"id\":\"{permit}\",\"specimen\":\"{specimen}\",\"material\":\"{material}\",\"mg\":{mg}"
+  )
+    + entry("\"cut\",\"permit\":\"{permit}\",{part}")
+    + entry("\"returned\",{part}")
+}
+
+test "each other fragment with leftovers gets one line of missing consent" with scenarios {
+  lines = entry(`"researcher","id":"Chen"`)
+    + entry(`"specimen","id":"canine-2","limit_mg":400,"custodians":["National Museum"]`)
+    + consent("National Museum", "Amara", "canine-2")
+    + leftover("P3", "S3", "canine-2", "ENAMEL", "10")
+    + leftover("P4", "S4", "canine-2", "Enamel", "5")
+    + entry(`"join","specimen":"canine-2","other":"jaw-1"`)
+    + consent("National Museum", "Amara", "molar-7")
+    + consent("Valley Elders", "Amara", "molar-7")
+    + leftover("P5", "S5", "molar-7", "enamel", "20")
+    + consent("National Museum", "Chen", "molar-7")
+    + consent("Valley Elders", "Chen", "jaw-1")
+  expected = """
+    The request can't proceed.
+    Available: 125 mg
+    Consent missing: Valley Elders
+    Leftovers wouldn't be enough: 49.5 mg of S1 (from jaw-1), 20 mg of S5 (from molar-7), 10 mg of S3 (from canine-2), 5 mg of S4 (from canine-2)
+    Consent missing for leftovers from canine-2: National Museum, Valley Elders
+    Consent missing for leftovers from jaw-1: National Museum
+
+    """
+  with_demo(() => {
+    append(lines)
+    expect ask("--researcher Chen --specimen molar-7 --material enamel --mg 100")
+      == CommandResult { exit_code: 1, stdout: expected }
+  })
+}

@@ -3,7 +3,7 @@
 import time { Date }
 import unicode
 import ./events { Entry, Permit }
-import ./requests { Assessment, Leftover, Request }
+import ./requests { Assessment, Leftover, MissingConsent, Request }
 import ./researchers { Report }
 import ./summary { Allowance }
 import ./values { Custodian, Material, Mg, PermitId, Researcher, SampleId, SpecimenId }
@@ -213,6 +213,10 @@ pub fn Model.assess(self, request: Request, on: Date) -> Assessment {
     shortfall_mg: if fits { 0 } else { request.mg - allowance.available_mg },
     leftovers: leftovers.sorted_by(it => it.sample).sorted_by(it => -it.mg),
     leftovers_would_serve: request.mg <= leftovers.sum(it => it.mg),
+    missing_for_leftovers: allowance.specimens
+      .filter(id => id != request.specimen and leftovers.any(it => it.specimen == id))
+      .map(id => MissingConsent { specimen: id, custodians: @missing(request.researcher, id, on) })
+      .filter(it => it.custodians.size > 0),
   }
 }
 

@@ -8,7 +8,8 @@ import ./events {
 import ./helpers { day }
 import ./ledger { Ledger }
 import ./model { Model }
-import ./requests { Request, assess }
+import ./refusal { Refusal }
+import ./requests { Assessment, Leftover, Request, assess }
 import ./summary { allowances, standings }
 import ./values { Custodian, Material, Mg, PermitId, Researcher, SampleId, SpecimenId }
 
@@ -73,6 +74,35 @@ fn random_event(edit rng: Rng, ledger: Ledger, on: Date) -> Event {
   }
 }
 
+// A loan of each leftover is refused for just the reason that the answer gives, if it gives one.
+fn try_loans(ledger: Ledger, request: Request, answer: Assessment, on: Date) {
+  for Leftover { sample, specimen, mg } in answer.leftovers {
+    missing = if specimen == request.specimen {
+      answer.missing_consent
+    } else {
+      answer.missing_for_leftovers.first_where(it => it.specimen == specimen)?.custodians else []
+    }
+
+    loan = Loan {
+      leftover: sample,
+      sample: "new",
+      researcher: request.researcher,
+      mg,
+      report_due: on,
+    }
+
+    entry = Entry { on, event: :loan(loan) }
+    var trial = copy ledger
+    if not answer.overdue.is_empty() {
+      expect trial.record(entry) fails :reports_overdue(_)
+    } else if not missing.is_empty() {
+      expect trial.record(entry) fails Refusal.consent_missing(missing)
+    } else {
+      expect trial.record(entry) succeeds
+    }
+  }
+}
+
 fn compare_answers(edit rng: Rng, ledger: Ledger, model: Model, on: Date) {
   specimens = model.specimens()
   expected = specimens.map(id => model.allowance(id, on)).sorted_by(it => it.specimens)
@@ -89,7 +119,9 @@ fn compare_answers(edit rng: Rng, ledger: Ledger, model: Model, on: Date) {
     mg: Mg.units(500 * (1 + rng.below(6))),
   }
 
-  expect assess(ledger, request, on) == model.assess(request, on)
+  answer = assess(ledger, request, on)
+  try_loans(ledger, request, answer, on)
+  expect answer == model.assess(request, on)
 }
 
 // Returns the entries that were accepted.

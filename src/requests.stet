@@ -1,6 +1,8 @@
 // Says whether a new request can proceed, and if not, all that stands in its way.
 import time { Date }
-import ./consents { is_current }
+import ./admission { admits }
+import ./consents { Consents, is_current }
+import ./events { Entry, Loan }
 import ./individual { Individual, Sample, spare }
 import ./ledger { Ledger, has_allowance, has_consent, is_in_order, may_apply }
 import ./researchers { Report, overdue_reports }
@@ -13,6 +15,9 @@ pub data Request { researcher: Researcher, specimen: SpecimenId, material: Mater
 // Returned material that could be lent.
 pub data Leftover { sample: SampleId, specimen: SpecimenId, mg: Mass }
 
+// The custodians who have yet to agree to the researcher's sampling one fragment, by name.
+pub data MissingConsent { specimen: SpecimenId, custodians: List<Custodian> }
+
 pub data Assessment {
   can_proceed: Bool,
   missing_consent: List<Custodian>,
@@ -23,6 +28,9 @@ pub data Assessment {
   // Those of the requested material, from any fragment of the individual, largest first.
   leftovers: List<Leftover>,
   leftovers_would_serve: Bool,
+  // What a loan of those leftovers would lack, in order of the fragments that they came from.
+  // `missing_consent` covers the requested specimen, so that isn't here.
+  missing_for_leftovers: List<MissingConsent>,
 }
 
 // Materials that are alike are one material.
@@ -48,6 +56,26 @@ pub spec fn lists_leftovers(leftovers: [Leftover], fossil: Individual, material:
           and leftover == Leftover { sample: it.id, specimen: it.specimen, mg: it.returned }
       }
     }
+}
+
+// These are the consents that are missing for the leftovers of other fragments, and no others.
+spec fn lists_missing(
+  missing: [MissingConsent],
+  leftovers: [Leftover],
+  fossil: Individual,
+  consents: Consents,
+  request: Request,
+  on: Date,
+) -> Bool {
+  (every it in missing { not it.custodians.is_empty() }) and every specimen: SpecimenId {
+    every custodian: Custodian {
+      (any it in missing { it.specimen == specimen and it.custodians.has(custodian) })
+        == (specimen != request.specimen
+          and (any leftover in leftovers { leftover.specimen == specimen })
+          and (any fragment in fossil.fragments { fragment.custodians.has(custodian) })
+          and not is_current(consents, (custodian, request.researcher, specimen), on))
+    }
+  }
 }
 
 // This reserves nothing. To grant the request, record a permit.
@@ -92,6 +120,12 @@ pub fn assess(ledger: Ledger, request: Request, on: Date) -> Assessment {
     result.leftovers.sum(leftover => leftover.mg) == returned_of(fossil, request.material)
   }
 
+  claim if succeeds and ledger.collection.account(request.specimen) is some(fossil) {
+    lists_missing(
+      result.missing_for_leftovers, result.leftovers, fossil, ledger.consents, request, on,
+    )
+  }
+
   ledger.check_date(on)
   fossil = ledger.collection.individual(request.specimen)
   overdue = ledger.researchers.overdue(request.researcher, on)
@@ -111,6 +145,7 @@ pub fn assess(ledger: Ledger, request: Request, on: Date) -> Assessment {
     available_mg,
     shortfall_mg: max(request.mg - available_mg, 0),
     leftovers_would_serve: leftovers.sum(leftover => leftover.mg) >= request.mg,
+    missing_for_leftovers: [],
     leftovers,
   }
 }
@@ -126,6 +161,21 @@ pub proof fn alike_materials_get_one_answer(
 
   claim if assess(ledger, request, on) returns answer {
     assess(ledger, Request { ..request, material }, on) == answer
+  }
+}
+
+// If an answer names no missing consent and no overdue report, any part of any leftover that it
+// lists can be lent to that researcher on that day.
+pub proof fn listed_leftovers_can_be_lent(ledger: Ledger, request: Request, loan: Loan, on: Date) {
+  require loan.researcher == request.researcher
+  require not ledger.samples.has(loan.sample), on <= loan.report_due
+
+  claim if assess(ledger, request, on) returns answer
+      and answer.missing_consent.is_empty()
+      and answer.missing_for_leftovers.is_empty()
+      and answer.overdue.is_empty()
+      and any it in answer.leftovers { it.sample == loan.leftover and loan.mg <= it.mg } {
+    admits(ledger, Entry { on, event: :loan(loan) })
   }
 }
 

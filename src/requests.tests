@@ -20,6 +20,7 @@ test "every obstacle is reported at once" {
     shortfall_mg: 20,
     leftovers: [Leftover { sample: "s1", specimen: "jaw", mg: 15 }],
     leftovers_would_serve: false,
+    missing_for_leftovers: [],
   }
 }
 

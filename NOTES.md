@@ -1,9 +1,7 @@
 # Notes
 
 ## Open questions
-SPEC.md is silent on these, and each says what the program does today.
-
-8. **Should leftovers be said to serve when they can't be lent yet?** They are. After a join, a leftover from another fragment needs consent for that fragment, and the answer doesn't say if that's missing. The loan is then refused.
+None.
 
 ## Rules that must always hold
 1. Every sampled milligram is consumed, held or returned.
@@ -15,6 +13,7 @@ SPEC.md is silent on these, and each says what the program does today.
 7. A refused entry changes nothing.
 8. Writing a material in a way that is alike never changes an answer.
 9. No fossil or researcher is ever on record under two names that are alike.
+10. An answer names exactly the consents that are missing for its leftovers. If it names no missing consent and no overdue report, every leftover that it lists can be lent to that researcher on that day.
 
 ## Other rules
 - A joined individual has the smaller of the two limits, over both histories together. A curator can then set another, which covers the whole individual: a fragment keeps no limit of its own.

@@ -43,6 +43,12 @@ pub spec fn is_current(consents: Consents, scope: Scope, on: Date) -> Bool {
   consents.last_days.get(scope) is some(last_day) and on <= last_day
 }
 
+pub fn Consents.covers(self, scope: Scope, on: Date) -> Bool {
+  claim result == is_current(self, scope, on)
+
+  @last_days.get(scope) is some(last_day) and on <= last_day
+}
+
 // The custodians of any of an individual's fragments who haven't agreed to this sampling, by name.
 pub fn Consents.missing(
   self,
@@ -65,11 +71,7 @@ pub fn Consents.missing(
   var missing = List<Custodian>()
   for fragment in fragments {
     for custodian in fragment.custodians {
-      if @last_days.get((custodian, researcher, specimen)) is some(last_day) and on <= last_day {
-        continue
-      }
-
-      missing.push_unique(custodian)
+      if not @covers((custodian, researcher, specimen), on) { missing.push_unique(custodian) }
     }
   }
 

@@ -44,7 +44,12 @@ pub fn assessment(answer: Assessment) -> Text {
 
   verdict = if answer.leftovers_would_serve { "would serve" } else { "wouldn't be enough" }
   leftovers = answer.leftovers.map(it => "{milligrams(it.mg)} of {it.sample} (from {it.specimen})")
-  text + "Leftovers {verdict}: {leftovers.join(", ")}\n"
+  text += "Leftovers {verdict}: {leftovers.join(", ")}\n"
+  for it in answer.missing_for_leftovers {
+    text += "Consent missing for leftovers from {it.specimen}: {listed(it.custodians)}\n"
+  }
+
+  text
 }
 
 // Each row begins with its label. One that's too wide goes on a line of its own, above the rest of

@@ -2,7 +2,9 @@
 import time { Date }
 import ./events { Custody, Cut, Loan, Part, Permit }
 import ./refusal { Refusal }
-import ./values { Custodians, Mass, Material, Mg, PermitId, Portion, SampleId, SpecimenId }
+import ./values {
+  Custodian, Custodians, Mass, Material, Mg, PermitId, Portion, SampleId, SpecimenId,
+}
 
 pub data Fragment { id: SpecimenId, custodians: Custodians }
 
@@ -39,6 +41,15 @@ pub type Individual {
 
 pub fn Individual.new(take fragment: Fragment, limit: Mass) -> Individual {
   Individual { fragments: [fragment], limit }
+}
+
+// The custodians of all of its fragments, by name and each once.
+pub fn Individual.custodians(self) -> List<Custodian> {
+  claim every custodian: Custodian {
+    result.has(custodian) == any fragment in @fragments { fragment.custodians.has(custodian) }
+  }
+
+  Set.of(@fragments.flat_map(fragment => fragment.custodians)).keys().sorted()
 }
 
 pub fn Individual.consumed(self) -> Mass { @written_off + @samples.sum(it => it.consumed) }

@@ -77,6 +77,7 @@ test "a request that can't proceed exits with 1, and says why" with scenarios {
     Consent missing: National Museum, Valley Elders
     Reports overdue: S2 (due 2026-12-15)
     Leftovers wouldn't be enough: 49.5 mg of S1 (from jaw-1)
+    Consent missing for leftovers from jaw-1: Valley Elders
 
     """
   with_demo(() => {

@@ -145,7 +145,7 @@ pub fn assess(ledger: Ledger, request: Request, on: Date) -> Assessment {
     available_mg,
     shortfall_mg: max(request.mg - available_mg, 0),
     leftovers_would_serve: leftovers.sum(leftover => leftover.mg) >= request.mg,
-    missing_for_leftovers: [],
+    missing_for_leftovers: find_missing(leftovers, fossil, ledger.consents, request, on),
     leftovers,
   }
 }
@@ -188,4 +188,44 @@ fn find_leftovers(fossil: Individual, material: Material) -> List<Leftover> {
     .filter(sample => sample.returned > 0 and likeness(Str(sample.material)) == wanted)
     .map(sample => Leftover { sample: sample.id, specimen: sample.specimen, mg: sample.returned })
     .sorted_by(leftover => (-leftover.mg, leftover.sample))
+}
+
+fn find_missing(
+  leftovers: [Leftover],
+  fossil: Individual,
+  consents: Consents,
+  request: Request,
+  on: Date,
+) -> List<MissingConsent> {
+  claim lists_missing(result, leftovers, fossil, consents, request, on)
+
+  // These are gathered once, as a skeleton may have many fragments and only a few custodians.
+  required = fossil.custodians()
+  sources = Set.of(leftovers.map(leftover => leftover.specimen)).keys().sorted()
+  var missing = List<MissingConsent>()
+  for at, specimen in sources {
+    invariant every it in missing { not it.custodians.is_empty() }
+    invariant every it in missing {
+      it.specimen != request.specimen
+        and sources.has(it.specimen)
+        and every custodian in it.custodians {
+          required.has(custodian)
+            and not is_current(consents, (custodian, request.researcher, it.specimen), on)
+        }
+    }
+
+    invariant every id in sources[..at] {
+      every custodian in required {
+        id == request.specimen
+          or is_current(consents, (custodian, request.researcher, id), on)
+          or any it in missing { it.specimen == id and it.custodians.has(custodian) }
+      }
+    }
+
+    if specimen == request.specimen { continue }
+    custodians = required.filter(it => not consents.covers((it, request.researcher, specimen), on))
+    if not custodians.is_empty() { missing.push(MissingConsent { specimen, custodians }) }
+  }
+
+  missing
 }

@@ -41,6 +41,8 @@ test "after a join, one fragment's leftovers serve for another, but its consents
   record(edit ledger, 4, consent("elders", "ada", "tooth"))
   assessment = assess(ledger, on_tooth, day(4))
   expect assessment.leftovers_would_serve and assessment.missing_consent == ["museum"]
+  expect assessment.missing_for_leftovers
+    == [MissingConsent { specimen: "jaw", custodians: ["elders"] }]
 }
 
 test "an unknown name or a day before the latest entry gets no answer" {

@@ -28,3 +28,6 @@ test "$totals" = "1000000.000 250000.000 100000.000 50000.000 100000.000 500000.
 "$PROGRAM" request history.jsonl --on 2026-06-02 \
   --researcher r0 --specimen f0 --material bone --mg 600000 > request.txt
 test "$(head -n 1 request.txt)" = "The request can proceed."
+
+# Every fragment has a leftover, and r0 has consent for only 100 of them.
+test "$(grep -c '^Consent missing for leftovers from f[0-9]*: museum$' request.txt)" = 49900

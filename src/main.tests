@@ -211,3 +211,11 @@ test "each other fragment with leftovers gets one line of missing consent" with 
       == CommandResult { exit_code: 1, stdout: expected }
   })
 }
+
+test "a line that gives its type twice is refused with that field's name" with scenarios {
+  with_demo(() => {
+    append(entry(`"researcher","type":"researcher","id":"Chen"`))
+    expect run_command("status demo --on 2027-01-08")
+      == CommandResult { exit_code: 2, stderr: "allowances: line 18: \"type\": appears twice\n" }
+  })
+}

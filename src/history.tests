@@ -101,6 +101,23 @@ test "each kind of entry is read into its own fields" {
 
 const demo: [u8] = embed "../demo/history.jsonl"
 
+test "whichever field of whichever entry is given twice, the refusal names it" {
+  lines = demo.utf8_lossy().lines().map(line => Text(line)) + [
+    dated("2027-01-02", `"limit","specimen":"f","limit_mg":1`),
+    dated("2027-01-02", `"custody","specimen":"f","custodians":["c"]`),
+    dated("2027-01-02", `"withdrawal","custodian":"c","researcher":"r","specimen":"f"`),
+  ]
+  for line in lines {
+    doc = json.parse(line)
+    for field in doc.root().entries() {
+      again = "\"{field.name}\":{field.value.json()}"
+      expected = "line 1: \"{field.name}\": appears twice"
+      expect complaint("\{{again},{line[1..]}") == expected
+      expect complaint("{line[..line.size - 1]},{again}}") == expected
+    }
+  }
+}
+
 // Why the demo's history is refused if these entries are added to it on one day.
 fn refusal(on: Str, entries: [Str]) -> Text {
   history = demo.utf8_lossy() + entries.map(rest => dated(on, rest)).join("\n")

@@ -94,5 +94,10 @@ fn parse(line: Str) -> Entry {
   Entry { on, event: event.value }
 }
 
-// The JSON reader sees one line at a time, so its own line number would mislead.
-fn describe(error: json.Error) -> Text { copy "{error}".trim_prefix("line 1: ") }
+fn describe(error: json.Error) -> Text {
+  // An error's own text is meant for a log, and may show a repeated name as "*".
+  if error.cause is :duplicate_name { return error.public_message() }
+
+  // The JSON reader sees one line at a time, so its own line number would mislead.
+  copy "{error}".trim_prefix("line 1: ")
+}

@@ -219,3 +219,55 @@ test "a line that gives its type twice is refused with that field's name" with s
       == CommandResult { exit_code: 2, stderr: "allowances: line 18: \"type\": appears twice\n" }
   })
 }
+
+test "an answer lists every leftover, largest first, with ties by sample" with scenarios {
+  lines = consent("Valley Elders", "Amara", "jaw-1")
+    + leftover("P3", "S4", "jaw-1", "enamel", "10.25")
+    + leftover("P4", "S3", "jaw-1", "enamel", "10.25")
+  expected = """
+    The request can proceed.
+    Available: 139.5 mg
+    Leftovers would serve: 49.5 mg of S1 (from jaw-1), 10.25 mg of S3 (from jaw-1), 10.25 mg of S4 (from jaw-1)
+
+    """
+  with_demo(() => {
+    append(lines)
+    expect ask("--researcher Amara --specimen jaw-1 --material enamel --mg 70")
+      == CommandResult { stdout: expected }
+  })
+}
+
+test "the smallest shortfall is pointed out" with scenarios {
+  expected = """
+    The request can't proceed.
+    Available: 600 mg, which is 0.001 mg short
+    Leftovers: none of that material
+
+    """
+  with_demo(() => {
+    expect ask("--researcher Amara --specimen femur-3 --material bone --mg 600.001")
+      == CommandResult { exit_code: 1, stdout: expected }
+  })
+}
+
+test "the smallest excess is pointed out, and so is a single entry left out" with scenarios {
+  lines = entry(`"limit","specimen":"molar-7","limit_mg":239.999`)
+    + `{"on":"2027-01-09","type":"results","sample":"S2"}`
+  expected = """
+    Fossil (mg)        Limit  Consumed    Held  Returned  Reserved  Available
+    femur-3          900.000     0.000   0.000     0.000   300.000    600.000
+    jaw-1 + molar-7  239.999   170.500  20.000    49.500     0.000      0.000  over the limit by 0.001 mg
+
+    Researcher  May apply
+    Amara       yes
+    Bruno       no, overdue: S2 (due 2026-12-15)
+
+    """
+  warning = "allowances: left out 1 entry dated after 2027-01-08\n"
+  with_demo(() => {
+    append(lines)
+    expect run_command("status demo --on 2027-01-08")
+      == CommandResult { stdout: expected, stderr: warning }
+    expect ask("--researcher Amara --specimen femur-3 --material bone --mg 1").stderr == warning
+  })
+}

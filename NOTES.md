@@ -40,5 +40,7 @@ None.
 - A loan takes no allowance, but needs consent for the specimen that the leftover came from.
 - A name can't be empty, begin or end with a space, or hold a control character. An id can't be used twice for the same kind of thing.
 - A name can't hold an invisible character or any space but the plain one, and its accents have to be composed (Unicode's NFC). A joiner or non-joiner is allowed inside a word in the Arabic and Indic scripts, which need them.
+- A spelling that isn't a valid name is refused even if it's alike to a valid one, as `Keratin` is when its K is the Kelvin sign.
+- A researcher's name may be alike to a specimen's.
 - A researcher or a specimen that hasn't been entered is an error, and so is a field that's unknown or given twice. The whole history is checked, even the entries after the day that's asked about.
 - In `status`, a name or a list of fragments that's wider than 40 columns has a line of its own, and the rest of its row is on the next.

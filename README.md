@@ -71,10 +71,11 @@ pub fn whom_to_ask(text: Str, today: Date) -> List<Text> {
 An entry takes time in proportion to its own individual's history and its researcher's unreported samples. 350,000 entries on 50,000 fossils fold in under a second.
 
 ## What's proved
-These hold for a ledger of any size. The proofs assume the claims of Stet's own libraries, and nothing about this project's code. They take names that are spelled differently to be different things, so they can't tell if one fossil or researcher was entered under two.
+These hold for a ledger of any size. The proofs assume the claims of Stet's own libraries, and nothing about this project's code. Which names are alike is only tested, and the proofs can't tell if one fossil or researcher was entered under two names that aren't.
 
 **Entries.** An entry is accepted exactly when src/admission.stet says so, and then it changes just what src/effects.stet says. A refused entry changes nothing, and one that's out of order is refused. src/guarantees.stet checks those two files in turn, by proving from them that no entry does harm, such as undoing a cut.
 
+- **Names.** No two specimens, and no two researchers, are ever on record under names that are alike. Any other new one is accepted if it's in order of date.
 - **Mass.** An individual's consumed, held and returned milligrams always add up to what was sampled. An entry moves just its own mass, in the samples that it names. A cut counts against every fragment of its permit's individual, and no entry makes a specimen less sampled than it was.
 - **The limit.** No permit is granted unless what's sampled, what's reserved and the new permit fit within the limit. No cut goes past the limit, or its permit's mass or last day. Only a join, a write-off or a new limit can put an individual over its limit, which means that what's sampled and reserved no longer fits. What's available only rises when a permit expires or a new limit is set.
 - **Reservations.** A permit's uncut mass counts against its whole individual through its last day, and only a cut under that permit reduces it. All of it can be cut until then, if there's consent and the individual isn't over its limit.
@@ -84,12 +85,15 @@ These hold for a ledger of any size. The proofs assume the claims of Stet's own 
 
 **Answers.** An assessment says that a request can proceed exactly when consent, reports and allowance all allow it. It names exactly the missing custodians, the overdue reports and the leftovers, and has the right masses and the right advice on whether leftovers would serve. The summaries have one true row for each individual and each researcher. All three answer unless a name is unknown or the day is before the latest entry.
 
+**Leftovers.** An assessment lists and pools the leftovers of just the materials that are alike to the one asked for, and is the same for any spelling of the request's material that is alike. It names exactly the consents that are missing for those leftovers. If it names no missing consent and no overdue report, that ledger accepts a loan of any of them to that researcher on that day, given a new sample id and a report date that hasn't passed.
+
 **Folding.** If `history.fold` succeeds, it has recorded the entry read from every line that isn't blank, in order, with none refused. It hands back exactly the ledger that the entries up to the day asked for built, starting from a new one.
 
 ## What's only tested
 - That nothing panics, as an overflow would. The proofs only cover calls that return. src/extremes.tests tries the largest masses.
 - Reading a line into an entry, which names are valid, that `history.fold` accepts a valid history, and its count of the later entries.
-- Which reason a refusal gives, the order of rows, custodians and leftovers, and that a missing custodian is named only once.
+- Which names are alike, which is tried on every character.
+- Which reason a refusal gives, the order of rows, fragments, custodians and leftovers, and that a missing custodian, or a fragment that lacks consent, is named only once.
 - The command: its options, its output and its exit codes.
 
 The library is also compared with a separate, plain model on random histories, which checks the specs above against a second reading of the rules. test/large.sh runs the built program on 400,000 entries.

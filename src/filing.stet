@@ -134,6 +134,15 @@ pub proof fn join_keeps_samples_listed(
   }
 }
 
+// So the sample that's found by an id is the only one that an entry could mean.
+pub proof fn sample_ids_differ(ledger: Ledger, specimen: SpecimenId) {
+  claim if ledger.collection.account(specimen) is some(fossil) {
+    every at, it in fossil.samples {
+      every earlier in 0..at { fossil.samples[earlier].id != it.id }
+    }
+  }
+}
+
 // A cut or a loan has added the sample `id`, of this specimen, to the end of the individual's list.
 pub spec fn adds_sample(
   before: Collection,

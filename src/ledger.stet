@@ -278,6 +278,7 @@ fn Ledger.lend(edit self, loan: Loan, on: Date) {
   terms = Terms { researcher: loan.researcher, specimen, report_due: loan.report_due }
   @check_standing(terms.researcher, on)
   @check_consent(terms, on)
+  proof filing.sample_ids_differ(self, specimen)
   @collection.individual(specimen).lend(loan)
   proof filing.permits_stay_listed(old self, specimen, @collection)
   prove filing.adds_sample(old @collection, @collection, loan.sample, specimen)

@@ -71,7 +71,7 @@ pub fn whom_to_ask(text: Str, today: Date) -> List<Text> {
 An entry takes time in proportion to its own individual's history and its researcher's unreported samples. 350,000 entries on 50,000 fossils fold in under a second.
 
 ## What's proved
-These hold for a ledger of any size. The proofs assume the claims of Stet's own libraries, and nothing about this project's code. Which names are alike is only tested, and the proofs can't tell if one fossil or researcher was entered under two names that aren't.
+These hold for a ledger of any size. The proofs assume the claims of Stet's own libraries, and nothing about this project's code except that its calls return. Which names are alike is only tested, and the proofs can't tell if one fossil or researcher was entered under two names that aren't.
 
 **Entries.** An entry is accepted exactly when src/admission.stet says so, and then it changes just what src/effects.stet says. A refused entry changes nothing, and one that's out of order is refused. src/guarantees.stet checks those two files in turn, by proving from them that no entry does harm, such as undoing a cut.
 

@@ -37,8 +37,8 @@ pub fn milligrams(mass: Mg) -> Text { "{mass.text().without_trailing_zeros()} mg
 
 pub fn listed<T: Shown>(names: [T]) -> Text { names.map(name => "{name}").join(", ") }
 
-// What's left of a name once capitals are ignored and every dash is read as a hyphen. It's only for
-// comparing, and needn't be a valid name itself.
+// What's left of a name once capitals are ignored and the common dashes are read as `-`. It's only
+// for comparing, and needn't be a valid name itself.
 pub type Likeness = List<Char>
 
 pub fn likeness(name: Str) -> Likeness {

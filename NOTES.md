@@ -11,19 +11,26 @@ None.
 5. No request passes without current consent from every required custodian.
 6. A researcher with an overdue report can't apply again until the results are delivered.
 7. A refused entry changes nothing.
-8. Writing a material in a way that is alike never changes an answer.
+8. Writing a material in a way that is alike never changes an answer, except that a cap's material is printed as its latest `cap` entry spelled it.
 9. No fossil or researcher is ever on record under two names that are alike.
 10. An answer names exactly the consents that are missing for its leftovers. If it names no missing consent and no overdue report, every leftover that it lists can be lent to that researcher on that day.
+11. No permit promises, and no cut takes, more than any cap on its specimen and material leaves.
+12. Only a `cap` or an `uncap` entry ever raises or removes a cap.
+13. The mass that a request reports as available is exactly the most that the limit and caps let a permit have that day.
 
 ## Other rules
-- A joined individual has the smaller of the two limits, over both histories together. A curator can then set another, which covers the whole individual: a fragment keeps no limit of its own.
+- A joined individual has the smaller of the two limits, over both histories together. A curator can then set another, which covers the whole individual. Each fragment keeps the limit that it had when it was first joined, as a cap.
+- A cap that a join made is like any other: `cap` replaces it, even with a higher one, and `uncap` removes it for good. An `uncap` before the first join doesn't stop that join from making one.
+- A cap may be set above the limit, or below what's already sampled or reserved. It may name a material that was never sampled.
+- A `cap` or an `uncap` of a specimen that hasn't been entered is refused as an unknown specimen.
+- A `material` of `null` in a `cap`, an `uncap` or a `write_off` is the same as leaving it out.
 - Returned material gives no allowance back, since it can't be put back into the fossil.
 - The required custodians are those of every fragment of the individual, whichever fragment is to be sampled.
 - A consent covers one researcher and one specimen, through a last day. It doesn't spread to fragments that are joined later.
 - A withdrawal covers just the specimen that it names. The same custodian's consent for a joined fragment stays in force.
 - A consent survives a change of custody. If its custodian comes back while it's still current, it counts again without being asked for.
 - Leftovers would serve when the returned material of the same individual and the same kind, pooled, weighs at least what was asked for. That is advice, and doesn't block a fresh cut.
-- An entry that breaks a rule is refused, and the command gives no answer until it's mended. Material that really was taken without a permit is recorded as a write-off, which may pass the limit.
+- An entry that breaks a rule is refused, and the command gives no answer until it's mended. Material that really was taken without a permit is recorded as a write-off, which may pass the limit or a cap.
 - A permit can't be canceled. It reserves its mass until it expires, even if consent has been withdrawn or its last day is centuries away.
 - A researcher with an overdue report may still cut under a permit that was already granted. Only new permits and loans are blocked.
 - A request doesn't heed entries dated after it. It can proceed, with a warning on standard error, even if a later permit takes the same allowance. Granting it would then make that later line be refused.
@@ -43,4 +50,4 @@ None.
 - A spelling that isn't a valid name is refused even if it's alike to a valid one, as `Keratin` is when its K is the Kelvin sign.
 - A researcher's name may be alike to a specimen's.
 - A researcher or a specimen that hasn't been entered is an error, and so is a field that's unknown or given twice. The whole history is checked, even the entries after the day that's asked about.
-- In `status`, a name or a list of fragments that's wider than 40 columns has a line of its own, and the rest of its row is on the next.
+- In `status`, a name, a cap's label or a list of fragments that's wider than 40 columns has a line of its own, and the rest of its row is on the next.

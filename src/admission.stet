@@ -1,6 +1,7 @@
 // Which entries a ledger accepts. Ledger.record is proved to accept these and no others. None of
 // this is compiled, and it mustn't call the code that makes these checks.
 import time { Date }
+import ./caps { target_of }
 import ./events { Consent, Cut, Entry, Join, Loan, Part, Permit }
 import ./individual { Individual, can_count, promised }
 import ./ledger { Ledger, has_allowance, has_consent, is_in_order, may_apply }
@@ -13,6 +14,9 @@ pub spec fn admits(ledger: Ledger, entry: Entry) -> Bool {
     :researcher(it) => is_new_researcher(ledger, it.id)
     :specimen(it) => is_new_specimen(ledger, it.id)
     :limit(it) => collection.account(it.specimen) is not none
+    :cap(it) => collection.account(it.specimen) is not none
+    :uncap(it) => collection.account(it.specimen) is not none
+      and ledger.caps.by_target.has(target_of(it.specimen, it.material))
     :custody(it) => collection.account(it.specimen) is not none
     :join(it) => admits_join(ledger, it, on)
     :consent(it) => admits_consent(ledger, it, on)

@@ -61,6 +61,8 @@ pub fn Collection.add(edit self, specimen: Specimen) {
   @individuals[id] = Individual.new(Fragment { id, custodians }, limit_mg)
 }
 
+pub fn Collection.check_entered(self, specimen: SpecimenId) { _ = @home(specimen) }
+
 pub fn Collection.individual(self, specimen: SpecimenId) -> edit Individual fails Refusal {
   @individuals[@home(specimen)]
 }

@@ -107,6 +107,7 @@ spec fn subject(before: Ledger, event: Event) -> SpecimenId? {
     :cut(it) => before.permits.get(it.permit)?.specimen
     :consumed(it) | :returned(it) => before.samples.get(it.sample)?.specimen
     :loan(it) => before.samples.get(it.leftover)?.specimen
+    :cap(_) | :uncap(_) => none
     :researcher(_) | :specimen(_) | :join(_) | :consent(_) | :withdrawal(_) | :results(_) => none
   }
 }

@@ -11,6 +11,8 @@ pub type Event =
   | researcher(Enrollment)
   | specimen(Specimen)
   | limit(Limit)
+  | cap(Cap)
+  | uncap(Uncap)
   | custody(Custody)
   | join(Join)
   | consent(Consent)
@@ -32,6 +34,13 @@ pub data Specimen { id: SpecimenId, limit_mg: Mass, custodians: Custodians }
 
 // Replaces the limit of the whole individual that the specimen is part of.
 pub data Limit { specimen: SpecimenId, limit_mg: Mass }
+
+// Sets or replaces the most that may be taken from one material of a specimen, or with no material
+// from all of it. It never covers the individual's other fragments.
+pub data Cap { specimen: SpecimenId, material: Material? = none, limit_mg: Mass }
+
+// Removes just that cap.
+pub data Uncap { specimen: SpecimenId, material: Material? = none }
 
 // Replaces one specimen's custodians.
 pub data Custody { specimen: SpecimenId, custodians: Custodians }

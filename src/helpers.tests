@@ -1,7 +1,7 @@
 import time { Date }
-import ./events { Consent, Cut, Enrollment, Entry, Event, Part, Permit, Specimen }
+import ./events { Cap, Consent, Cut, Enrollment, Entry, Event, Part, Permit, Specimen, Uncap }
 import ./ledger { Ledger }
-import ./values { Custodian, PermitId, Portion, Researcher, SpecimenId }
+import ./values { Custodian, Mass, Material, PermitId, Portion, Researcher, SpecimenId }
 
 // A day of January 2026.
 pub fn day(number: Int) -> Date { Date.of(2026, 1, number) else panic("January has 31 days") }
@@ -26,6 +26,14 @@ pub fn consent(
   specimen: SpecimenId = "jaw",
 ) -> Event {
   :consent(Consent { custodian, researcher, specimen, until: day(30) })
+}
+
+pub fn cap(specimen: SpecimenId, material: Material?, limit_mg: Mass) -> Event {
+  :cap(Cap { specimen, material, limit_mg })
+}
+
+pub fn uncap(specimen: SpecimenId, material: Material?) -> Event {
+  :uncap(Uncap { specimen, material })
 }
 
 pub fn record(edit ledger: Ledger, on: Int, event: Event) {

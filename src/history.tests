@@ -1,6 +1,6 @@
 import ./events {
-  Consent, Custody, Cut, Enrollment, Join, Limit, Loan, Part, Permit, Results, Specimen, Withdrawal,
-  WriteOff,
+  Cap, Consent, Custody, Cut, Enrollment, Join, Limit, Loan, Part, Permit, Results, Specimen, Uncap,
+  Withdrawal, WriteOff,
 }
 import ./helpers { day }
 
@@ -66,6 +66,13 @@ test "each kind of entry is read into its own fields" {
     == :specimen(Specimen { id: "f", limit_mg: 0, custodians: ["c", "d"] })
   expect event(`"limit","specimen":"f","limit_mg":2.5`)
     == :limit(Limit { specimen: "f", limit_mg: 2.5 })
+  expect event(`"cap","specimen":"f","material":"m","limit_mg":0`)
+    == :cap(Cap { specimen: "f", material: "m", limit_mg: 0 })
+  expect event(`"cap","specimen":"f","limit_mg":2.5` + each("", `,"material":null`))
+    == :cap(Cap { specimen: "f", material: none, limit_mg: 2.5 })
+  expect event(`"uncap","specimen":"f","material":"m"`)
+    == :uncap(Uncap { specimen: "f", material: "m" })
+  expect event(`"uncap","specimen":"f"`) == :uncap(Uncap { specimen: "f", material: none })
   expect event(`"custody","specimen":"f","custodians":["d"]`)
     == :custody(Custody { specimen: "f", custodians: ["d"] })
   expect event(`"join","specimen":"f","other":"g"`) == :join(Join { specimen: "f", other: "g" })
@@ -104,6 +111,8 @@ const demo: [u8] = embed "../demo/history.jsonl"
 test "whichever field of whichever entry is given twice, the refusal names it" {
   lines = demo.utf8_lossy().lines().map(line => Text(line)) + [
     dated("2027-01-02", `"limit","specimen":"f","limit_mg":1`),
+    dated("2027-01-02", `"cap","specimen":"f","material":"m","limit_mg":1`),
+    dated("2027-01-02", `"uncap","specimen":"f","material":"m"`),
     dated("2027-01-02", `"custody","specimen":"f","custodians":["c"]`),
     dated("2027-01-02", `"withdrawal","custodian":"c","researcher":"r","specimen":"f"`),
   ]
@@ -172,6 +181,15 @@ test "any other refused entry says what is wrong with it" {
     `"consent","custodian":"Valley Elders","researcher":"Amara","specimen":"jaw-1","until":"2027-02-01"`,
     `"loan","leftover":"S1","sample":"S3","researcher":"Amara","mg":50,"report_due":"2027-02-01"`,
   ]) == "that sample has only 49.5 mg left over"
+}
+
+test "a cap or an uncap that's malformed is never taken for one of the whole specimen" {
+  on = "2027-01-02"
+  start = each(`"cap","specimen":"jaw-1","limit_mg":1`, `"uncap","specimen":"jaw-1"`)
+  expect refusal(on, [start + `,"material":""`]) == `"material": isn't a valid name`
+  expect refusal(on, [start + `,"materal":"bone"`])
+    == "materal isn't allowed here. Did you mean material?"
+  expect refusal(on, [`"cap","specimen":"jaw-1","limit_mg":-1`]) == `"limit_mg": can't be negative`
 }
 
 fn specimen(id: Str) -> Text {

@@ -5,10 +5,11 @@
 // effects.stet, which says what they do. guarantees.stet then checks that it does no harm.
 import time { Date }
 import ./admission
+import ./caps { Caps }
 import ./collection { Collection, is_joined }
 import ./consents { Consents, is_current }
 import ./effects
-import ./events { Consent, Cut, Entry, Join, Loan, Part, Permit, Specimen }
+import ./events { Cap, Consent, Cut, Entry, Join, Loan, Part, Permit, Specimen, Uncap }
 import ./filing
 import ./individual { promised }
 import ./refusal { Refusal }
@@ -18,6 +19,7 @@ import ./values { PermitId, Portion, Researcher, SampleId, SpecimenId }
 pub type Ledger {
   pub readonly latest: Date? = none,
   pub readonly collection: Collection,
+  pub readonly caps: Caps,
   pub readonly consents: Consents,
   pub readonly researchers: Researchers,
   pub readonly permits: Map<PermitId, Terms> = Map(),
@@ -57,7 +59,12 @@ pub spec fn is_new(ledger: Ledger) -> Bool {
 pub fn Ledger.new() -> Ledger {
   claim is_new(result)
 
-  Ledger { collection: Collection(), consents: Consents(), researchers: Researchers() }
+  Ledger {
+    collection: Collection(),
+    caps: Caps(),
+    consents: Consents(),
+    researchers: Researchers(),
+  }
 }
 
 // Every custodian of every fragment of the individual has agreed, and still does on that day.
@@ -126,6 +133,8 @@ pub fn Ledger.record(edit self, entry: Entry) {
     :researcher(enrollment) => @researchers.enroll(enrollment.id)
     :specimen(specimen) => @add_specimen(specimen)
     :limit(limit) => @collection.individual(limit.specimen).set_limit(limit.limit_mg)
+    :cap(cap) => @set_cap(cap)
+    :uncap(uncap) => @remove_cap(uncap)
     :custody(custody) => @collection.individual(custody.specimen).set_custodians(custody)
     :join(join) => @join(join, on)
     :consent(consent) => @accept_consent(consent, on)
@@ -161,6 +170,16 @@ fn Ledger.add_specimen(edit self, specimen: Specimen) {
   }
 
   @collection.add(specimen)
+}
+
+fn Ledger.set_cap(edit self, cap: Cap) {
+  @collection.check_entered(cap.specimen)
+  @caps.set(cap)
+}
+
+fn Ledger.remove_cap(edit self, uncap: Uncap) {
+  @collection.check_entered(uncap.specimen)
+  @caps.remove(uncap)
 }
 
 fn Ledger.join(edit self, join: Join, on: Date) {

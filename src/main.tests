@@ -271,3 +271,14 @@ test "the smallest excess is pointed out, and so is a single entry left out" wit
     expect ask("--researcher Amara --specimen femur-3 --material bone --mg 1").stderr == warning
   })
 }
+
+test "an uncap of a whole specimen is refused if only a material of it is capped" with scenarios {
+  with_demo(() => {
+    append(
+      entry(`"cap","specimen":"femur-3","material":"bone","limit_mg":500`)
+        + entry(`"uncap","specimen":"femur-3"`)
+    )
+    expect run_command("status demo --on 2027-01-08")
+      == CommandResult { exit_code: 2, stderr: "allowances: line 19: there is no such cap\n" }
+  })
+}

@@ -2,7 +2,7 @@
 // out each answer from the list of entries. It must not call any of the library's code.
 import time { Date }
 import unicode
-import ./events { Entry, Permit }
+import ./events { Cap, Entry, Permit }
 import ./requests { Assessment, Leftover, MissingConsent, Request }
 import ./researchers { Report }
 import ./summary { Allowance }
@@ -108,6 +108,23 @@ fn Model.limit(self, id: SpecimenId) -> Mg {
       min(earlier.limit(it.specimen), earlier.limit(it.other))
     else => earlier.limit(id)
   }
+}
+
+// Both are the whole specimen, or both are one material.
+fn are_same(a: Material?, b: Material?) -> Bool {
+  if a is some(first) and b is some(second) { are_alike(Str(first), Str(second)) } else { a == b }
+}
+
+fn Model.cap(self, id: SpecimenId, material: Material?) -> Cap? {
+  for _, entry in reverse @log {
+    match entry.event {
+      :cap(it) if it.specimen == id and are_same(it.material, material) => return it
+      :uncap(it) if it.specimen == id and are_same(it.material, material) => return none
+      else => {}
+    }
+  }
+
+  none
 }
 
 fn Model.custodians(self, id: SpecimenId) -> List<Custodian> {
@@ -227,6 +244,8 @@ pub fn Model.accepts(self, entry: Entry) -> Bool {
     :researcher(it) => not @researchers().any(name => are_alike(Str(name), Str(it.id)))
     :specimen(it) => not @specimens().any(id => are_alike(Str(id), Str(it.id)))
     :limit(it) => @has_specimen(it.specimen)
+    :cap(it) => @has_specimen(it.specimen)
+    :uncap(it) => @cap(it.specimen, it.material) is not none
     :custody(it) => @has_specimen(it.specimen)
     :write_off(it) => @has_specimen(it.specimen)
     :join(it) =>

@@ -5,7 +5,7 @@ import ./events {
   Consent, Custody, Cut, Enrollment, Entry, Event, Join, Limit, Loan, Part, Permit, Results,
   Specimen, Withdrawal, WriteOff,
 }
-import ./helpers { day }
+import ./helpers { cap, day, uncap }
 import ./ledger { Ledger }
 import ./model { Model }
 import ./refusal { Refusal }
@@ -48,7 +48,8 @@ fn random_event(edit rng: Rng, ledger: Ledger, on: Date) -> Event {
   limit_mg = Mg(rng.below(30))
   expires = near(edit rng, on, 5)
   report_due = near(edit rng, expires, 3)
-  match rng.below(60) {
+  part: Material? = if rng.below(3) == 0 { none } else { material }
+  match rng.below(64) {
     0..=3 => :researcher(Enrollment { id: researcher })
     4..=8 => :specimen(Specimen { id: specimen, limit_mg, custodians })
     9 => :limit(Limit { specimen, limit_mg })
@@ -70,7 +71,9 @@ fn random_event(edit rng: Rng, ledger: Ledger, on: Date) -> Event {
     47..=49 => :consumed(Part { sample, mg })
     50..=54 => :returned(Part { sample, mg })
     55..=58 => :loan(Loan { leftover: sample, sample: new_sample, researcher, mg, report_due })
-    else => :results(Results { sample })
+    59 => :results(Results { sample })
+    60..=61 => cap(specimen, part, Mg.units(500 * rng.below(30)))
+    else => uncap(specimen, part)
   }
 }
 
@@ -154,4 +157,5 @@ test "the library agrees with the model on histories that have every kind of ent
   expect entries.count(entry => entry.event is :loan(_)) >= 50
   expect entries.count(entry => entry.event is :join(_)) >= 50
   expect entries.count(entry => entry.event is :results(_)) >= 50
+  expect entries.count(entry => entry.event is :uncap(_)) >= 50
 }

@@ -15,6 +15,7 @@ pub type Refusal =
   | already_joined
   | not_a_custodian(Custodian)
   | no_such_consent
+  | no_such_cap
   | consent_missing(List<Custodian>)
   | reports_overdue(List<SampleId>)
   | over_allowance(available: Mass)
@@ -40,6 +41,7 @@ pub Refusal is Shown {
       :already_joined => "those specimens are already one individual"
       :not_a_custodian(name) => "{name} isn't a custodian of that individual"
       :no_such_consent => "there is no such consent to withdraw"
+      :no_such_cap => "there is no such cap"
       :consent_missing(names) => "consent is missing from {listed(names)}"
       :reports_overdue(ids) => "the researcher's results are overdue for {listed(ids)}"
       :over_allowance(mass) => "the allowance has only {milligrams(mass)} available"

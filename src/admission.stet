@@ -1,10 +1,10 @@
 // Which entries a ledger accepts. Ledger.record is proved to accept these and no others. None of
 // this is compiled, and it mustn't call the code that makes these checks.
 import time { Date }
-import ./caps { target_of }
 import ./events { Consent, Cut, Entry, Join, Loan, Part, Permit }
 import ./individual { Individual, can_count, promised }
 import ./ledger { Ledger, has_allowance, has_consent, is_in_order, may_apply }
+import ./tally { target_of }
 import ./values { Researcher, SpecimenId, are_alike }
 
 pub spec fn admits(ledger: Ledger, entry: Entry) -> Bool {

@@ -2,18 +2,22 @@
 // of the specimen's individual.
 import ./events { Cap, Uncap }
 import ./refusal { Refusal }
-import ./values { Likeness, Material, SpecimenId, likeness }
+import ./tally { Tally, Target, target_of }
+import ./values { Mass, Material, SpecimenId }
 
-// What a cap is on: one material of a specimen, however that's spelled, or with none all of it.
-pub type Target = (SpecimenId, Likeness?)
-
-pub fn target_of(specimen: SpecimenId, material: Material?) -> Target {
-  (specimen, material.map(it => likeness(Str(it))))
+pub type Caps {
+  pub readonly by_target: Map<Target, Cap>,
+  // Every cut and write-off, since a cap counts those from before it was set.
+  pub readonly sampled: Tally,
 }
 
-pub type Caps { pub readonly by_target: Map<Target, Cap> }
+// A cap, and how much it leaves.
+pub data Room { cap: Cap, mg: Mass }
 
-pub fn Caps.new() -> Caps { Caps { by_target: Map() } }
+// A tie goes to the individual's limit.
+pub fn Room.is_tighter_than(self, limit_leaves: Mass) -> Bool { @mg < limit_leaves }
+
+pub fn Caps.new() -> Caps { Caps { by_target: Map(), sampled: Tally() } }
 
 pub fn Caps.set(edit self, take cap: Cap) {
   target = target_of(cap.specimen, cap.material)
@@ -23,4 +27,21 @@ pub fn Caps.set(edit self, take cap: Cap) {
 pub fn Caps.remove(edit self, uncap: Uncap) {
   removed = @by_target.swap_remove(target_of(uncap.specimen, uncap.material))
   if removed is none { fail Refusal.no_such_cap }
+}
+
+pub fn Caps.count(edit self, specimen: SpecimenId, material: Material?, mg: Mass) {
+  @sampled.add(specimen, material, mg)
+}
+
+// Of the caps on that specimen and material, the one that leaves the least after what's sampled.
+// A tie goes to the whole specimen's.
+pub fn Caps.tightest(self, specimen: SpecimenId, material: Material) -> Room? {
+  whole = @room(target_of(specimen, none))
+  part = @room(target_of(specimen, material)) else return whole
+  if whole is some(it) and it.mg <= part.mg { it } else { part }
+}
+
+fn Caps.room(self, target: Target) -> Room? {
+  cap = try @by_target.get(target)
+  Room { cap, mg: max(cap.limit_mg - @sampled.against(target), 0) }
 }

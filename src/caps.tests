@@ -1,4 +1,6 @@
-import ./helpers { cap, institute, record, uncap }
+import ./events { Cut, Event, Loan, WriteOff }
+import ./helpers { after_sampling, cap, day, institute, permit, record, uncap }
+import ./values { PermitId, Portion, SampleId }
 
 test "materials that are alike share one cap, which is spelled as its latest entry has it" {
   var ledger = institute()
@@ -24,4 +26,40 @@ test "a cap and an uncap have to spell their specimen as it was entered" {
   var ledger = institute()
   event = each(cap("Jaw", none, 10), uncap("Jaw", none))
   expect record(edit ledger, 2, event) fails :unknown_specimen("Jaw")
+}
+
+fn cut(id: PermitId, sample: SampleId, mg: Portion) -> Event {
+  :cut(Cut { permit: id, sample, mg })
+}
+
+test "a cap counts earlier cuts, even what came back, and doesn't stop or count a loan" {
+  var ledger = after_sampling()
+  material: Material? = each(none, "Bone")
+  record(edit ledger, 4, cap("jaw", material, 54))
+  loan = Loan { leftover: "s1", sample: "s2", researcher: "ada", mg: 15, report_due: day(20) }
+  record(edit ledger, 4, :loan(loan))
+  expect record(edit ledger, 4, cut("p1", "s3", 4.001)) fails :over_cap(_, 4)
+  record(edit ledger, 4, cut("p1", "s3", 4))
+}
+
+test "a write-off counts against a material's cap unless it names another material" {
+  var ledger = after_sampling()
+  record(edit ledger, 4, :write_off(WriteOff { specimen: "jaw", mg: 1 }))
+  record(edit ledger, 4, :write_off(WriteOff { specimen: "jaw", material: "BONE", mg: 2 }))
+  record(edit ledger, 4, :write_off(WriteOff { specimen: "jaw", material: "enamel", mg: 4 }))
+  record(edit ledger, 4, :write_off(WriteOff { specimen: "tooth", mg: 8 }))
+  record(edit ledger, 4, cap("jaw", "bone", 60))
+  expect record(edit ledger, 4, cut("p1", "s2", 10)) fails :over_cap(_, 7)
+  record(edit ledger, 4, cap("jaw", none, 60))
+  expect record(edit ledger, 4, cut("p1", "s2", 10)) fails :over_cap(_, 3)
+}
+
+test "permits that a low cap has overcommitted are cut first come, first served" {
+  var ledger = institute()
+  record(edit ledger, 2, :permit(permit("p1", 30)))
+  record(edit ledger, 2, :permit(permit("p2", 20)))
+  record(edit ledger, 2, cap("jaw", "bone", 35))
+  record(edit ledger, 3, cut("p2", "s1", 20))
+  expect record(edit ledger, 3, cut("p1", "s2", 30)) fails :over_cap(_, 15)
+  record(edit ledger, 3, cut("p1", "s2", 15))
 }

@@ -64,19 +64,25 @@ spec fn consent_after(before: Ledger, event: Event, scope: Scope) -> Date? {
 
 spec fn permit_after(before: Ledger, event: Event, id: PermitId) -> Terms? {
   if event is :permit(it) and it.id == id {
-    Terms { researcher: it.researcher, specimen: it.specimen, report_due: it.report_due }
+    Terms {
+      researcher: it.researcher,
+      specimen: it.specimen,
+      material: it.material,
+      report_due: it.report_due,
+    }
   } else {
     before.permits.get(id)
   }
 }
 
-// A cut's sample is on its permit's terms. A loan's is of the specimen that the leftover came from.
+// A cut's sample is on its permit's terms. A loan's is of the leftover's specimen and material.
 spec fn sample_after(before: Ledger, event: Event, id: SampleId) -> Terms? {
   match event {
     :cut(it) if it.sample == id => before.permits.get(it.permit)
     :loan(it) if it.sample == id => Terms {
       researcher: it.researcher,
       specimen: (try before.samples.get(it.leftover)).specimen,
+      material: (try before.samples.get(it.leftover)).material,
       report_due: it.report_due,
     }
     else => before.samples.get(id)

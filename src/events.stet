@@ -39,6 +39,11 @@ pub data Limit { specimen: SpecimenId, limit_mg: Mass }
 // from all of it. It never covers the individual's other fragments.
 pub data Cap { specimen: SpecimenId, material: Material? = none, limit_mg: Mass }
 
+// What the cap is on, as in "tooth-2" or "tooth-2 (enamel)".
+pub fn Cap.label(self) -> Text {
+  if @material is some(material) { "{@specimen} ({material})" } else { Text(@specimen) }
+}
+
 // Removes just that cap.
 pub data Uncap { specimen: SpecimenId, material: Material? = none }
 
@@ -84,4 +89,5 @@ pub data Loan {
 pub data Results { sample: SampleId }
 
 // Material that was destroyed outside any permit, as by sampling from before the records began.
-pub data WriteOff { specimen: SpecimenId, mg: Portion }
+// With no material, it counts against every cap of its specimen.
+pub data WriteOff { specimen: SpecimenId, material: Material? = none, mg: Portion }

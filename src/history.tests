@@ -104,6 +104,8 @@ test "each kind of entry is read into its own fields" {
   expect event(`"results","sample":"s"`) == :results(Results { sample: "s" })
   expect event(`"write_off","specimen":"f","mg":1e2`)
     == :write_off(WriteOff { specimen: "f", mg: 100 })
+  expect event(`"write_off","specimen":"f","material":"m","mg":1`)
+    == :write_off(WriteOff { specimen: "f", material: "m", mg: 1 })
 }
 
 const demo: [u8] = embed "../demo/history.jsonl"
@@ -162,6 +164,34 @@ test "a refused cut says what stands in its way" {
     == "the lifetime limit leaves only 299 mg"
   expect refusal(on, [`"custody","specimen":"femur-3","custodians":["College"]`, cut])
     == "consent is missing from College"
+}
+
+// A cap on the femur, given its other fields.
+fn femur_cap(fields: Str) -> Text { `"cap","specimen":"femur-3",` + fields }
+
+test "a cut that lacks room names the tightest bound, with ties to the limit and then the whole" {
+  on = "2027-01-02"
+  cut = `"cut","permit":"P2","sample":"S3","mg":300`
+  limit = `"limit","specimen":"femur-3","limit_mg":200`
+  whole = femur_cap(`"limit_mg":200`)
+  bone = femur_cap(`"material":"Bone","limit_mg":200`)
+  expect refusal(on, [bone, cut]) == "the cap on femur-3 (Bone) leaves only 200 mg"
+  expect refusal(on, [bone, whole, cut]) == "the cap on femur-3 leaves only 200 mg"
+  expect refusal(on, [bone, whole, limit, cut]) == "the lifetime limit leaves only 200 mg"
+  expect refusal(on, [bone.replace("200", "199.999"), whole, limit, cut])
+    == "the cap on femur-3 (Bone) leaves only 199.999 mg"
+
+  // Less than 0 counts as 0, so being further over doesn't make a bound tighter.
+  lost = `"write_off","specimen":"femur-3","mg":250`
+  expect refusal(on, [femur_cap(`"limit_mg":0`), limit, lost, cut])
+    == "the lifetime limit leaves only 0 mg"
+}
+
+test "any other reason to refuse a cut comes before a cap" {
+  none_left = femur_cap(`"limit_mg":0`)
+  cut = `"cut","permit":"P2","sample":"S3","mg":301`
+  expect refusal("2027-04-01", [none_left, cut]) == "the permit's last day was 2027-03-31"
+  expect refusal("2027-01-02", [none_left, cut]) == "the permit has only 300 mg left"
 }
 
 test "any other refused entry says what is wrong with it" {

@@ -79,6 +79,9 @@ pub fn Individual.available(self, on: Date) -> Mass {
   max(@limit - @sampled - @reserved(on), 0)
 }
 
+// What the limit leaves for a cut.
+pub fn Individual.room(self) -> Mass { max(@limit - @sampled, 0) }
+
 // The limit may be set below what has been sampled or promised, which stops further cuts.
 pub fn Individual.set_limit(edit self, limit: Mass) { @limit = limit }
 
@@ -155,13 +158,11 @@ pub fn Individual.cut(edit self, cut: Cut, on: Date) {
 
   claim if fails { identical(self, old self) }
 
-  at = @find_reservation(cut.permit)
-  Reservation { permit, unused } = @reservations[at]
-  if permit.expires < on { fail Refusal.permit_expired(permit.expires) }
-  if cut.mg > unused { fail Refusal.over_permit(unused) }
+  at = @find_usable_reservation(cut, on)
+  permit = @reservations[at].permit
 
   // The permit fitted when it was granted, but the limit may have left less room since.
-  room = max(@limit - @sampled, 0)
+  room = @room()
   if cut.mg > room { fail Refusal.over_limit(room) }
 
   @samples.push(Sample {
@@ -311,6 +312,15 @@ fn Individual.check_countable(self, more: Mass, on: Date) {
 
 fn Individual.find_sample(self, id: SampleId) -> Int {
   @samples.find_last_where(it => it.id == id) else fail Refusal.unknown_sample(id)
+}
+
+// Fails unless the cut is within its permit's days and mass.
+pub fn Individual.find_usable_reservation(self, cut: Cut, on: Date) -> Int {
+  at = @find_reservation(cut.permit)
+  Reservation { permit, unused } = @reservations[at]
+  if permit.expires < on { fail Refusal.permit_expired(permit.expires) }
+  if cut.mg > unused { fail Refusal.over_permit(unused) }
+  at
 }
 
 fn Individual.find_reservation(self, id: PermitId) -> Int {

@@ -9,12 +9,12 @@ import ./caps { Caps }
 import ./collection { Collection, is_joined }
 import ./consents { Consents, is_current }
 import ./effects
-import ./events { Cap, Consent, Cut, Entry, Join, Loan, Part, Permit, Specimen, Uncap }
+import ./events { Cap, Consent, Cut, Entry, Join, Loan, Part, Permit, Specimen, Uncap, WriteOff }
 import ./filing
 import ./individual { promised }
 import ./refusal { Refusal }
 import ./researchers { Report, Researchers }
-import ./values { PermitId, Portion, Researcher, SampleId, SpecimenId }
+import ./values { Material, PermitId, Portion, Researcher, SampleId, SpecimenId }
 
 pub type Ledger {
   pub readonly latest: Date? = none,
@@ -39,11 +39,22 @@ pub type Ledger {
     }
   }
 
-// Who was given a permit or a sample, of which specimen, and when the results are owed.
-pub data Terms { researcher: Researcher, specimen: SpecimenId, report_due: Date }
+// Who was given a permit or a sample, of which specimen and material, and when the results are
+// owed.
+pub data Terms {
+  researcher: Researcher,
+  specimen: SpecimenId,
+  material: Material,
+  report_due: Date,
+}
 
 pub spec fn terms_of(permit: Permit) -> Terms {
-  Terms { researcher: permit.researcher, specimen: permit.specimen, report_due: permit.report_due }
+  Terms {
+    researcher: permit.researcher,
+    specimen: permit.specimen,
+    material: permit.material,
+    report_due: permit.report_due,
+  }
 }
 
 // Nothing has been recorded in it.
@@ -146,7 +157,7 @@ pub fn Ledger.record(edit self, entry: Entry) {
     :loan(loan) => @lend(loan, on)
     :results(results) =>
       @researchers.receive_results(@sample_terms(results.sample).researcher, results.sample)
-    :write_off(lost) => @collection.individual(lost.specimen).write_off(lost.mg, on)
+    :write_off(lost) => @write_off(lost, on)
   }
 
   @latest = on
@@ -230,6 +241,7 @@ fn Ledger.grant(edit self, permit: Permit, on: Date) {
   terms = Terms {
     researcher: permit.researcher,
     specimen: permit.specimen,
+    material: permit.material,
     report_due: permit.report_due,
   }
 
@@ -252,7 +264,9 @@ fn Ledger.cut(edit self, cut: Cut, on: Date) {
   @check_new_sample(cut.sample)
   terms = @permits.get(cut.permit) else fail Refusal.unknown_permit(cut.permit)
   @check_consent(terms, on)
+  @check_cut_fits_caps(cut, terms, on)
   @collection.individual(terms.specimen).cut(cut, on)
+  @caps.count(terms.specimen, terms.material, cut.mg)
   proof filing.permits_stay_listed(old self, terms.specimen, @collection)
   prove filing.adds_sample(old @collection, @collection, cut.sample, terms.specimen)
   hand_out(edit @researchers, edit @samples, cut.sample, terms)
@@ -293,8 +307,8 @@ fn Ledger.lend(edit self, loan: Loan, on: Date) {
   @check_new_sample(loan.sample)
   if loan.report_due < on { fail Refusal.already_past(loan.report_due) }
 
-  specimen = @sample_terms(loan.leftover).specimen
-  terms = Terms { researcher: loan.researcher, specimen, report_due: loan.report_due }
+  Terms { specimen, material, .. } = @sample_terms(loan.leftover)
+  terms = Terms { researcher: loan.researcher, specimen, material, report_due: loan.report_due }
   @check_standing(terms.researcher, on)
   @check_consent(terms, on)
   proof filing.sample_ids_differ(self, specimen)
@@ -303,6 +317,11 @@ fn Ledger.lend(edit self, loan: Loan, on: Date) {
   prove filing.adds_sample(old @collection, @collection, loan.sample, specimen)
   hand_out(edit @researchers, edit @samples, loan.sample, terms)
   proof filing.new_sample_is_listed(old self, loan.sample, specimen, @collection, @samples)
+}
+
+fn Ledger.write_off(edit self, lost: WriteOff, on: Date) {
+  @collection.individual(lost.specimen).write_off(lost.mg, on)
+  @caps.count(lost.specimen, lost.material, lost.mg)
 }
 
 // This takes fields, since the Ledger's claims don't hold until it has filed the new sample.
@@ -345,4 +364,15 @@ fn Ledger.check_consent(self, terms: Terms, on: Date) {
     prove not is_current(@consents, (missing[0], terms.researcher, terms.specimen), on)
     fail Refusal.consent_missing(missing)
   }
+}
+
+fn Ledger.check_cut_fits_caps(self, cut: Cut, terms: Terms, on: Date) {
+  room = @caps.tightest(terms.specimen, terms.material) else return
+  if cut.mg <= room.mg { return }
+
+  // The permit's own days and mass come before any lack of room.
+  fossil = @collection.individual(terms.specimen)
+  _ = fossil.find_usable_reservation(cut, on)
+  if room.is_tighter_than(fossil.room()) { fail Refusal.over_cap(room.cap, room.mg) }
+  fail Refusal.over_limit(fossil.room())
 }

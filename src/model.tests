@@ -193,6 +193,27 @@ fn Model.sampled(self, id: SpecimenId) -> Mg {
   @written_off(kin) + @permits().filter(it => kin.has(it.specimen)).sum(it => @cut_under(it.id))
 }
 
+// A cap with no material is on them all, and a write-off with none may be of any.
+fn counts(cap: Cap, id: SpecimenId, material: Material?) -> Bool {
+  id == cap.specimen
+    and (cap.material is none or material is none or are_same(cap.material, material))
+}
+
+fn Model.sampled_under(self, cap: Cap) -> Mg {
+  @total(entry => match entry.event {
+    :write_off(it) if counts(cap, it.specimen, it.material) => it.mg
+    :cut(it)
+      if @permit(it.permit) is some(permit) and counts(cap, permit.specimen, permit.material) =>
+        it.mg
+    else => none
+  })
+}
+
+// The caps on a specimen and a material, the whole specimen's first.
+fn Model.caps_on(self, id: SpecimenId, material: Material?) -> List<Cap> {
+  [@cap(id, none), @cap(id, material)].filter_map(it => it)
+}
+
 pub fn Model.allowance(self, id: SpecimenId, on: Date) -> Allowance {
   kin = @kin(id)
   issues = @issues().filter(it => kin.has(it.specimen))
@@ -272,6 +293,8 @@ pub fn Model.accepts(self, entry: Entry) -> Bool {
       and @missing(permit.researcher, permit.specimen, on).is_empty()
       and @cut_under(permit.id) + it.mg <= permit.mg
       and @sampled(permit.specimen) + it.mg <= @limit(permit.specimen)
+      and @caps_on(permit.specimen, permit.material)
+        .all(cap => @sampled_under(cap) + it.mg <= cap.limit_mg)
     :consumed(it) | :returned(it) => @issue(it.sample) is some(issue) and it.mg <= @held(issue)
     :loan(it) => @issue(it.sample) is none
       and @issue(it.leftover) is some(issue)

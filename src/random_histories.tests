@@ -56,7 +56,7 @@ fn random_event(edit rng: Rng, ledger: Ledger, on: Date) -> Event {
     10 => :custody(Custody { specimen, custodians })
     11 => :join(Join { specimen, other: SpecimenId(random_name(edit rng, "f", 4)) })
     12 => :withdrawal(Withdrawal { custodian, researcher, specimen })
-    13 => :write_off(WriteOff { specimen, mg })
+    13 => :write_off(WriteOff { specimen, material: part, mg })
     14..=27 => :consent(Consent { custodian, researcher, specimen, until: near(edit rng, on, 30) })
     28..=37 => :permit(Permit {
       id: permit,

@@ -1,4 +1,5 @@
 import time { Date }
+import ./events { Cap }
 import ./values { Custodian, Mass, PermitId, Researcher, SampleId, SpecimenId, listed, milligrams }
 
 // Why an entry or a question was refused.
@@ -22,6 +23,7 @@ pub type Refusal =
   | permit_expired(last_day: Date)
   | over_permit(unused: Mass)
   | over_limit(room: Mass)
+  | over_cap(cap: Cap, room: Mass)
   | over_held(held: Mass)
   | over_leftover(returned: Mass)
   | too_much_to_count
@@ -48,6 +50,7 @@ pub Refusal is Shown {
       :permit_expired(last_day) => "the permit's last day was {last_day}"
       :over_permit(mass) => "the permit has only {milligrams(mass)} left"
       :over_limit(mass) => "the lifetime limit leaves only {milligrams(mass)}"
+      :over_cap(cap, mass) => "the cap on {cap.label()} leaves only {milligrams(mass)}"
       :over_held(mass) => "the researcher holds only {milligrams(mass)} of that sample"
       :over_leftover(mass) => "that sample has only {milligrams(mass)} left over"
       :too_much_to_count => "the individual's total mass would be too large to count"

@@ -1,9 +1,11 @@
 // Caps on what may be taken from one specimen, or one material of it. They apply besides the limit
 // of the specimen's individual.
+import time { Date }
 import ./events { Cap, Uncap }
+import ./individual { Reservation }
 import ./refusal { Refusal }
 import ./tally { Tally, Target, target_of }
-import ./values { Mass, Material, SpecimenId }
+import ./values { Mass, Material, SpecimenId, likeness }
 
 pub type Caps {
   pub readonly by_target: Map<Target, Cap>,
@@ -33,15 +35,30 @@ pub fn Caps.count(edit self, specimen: SpecimenId, material: Material?, mg: Mass
   @sampled.add(specimen, material, mg)
 }
 
-// Of the caps on that specimen and material, the one that leaves the least after what's sampled.
-// A tie goes to the whole specimen's.
-pub fn Caps.tightest(self, specimen: SpecimenId, material: Material) -> Room? {
-  whole = @room(target_of(specimen, none))
-  part = @room(target_of(specimen, material)) else return whole
+// Of the caps on that specimen and material, the one that leaves the least after what's sampled and
+// what these reservations hold on that day. A tie goes to the whole specimen's.
+pub fn Caps.tightest(
+  self,
+  specimen: SpecimenId,
+  material: Material,
+  reservations: [Reservation],
+  on: Date,
+) -> Room? {
+  whole = @room(target_of(specimen, none), reservations, on)
+  part = @room(target_of(specimen, material), reservations, on) else return whole
   if whole is some(it) and it.mg <= part.mg { it } else { part }
 }
 
-fn Caps.room(self, target: Target) -> Room? {
+fn Caps.room(self, target: Target, reservations: [Reservation], on: Date) -> Room? {
   cap = try @by_target.get(target)
-  Room { cap, mg: max(cap.limit_mg - @sampled.against(target), 0) }
+  reserved = reservations.sum(it => if holds_back(it, target, on) { it.unused } else { 0 })
+  Room { cap, mg: max(cap.limit_mg - @sampled.against(target) - reserved, 0) }
+}
+
+// The cheap tests come first, as this is asked of every permit that the individual has had.
+fn holds_back(it: Reservation, target: Target, on: Date) -> Bool {
+  it.unused > 0
+    and on <= it.permit.expires
+    and it.permit.specimen == target.0
+    and (target.1 is none or target.1 == likeness(Str(it.permit.material)))
 }

@@ -1,4 +1,4 @@
-import ./events { Cut, Event, Loan, WriteOff }
+import ./events { Cut, Event, Loan, Permit, WriteOff }
 import ./helpers { after_sampling, cap, day, institute, permit, record, uncap }
 import ./values { PermitId, Portion, SampleId }
 
@@ -62,4 +62,13 @@ test "permits that a low cap has overcommitted are cut first come, first served"
   record(edit ledger, 3, cut("p2", "s1", 20))
   expect record(edit ledger, 3, cut("p1", "s2", 30)) fails :over_cap(_, 15)
   record(edit ledger, 3, cut("p1", "s2", 15))
+}
+
+test "a permit's uncut mass counts against the caps on its material, through its last day" {
+  var ledger = after_sampling()
+  record(edit ledger, 4, cap("jaw", "BONE", 65))
+  record(edit ledger, 4, :permit(Permit { ..permit("p2", 20), material: "enamel" }))
+  next = Permit { ..permit("p3", 15), expires: day(15) }
+  expect record(edit ledger, 10, :permit(next)) fails :over_cap_allowance(_, 5)
+  record(edit ledger, 11, :permit(next))
 }

@@ -35,6 +35,7 @@ pub fn assessment(answer: Assessment) -> Text {
   text += "Available: {milligrams(answer.available_mg)}"
   if answer.shortfall_mg > 0 { text += ", which is {milligrams(answer.shortfall_mg)} short" }
   text += "\n"
+  if answer.limited_by is some(cap) { text += "Limited by the cap on {cap.label()}\n" }
   if not answer.missing_consent.is_empty() {
     text += "Consent missing: {listed(answer.missing_consent)}\n"
   }

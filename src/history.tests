@@ -187,8 +187,21 @@ test "a cut that lacks room names the tightest bound, with ties to the limit and
     == "the lifetime limit leaves only 0 mg"
 }
 
-test "any other reason to refuse a cut comes before a cap" {
+test "a permit that lacks room names the tightest bound, with the same ties" {
+  on = "2027-01-02"
+  large = permit("Amara", "femur-3", 1000)
+  whole = femur_cap(`"limit_mg":400`)
+  bone = femur_cap(`"material":"Bone","limit_mg":400`)
+  expect refusal(on, [bone, large]) == "the cap on femur-3 (Bone) has only 100 mg available"
+  expect refusal(on, [bone, whole, large]) == "the cap on femur-3 has only 100 mg available"
+  expect refusal(on, [bone, whole, `"limit","specimen":"femur-3","limit_mg":400`, large])
+    == "the allowance has only 100 mg available"
+}
+
+test "any other reason to refuse a permit or a cut comes before a cap" {
   none_left = femur_cap(`"limit_mg":0`)
+  expect refusal("2027-01-02", [none_left, permit("Bruno", "femur-3", 1)])
+    == "the researcher's results are overdue for S2"
   cut = `"cut","permit":"P2","sample":"S3","mg":301`
   expect refusal("2027-04-01", [none_left, cut]) == "the permit's last day was 2027-03-31"
   expect refusal("2027-01-02", [none_left, cut]) == "the permit has only 300 mg left"

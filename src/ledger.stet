@@ -247,6 +247,7 @@ fn Ledger.grant(edit self, permit: Permit, on: Date) {
 
   @check_standing(terms.researcher, on)
   @check_consent(terms, on)
+  @check_permit_fits_caps(permit, on)
   @collection.individual(terms.specimen).reserve(permit, on)
   @permits[permit.id] = terms
   proof filing.new_permit_is_listed(old self, permit, @collection, @permits)
@@ -366,8 +367,20 @@ fn Ledger.check_consent(self, terms: Terms, on: Date) {
   }
 }
 
+// If the permit doesn't fit, the refusal names the tightest bound, which may be the limit.
+fn Ledger.check_permit_fits_caps(self, permit: Permit, on: Date) {
+  fossil = @collection.individual(permit.specimen)
+  room = @caps.tightest(permit.specimen, permit.material, fossil.reservations, on) else return
+  if permit.mg <= room.mg { return }
+
+  available = fossil.available(on)
+  if room.is_tighter_than(available) { fail Refusal.over_cap_allowance(room.cap, room.mg) }
+  fail Refusal.over_allowance(available)
+}
+
+// Cuts are first come, first served, so what's reserved doesn't count.
 fn Ledger.check_cut_fits_caps(self, cut: Cut, terms: Terms, on: Date) {
-  room = @caps.tightest(terms.specimen, terms.material) else return
+  room = @caps.tightest(terms.specimen, terms.material, reservations: [], on: on) else return
   if cut.mg <= room.mg { return }
 
   // The permit's own days and mass come before any lack of room.

@@ -282,3 +282,40 @@ test "an uncap of a whole specimen is refused if only a material of it is capped
       == CommandResult { exit_code: 2, stderr: "allowances: line 19: there is no such cap\n" }
   })
 }
+
+test "an answer names the cap that limits it, as its latest entry spelled it" with scenarios {
+  lines = entry(`"cap","specimen":"jaw-1","material":"enamel","limit_mg":190`)
+    + entry(`"cap","specimen":"jaw-1","material":"Enamel","limit_mg":200`)
+    + entry(`"cap","specimen":"jaw-1","material":"bone","limit_mg":0`)
+  expected = """
+    The request can't proceed.
+    Available: 20 mg, which is 20 mg short
+    Limited by the cap on jaw-1 (Enamel)
+    Consent missing: Valley Elders
+    Leftovers would serve: 49.5 mg of S1 (from jaw-1)
+
+    """
+  with_demo(() => {
+    append(lines)
+    expect ask("--researcher Amara --specimen jaw-1 --material ENAMEL --mg 40")
+      == CommandResult { exit_code: 1, stdout: expected }
+  })
+}
+
+test "a request that can proceed is told of a cap only if that leaves less than the limit"
+    with scenarios {
+  (limit_mg, mg, bound) = each(
+    ("900", "600", "Available: 600 mg\n"),
+    ("899.999", "599.999", "Available: 599.999 mg\nLimited by the cap on femur-3\n"),
+  )
+
+  lines = entry(`"cap","specimen":"femur-3","material":"bone","limit_mg":100`)
+    + entry(`"uncap","specimen":"femur-3","material":"Bone"`)
+    + entry(`"cap","specimen":"femur-3","limit_mg":` + limit_mg)
+  with_demo(() => {
+    append(lines)
+    expect ask("--researcher Amara --specimen femur-3 --material bone --mg {mg}") == CommandResult {
+      stdout: "The request can proceed.\n{bound}Leftovers: none of that material\n",
+    }
+  })
+}

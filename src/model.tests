@@ -209,6 +209,16 @@ fn Model.sampled_under(self, cap: Cap) -> Mg {
   })
 }
 
+fn Model.reserved_under(self, cap: Cap, on: Date) -> Mg {
+  @permits()
+    .filter(it => counts(cap, it.specimen, it.material) and it.expires >= on)
+    .sum(it => it.mg - @cut_under(it.id))
+}
+
+fn Model.left_under(self, cap: Cap, on: Date) -> Mg {
+  max(cap.limit_mg - @sampled_under(cap) - @reserved_under(cap, on), 0)
+}
+
 // The caps on a specimen and a material, the whole specimen's first.
 fn Model.caps_on(self, id: SpecimenId, material: Material?) -> List<Cap> {
   [@cap(id, none), @cap(id, material)].filter_map(it => it)
@@ -233,11 +243,19 @@ pub fn Model.allowance(self, id: SpecimenId, on: Date) -> Allowance {
   }
 }
 
+// What the tightest bound leaves for a permit, and its cap. Of those that tie, it's the first.
+fn Model.tightest(self, id: SpecimenId, material: Material?, on: Date) -> (Mg, Cap?) {
+  var bounds: List<(Mg, Cap?)> = [(@allowance(id, on).available_mg, none)]
+  for cap in @caps_on(id, material) { bounds.push((@left_under(cap, on), cap)) }
+  bounds.sorted_by(it => it.0)[0]
+}
+
 pub fn Model.assess(self, request: Request, on: Date) -> Assessment {
   allowance = @allowance(request.specimen, on)
   missing_consent = @missing(request.researcher, request.specimen, on)
   overdue = @overdue(request.researcher, on)
-  fits = request.mg <= allowance.available_mg
+  (available_mg, limited_by) = @tightest(request.specimen, request.material, on)
+  fits = request.mg <= available_mg
   leftovers = @issues()
     .filter(it => allowance.specimens.has(it.specimen))
     .filter(it => are_alike(Str(it.material), Str(request.material)))
@@ -247,8 +265,9 @@ pub fn Model.assess(self, request: Request, on: Date) -> Assessment {
     can_proceed: fits and missing_consent.size + overdue.size == 0,
     missing_consent,
     overdue,
-    available_mg: allowance.available_mg,
-    shortfall_mg: if fits { 0 } else { request.mg - allowance.available_mg },
+    available_mg,
+    limited_by,
+    shortfall_mg: if fits { 0 } else { request.mg - available_mg },
     leftovers: leftovers.sorted_by(it => it.sample).sorted_by(it => -it.mg),
     leftovers_would_serve: request.mg <= leftovers.sum(it => it.mg),
     missing_for_leftovers: allowance.specimens

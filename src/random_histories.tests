@@ -106,6 +106,36 @@ fn try_loans(ledger: Ledger, request: Request, answer: Assessment, on: Date) {
   }
 }
 
+// A permit may have all that the answer calls available. One for a microgram more is refused, in
+// the name of the bound that the answer gives.
+fn try_permits(ledger: Ledger, request: Request, answer: Assessment, on: Date) {
+  if not (answer.missing_consent.is_empty() and answer.overdue.is_empty()) { return }
+
+  Request { researcher, specimen, material, .. } = request
+  mg = answer.available_mg
+  over = Permit {
+    id: "new",
+    researcher,
+    specimen,
+    material,
+    mg: mg + 0.001,
+    expires: on,
+    report_due: on,
+  }
+
+  refusal = if answer.limited_by is some(it) {
+    Refusal.over_cap_allowance(it, mg)
+  } else {
+    :over_allowance(mg)
+  }
+
+  var trial = copy ledger
+  expect trial.record(Entry { on, event: :permit(over) }) fails refusal
+  if mg > 0 {
+    expect trial.record(Entry { on, event: :permit(Permit { ..over, mg }) }) succeeds
+  }
+}
+
 fn compare_answers(edit rng: Rng, ledger: Ledger, model: Model, on: Date) {
   specimens = model.specimens()
   expected = specimens.map(id => model.allowance(id, on)).sorted_by(it => it.specimens)
@@ -124,6 +154,7 @@ fn compare_answers(edit rng: Rng, ledger: Ledger, model: Model, on: Date) {
 
   answer = assess(ledger, request, on)
   try_loans(ledger, request, answer, on)
+  try_permits(ledger, request, answer, on)
   expect answer == model.assess(request, on)
 }
 

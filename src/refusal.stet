@@ -20,6 +20,7 @@ pub type Refusal =
   | consent_missing(List<Custodian>)
   | reports_overdue(List<SampleId>)
   | over_allowance(available: Mass)
+  | over_cap_allowance(cap: Cap, available: Mass)
   | permit_expired(last_day: Date)
   | over_permit(unused: Mass)
   | over_limit(room: Mass)
@@ -47,6 +48,8 @@ pub Refusal is Shown {
       :consent_missing(names) => "consent is missing from {listed(names)}"
       :reports_overdue(ids) => "the researcher's results are overdue for {listed(ids)}"
       :over_allowance(mass) => "the allowance has only {milligrams(mass)} available"
+      :over_cap_allowance(cap, mass) =>
+        "the cap on {cap.label()} has only {milligrams(mass)} available"
       :permit_expired(last_day) => "the permit's last day was {last_day}"
       :over_permit(mass) => "the permit has only {milligrams(mass)} left"
       :over_limit(mass) => "the lifetime limit leaves only {milligrams(mass)}"

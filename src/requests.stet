@@ -1,8 +1,9 @@
 // Says whether a new request can proceed, and if not, all that stands in its way.
 import time { Date }
 import ./admission { admits }
+import ./caps { Caps }
 import ./consents { Consents, is_current }
-import ./events { Entry, Loan }
+import ./events { Cap, Entry, Loan }
 import ./individual { Individual, Sample, spare }
 import ./ledger { Ledger, has_allowance, has_consent, is_in_order, may_apply }
 import ./researchers { Report, overdue_reports }
@@ -22,7 +23,10 @@ pub data Assessment {
   can_proceed: Bool,
   missing_consent: List<Custodian>,
   overdue: List<Report>,
+  // The most that the limit and the caps would let a permit have.
   available_mg: Mass,
+  // The tightest of those bounds, or none if that's the individual's limit.
+  limited_by: Cap?,
   // By how much the request exceeds what's available.
   shortfall_mg: Mass,
   // Those of the requested material, from any fragment of the individual, largest first.
@@ -136,13 +140,14 @@ pub fn assess(ledger: Ledger, request: Request, on: Date) -> Assessment {
       and not has_consent(ledger, request.researcher, request.specimen, on)
   }
 
-  available_mg = fossil.available(on)
+  (available_mg, limited_by) = find_tightest(ledger.caps, fossil, request, on)
   leftovers = find_leftovers(fossil, request.material)
   Assessment {
     can_proceed: missing_consent.is_empty() and overdue.is_empty() and request.mg <= available_mg,
     missing_consent,
     overdue,
     available_mg,
+    limited_by,
     shortfall_mg: max(request.mg - available_mg, 0),
     leftovers_would_serve: leftovers.sum(leftover => leftover.mg) >= request.mg,
     missing_for_leftovers: find_missing(leftovers, fossil, ledger.consents, request, on),
@@ -176,6 +181,17 @@ pub proof fn listed_leftovers_can_be_lent(ledger: Ledger, request: Request, loan
       and answer.overdue.is_empty()
       and any it in answer.leftovers { it.sample == loan.leftover and loan.mg <= it.mg } {
     admits(ledger, Entry { on, event: :loan(loan) })
+  }
+}
+
+// What the tightest bound leaves, and that bound if it's a cap.
+fn find_tightest(caps: Caps, fossil: Individual, request: Request, on: Date) -> (Mass, Cap?) {
+  available = fossil.available(on)
+  room = caps.tightest(request.specimen, request.material, fossil.reservations, on)
+  if room is some(it) and it.is_tighter_than(available) {
+    (it.mg, it.cap)
+  } else {
+    (available, none)
   }
 }
 

@@ -17,6 +17,7 @@ test "every obstacle is reported at once" {
     missing_consent: ["museum"],
     overdue: [Report { sample: "s1", due: day(20) }],
     available_mg: 50,
+    limited_by: none,
     shortfall_mg: 20,
     leftovers: [Leftover { sample: "s1", specimen: "jaw", mg: 15 }],
     leftovers_would_serve: false,

@@ -145,6 +145,6 @@ pub fn Collection.join(edit self, join: Join, on: Date) {
   }
 }
 
-fn Collection.home(self, specimen: SpecimenId) -> SpecimenId {
+pub fn Collection.home(self, specimen: SpecimenId) -> SpecimenId {
   @homes.get(specimen) else fail Refusal.unknown_specimen(specimen)
 }

@@ -2,13 +2,13 @@
 import unicode
 import ./requests { Assessment }
 import ./researchers { Report }
-import ./summary { Allowance, Standing }
+import ./summary { Allowance, CapAllowance, Standing }
 import ./values { listed, milligrams }
 
 // The most that a table's first column may take, which is half of a plain terminal.
 const max_label_columns = 40
 
-pub fn status(allowances: [Allowance], standings: [Standing]) -> Text {
+pub fn status(allowances: [Allowance], caps: [CapAllowance], standings: [Standing]) -> Text {
   var fossils: List<List<Text>> = [
     ["Fossil (mg)", "Limit", "Consumed", "Held", "Returned", "Reserved", "Available"],
   ]
@@ -22,6 +22,7 @@ pub fn status(allowances: [Allowance], standings: [Standing]) -> Text {
 
   labeled_table(fossils, [:left, :right, :right, :right, :right, :right, :right])
     + "\n"
+    + (if caps.is_empty() { "" } else { cap_table(caps) + "\n" })
     + labeled_table(researchers, [])
 }
 
@@ -86,6 +87,22 @@ fn allowance_row(it: Allowance) -> List<Text> {
   }
 
   if it.excess_mg > 0 { row.push("over the limit by {milligrams(it.excess_mg)}") }
+  row
+}
+
+fn cap_table(caps: [CapAllowance]) -> Text {
+  var rows: List<List<Text>> = [["Cap (mg)", "Limit", "Sampled", "Reserved", "Available"]]
+  for it in caps { rows.push(cap_row(it)) }
+  labeled_table(rows, [:left, :right, :right, :right, :right])
+}
+
+fn cap_row(it: CapAllowance) -> List<Text> {
+  var row: List<Text> = [it.cap.label()]
+  for mass in [it.cap.limit_mg, it.sampled_mg, it.reserved_mg, it.available_mg] {
+    row.push(mass.text())
+  }
+
+  if it.excess_mg > 0 { row.push("over the cap by {milligrams(it.excess_mg)}") }
   row
 }
 

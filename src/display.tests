@@ -1,4 +1,5 @@
 import random { Rng }
+import ./events { Cap }
 import ./helpers { day }
 import ./values { Mg, Researcher, SpecimenId }
 
@@ -58,7 +59,7 @@ test "status says everything, in line and with little padding, however uneven it
     var rng = random.new(u64(seed))
     allowances = List.filled_by(rng.below(6), _ => random_allowance(edit rng))
     standings = List.filled_by(rng.below(6), _ => random_standing(edit rng))
-    text = status(allowances, standings)
+    text = status(allowances, [], standings)
     expect text.words().list().join(" ") == contents(allowances, standings)
 
     // Each fossil's figures end under the last heading.
@@ -69,4 +70,15 @@ test "status says everything, in line and with little padding, however uneven it
     // No row pays for the length of another.
     expect lines.all(line => not line.contains(" ".repeat(60)))
   }
+}
+
+test "a cap's label that's too wide has a line of its own" {
+  cap = Cap { specimen: "jaw", material: "enamel from the crown of the third molar", limit_mg: 5 }
+  row = CapAllowance { cap, sampled_mg: 1, reserved_mg: 0, available_mg: 4, excess_mg: 0 }
+  expect cap_table([row]) == """
+    Cap (mg)  Limit  Sampled  Reserved  Available
+    jaw (enamel from the crown of the third molar)
+              5.000    1.000     0.000      4.000
+
+    """
 }

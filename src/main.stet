@@ -44,7 +44,13 @@ fn run(command: Command) -> u8 {
   match command {
     :status(file, Status { on }) => {
       ledger = load(file, on)
-      io.write_stdout(display.status(summary.allowances(ledger, on), summary.standings(ledger, on)))
+      io.write_stdout(
+        display.status(
+          summary.allowances(ledger, on),
+          summary.cap_allowances(ledger, on),
+          summary.standings(ledger, on),
+        )
+      )
       0
     }
     :request(file, Asked { on, researcher, specimen, material, mg }) => {

@@ -5,7 +5,7 @@ import unicode
 import ./events { Cap, Entry, Permit }
 import ./requests { Assessment, Leftover, MissingConsent, Request }
 import ./researchers { Report }
-import ./summary { Allowance }
+import ./summary { Allowance, CapAllowance }
 import ./values { Custodian, Material, Mg, PermitId, Researcher, SampleId, SpecimenId }
 
 pub data Model { log: List<Entry> = [] }
@@ -248,6 +248,24 @@ fn Model.tightest(self, id: SpecimenId, material: Material?, on: Date) -> (Mg, C
   var bounds: List<(Mg, Cap?)> = [(@allowance(id, on).available_mg, none)]
   for cap in @caps_on(id, material) { bounds.push((@left_under(cap, on), cap)) }
   bounds.sorted_by(it => it.0)[0]
+}
+
+// In no particular order.
+pub fn Model.cap_allowances(self, on: Date) -> List<CapAllowance> {
+  var caps = List<Cap>()
+  for entry in @log {
+    if entry.event is :cap(it) and @cap(it.specimen, it.material) is some(cap) {
+      caps.push_unique(cap)
+    }
+  }
+
+  caps.map(cap => CapAllowance {
+    cap,
+    sampled_mg: @sampled_under(cap),
+    reserved_mg: @reserved_under(cap, on),
+    available_mg: @tightest(cap.specimen, cap.material, on).0,
+    excess_mg: max(@sampled_under(cap) + @reserved_under(cap, on) - cap.limit_mg, 0),
+  })
 }
 
 pub fn Model.assess(self, request: Request, on: Date) -> Assessment {

@@ -10,7 +10,7 @@ import ./ledger { Ledger }
 import ./model { Model }
 import ./refusal { Refusal }
 import ./requests { Assessment, Leftover, Request, assess }
-import ./summary { allowances, standings }
+import ./summary { allowances, cap_allowances, standings }
 import ./values { Custodian, Material, Mg, PermitId, Researcher, SampleId, SpecimenId }
 
 fn near(edit rng: Rng, on: Date, most_days: Int) -> Date {
@@ -141,6 +141,9 @@ fn compare_answers(edit rng: Rng, ledger: Ledger, model: Model, on: Date) {
   expected = specimens.map(id => model.allowance(id, on)).sorted_by(it => it.specimens)
   expect allowances(ledger, on) == expected.chunks_by(it => it.specimens[0]).map(same => same[0])
 
+  expect cap_allowances(ledger, on).sorted_by(it => it.cap.label())
+    == model.cap_allowances(on).sorted_by(it => it.cap.label())
+
   names = model.researchers().sorted()
   expect standings(ledger, on).map(it => (it.researcher, it.overdue))
     == names.map(name => (name, model.overdue(name, on)))
@@ -181,7 +184,7 @@ fn compare_history(seed: u64) -> List<Entry> {
 }
 
 test "the library agrees with the model on histories that have every kind of entry" {
-  set_time_limit(120s)
+  set_time_limit(480s)
   entries = List.filled_by(200, seed => u64(seed)).flat_map(compare_history)
 
   // Loans need the most to have gone before them, so they show that the histories go deep.

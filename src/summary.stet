@@ -1,8 +1,11 @@
 // How much of each fossil may still be sampled, and which researchers may apply again.
 import time { Date }
+import ./caps { Caps }
+import ./events { Cap }
 import ./individual { Individual, promised, spare }
 import ./ledger { Ledger, is_in_order, may_apply }
 import ./researchers { Report, overdue_reports }
+import ./tally { Tally, Target }
 import ./values { Mass, Researcher, SpecimenId }
 
 // One individual's accounts.
@@ -16,6 +19,17 @@ pub data Allowance {
   available_mg: Mass,
   // By how much a join, a write-off or a lowered limit has left sampling and permits over the
   // limit.
+  excess_mg: Mass,
+}
+
+// One cap's accounts.
+pub data CapAllowance {
+  cap: Cap,
+  sampled_mg: Mass,
+  reserved_mg: Mass,
+  // The least that this cap, its specimen's whole cap and the individual's limit leave.
+  available_mg: Mass,
+  // By how much sampling and permits pass this cap.
   excess_mg: Mass,
 }
 
@@ -48,6 +62,24 @@ pub fn allowances(ledger: Ledger, on: Date) -> List<Allowance> {
   ledger.collection.individuals
     .map((_, fossil) => allowance(fossil, on))
     .sorted_by(it => it.specimens[0])
+}
+
+// One for each cap, in order of specimen. A whole specimen's comes first, and then its materials'.
+pub fn cap_allowances(ledger: Ledger, on: Date) -> List<CapAllowance> {
+  ledger.check_date(on)
+
+  // An individual's permits are added up once, however many caps its fragments have.
+  var by_home = Map<SpecimenId, Commitments>(), rows = List<CapAllowance>()
+  for target in ledger.caps.by_target.keys().sorted_by(it => (it.0, it.1 else [])) {
+    home = ledger.collection.home(target.0)
+    if not by_home.has(home) {
+      by_home[home] = commitments(ledger.collection.individuals[home], on)
+    }
+
+    rows.push(cap_allowance(ledger.caps, target, by_home[home]))
+  }
+
+  rows
 }
 
 // One for each researcher, in order of name.
@@ -86,6 +118,40 @@ fn allowance(fossil: Individual, on: Date) -> Allowance {
     reserved_mg,
     available_mg: fossil.available(on),
     excess_mg: max(fossil.sampled + reserved_mg - fossil.limit, 0),
+  }
+}
+
+// What an individual's permits hold on one day, and what its limit leaves after that.
+data Commitments { reserved: Tally, available: Mass }
+
+fn commitments(fossil: Individual, on: Date) -> Commitments {
+  var reserved = Tally()
+  for it in fossil.reservations {
+    if on <= it.permit.expires {
+      reserved.add(it.permit.specimen, it.permit.material, it.unused)
+    }
+  }
+
+  Commitments { reserved, available: fossil.available(on) }
+}
+
+fn cap_allowance(caps: Caps, target: Target, commitments: Commitments) -> CapAllowance {
+  cap = caps.by_target[target]
+  sampled_mg = caps.sampled.against(target)
+  reserved_mg = commitments.reserved.against(target)
+  var least = min(commitments.available, cap.limit_mg - sampled_mg - reserved_mg)
+  whole: Target = (target.0, none)
+  if caps.by_target.get(whole) is some(it) {
+    least =
+      min(least, it.limit_mg - caps.sampled.against(whole) - commitments.reserved.against(whole))
+  }
+
+  CapAllowance {
+    cap,
+    sampled_mg,
+    reserved_mg,
+    available_mg: max(least, 0),
+    excess_mg: max(sampled_mg + reserved_mg - cap.limit_mg, 0),
   }
 }
 

@@ -31,6 +31,12 @@ pub fn Caps.remove(edit self, uncap: Uncap) {
   if removed is none { fail Refusal.no_such_cap }
 }
 
+// Caps the whole specimen at this mass, unless its cap is lower already.
+pub fn Caps.lower(edit self, specimen: SpecimenId, limit_mg: Mass) {
+  if @by_target.get(target_of(specimen, none)) is some(cap) and cap.limit_mg < limit_mg { return }
+  @set(Cap { specimen, limit_mg })
+}
+
 pub fn Caps.count(edit self, specimen: SpecimenId, material: Material?, mg: Mass) {
   @sampled.add(specimen, material, mg)
 }

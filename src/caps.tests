@@ -1,5 +1,6 @@
-import ./events { Cut, Event, Loan, Permit, WriteOff }
+import ./events { Cut, Event, Join, Limit, Loan, Permit, Specimen, WriteOff }
 import ./helpers { after_sampling, cap, day, institute, permit, record, uncap }
+import ./ledger { Ledger }
 import ./values { PermitId, Portion, SampleId }
 
 test "materials that are alike share one cap, which is spelled as its latest entry has it" {
@@ -71,4 +72,34 @@ test "a permit's uncut mass counts against the caps on its material, through its
   next = Permit { ..permit("p3", 15), expires: day(15) }
   expect record(edit ledger, 10, :permit(next)) fails :over_cap_allowance(_, 5)
   record(edit ledger, 11, :permit(next))
+}
+
+fn join(specimen: SpecimenId, other: SpecimenId) -> Event { :join(Join { specimen, other }) }
+
+fn limits(ledger: Ledger) -> List<Text> {
+  ledger.caps.by_target.map((_, it) => "{it.label()} {it.limit_mg}").sorted()
+}
+
+test "a first join caps each specimen at its limit of that moment, unless its cap is lower" {
+  var ledger = institute()
+  record(edit ledger, 2, :limit(Limit { specimen: "jaw", limit_mg: 150 }))
+  record(edit ledger, 2, cap("jaw", "bone", 500))
+  (earlier, kept) = each((79, "tooth 79.000"), (81, "tooth 80.000"))
+  record(edit ledger, 2, cap("tooth", none, Mass(earlier)))
+  record(edit ledger, 3, each(join("jaw", "tooth"), join("tooth", "jaw")))
+  expect limits(ledger) == ["jaw (bone) 500.000", "jaw 150.000", kept]
+}
+
+test "a refused join, a later join and a new limit leave caps alone" {
+  var ledger = institute()
+  expect record(edit ledger, 2, join("jaw", "jaw")) fails :already_joined
+  expect record(edit ledger, 2, join("jaw", "rib")) fails :unknown_specimen("rib")
+  expect limits(ledger).is_empty()
+
+  record(edit ledger, 2, join("jaw", "tooth"))
+  record(edit ledger, 2, uncap("tooth", none))
+  record(edit ledger, 2, :limit(Limit { specimen: "jaw", limit_mg: 10 }))
+  record(edit ledger, 2, :specimen(Specimen { id: "rib", limit_mg: 30, custodians: ["museum"] }))
+  record(edit ledger, 2, join(each("jaw", "tooth"), "rib"))
+  expect limits(ledger) == ["jaw 100.000", "rib 30.000"]
 }

@@ -2,11 +2,11 @@
 // cover calls that return, so it's these tests that would find an overflow.
 import random { Rng }
 import ./events { Custody, Cut, Event, Join, Limit, Part, Withdrawal, WriteOff }
-import ./helpers { consent, day, institute, permit, record }
+import ./helpers { cap, consent, day, institute, permit, record }
 import ./ledger { Ledger }
 import ./requests { Request, assess }
-import ./summary { allowances, standings }
-import ./values { Mg, PermitId, SampleId, SpecimenId }
+import ./summary { allowances, cap_allowances, standings }
+import ./values { Material, Mg, PermitId, SampleId, SpecimenId }
 
 // The museum has both specimens, and has agreed to Ada's sampling either.
 fn open_institute() -> Ledger {
@@ -56,20 +56,22 @@ fn huge_event(edit rng: Rng, ledger: Ledger) -> Event {
   mg = Mg.units(units[rng.below(units.size)])
   specimen: SpecimenId = if rng.below(2) == 0 { "jaw" } else { "tooth" }
   sample = SampleId("s{rng.below(ledger.samples.size + 1)}")
-  match rng.below(12) {
+  material: Material? = if rng.below(2) == 0 { none } else { "bone" }
+  match rng.below(14) {
     0..=1 => :limit(Limit { specimen, limit_mg: mg })
     2..=4 => :permit(permit(PermitId("p{ledger.permits.size}"), mg, specimen))
     5..=7 => :cut(Cut { permit: PermitId("p{rng.below(ledger.permits.size + 1)}"), sample, mg })
     8 => :consumed(Part { sample, mg })
     9 => :returned(Part { sample, mg })
-    10 => :write_off(WriteOff { specimen, mg })
+    10 => :write_off(WriteOff { specimen, material, mg })
+    11..=12 => cap(specimen, material, mg)
     else => :join(Join { specimen: "jaw", other: "tooth" })
   }
 }
 
 test "no total overflows, however large the masses are" {
   var huge_samples = 0, huge_joins = 0
-  for seed in 0..500 {
+  for seed in 0..1000 {
     var rng = random.new(u64(seed)), ledger = open_institute()
 
     // The permits expire on the 10th, so the last entries come after that.
@@ -85,7 +87,9 @@ test "no total overflows, however large the masses are" {
         mg: Mg.units(Int.max_value()),
       }
 
-      expect assess(ledger, request, day(on)).available_mg == rows[0].available_mg
+      jaw_caps = cap_allowances(ledger, day(on)).filter(it => it.cap.specimen == "jaw")
+      expect assess(ledger, request, day(on)).available_mg
+        == (jaw_caps.last()?.available_mg else rows[0].available_mg)
       if event is :cut(cut) and cut.mg > 1 { huge_samples += 1 }
       if event is :join(_) and rows[0].excess_mg > 1 { huge_joins += 1 }
     }

@@ -14,7 +14,7 @@ import ./filing
 import ./individual { promised }
 import ./refusal { Refusal }
 import ./researchers { Report, Researchers }
-import ./values { Material, PermitId, Portion, Researcher, SampleId, SpecimenId }
+import ./values { Mass, Material, PermitId, Portion, Researcher, SampleId, SpecimenId }
 
 pub type Ledger {
   pub readonly latest: Date? = none,
@@ -203,9 +203,21 @@ fn Ledger.join(edit self, join: Join, on: Date) {
 
   claim if succeeds { is_joined(old @collection, join, @collection) }
 
+  first_limit = @own_limit(join.specimen)
+  second_limit = @own_limit(join.other)
   @collection.join(join, on)
+
+  // Otherwise a limit that suits the whole individual would let a small fragment be used up.
+  if first_limit is some(limit) { @caps.lower(join.specimen, limit) }
+  if second_limit is some(limit) { @caps.lower(join.other, limit) }
   proof filing.join_keeps_permits_listed(old @collection, join, @collection, @permits)
   proof filing.join_keeps_samples_listed(old @collection, join, @collection, @samples)
+}
+
+// A specimen's limit, if it has never been joined.
+fn Ledger.own_limit(self, specimen: SpecimenId) -> Mass? {
+  fossil = @collection.individual(specimen)
+  if fossil.fragments.size == 1 { fossil.limit } else { none }
 }
 
 fn Ledger.accept_consent(edit self, consent: Consent, on: Date) {

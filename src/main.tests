@@ -20,6 +20,10 @@ test "status shows every fossil and every researcher" with scenarios {
     femur-3          900.000     0.000   0.000     0.000   300.000    600.000
     jaw-1 + molar-7  400.000   170.500  20.000    49.500     0.000    160.000
 
+    Cap (mg)    Limit  Sampled  Reserved  Available
+    jaw-1     500.000  180.000     0.000    160.000
+    molar-7   400.000   60.000     0.000    160.000
+
     Researcher  May apply
     Amara       yes
     Bruno       no, overdue: S2 (due 2026-12-15)
@@ -258,6 +262,10 @@ test "the smallest excess is pointed out, and so is a single entry left out" wit
     femur-3          900.000     0.000   0.000     0.000   300.000    600.000
     jaw-1 + molar-7  239.999   170.500  20.000    49.500     0.000      0.000  over the limit by 0.001 mg
 
+    Cap (mg)    Limit  Sampled  Reserved  Available
+    jaw-1     500.000  180.000     0.000      0.000
+    molar-7   400.000   60.000     0.000      0.000
+
     Researcher  May apply
     Amara       yes
     Bruno       no, overdue: S2 (due 2026-12-15)
@@ -318,4 +326,131 @@ test "a request that can proceed is told of a cap only if that leaves less than 
       stdout: "The request can proceed.\n{bound}Leftovers: none of that material\n",
     }
   })
+}
+
+test "status lists the caps that entries and joins have made" with scenarios {
+  lines = entry(`"write_off","specimen":"molar-7","material":"dentine","mg":5`)
+    + entry(`"cap","specimen":"molar-7","material":"Enamel","limit_mg":70`)
+    + entry(`"cap","specimen":"molar-7","material":"dentine","limit_mg":64.999`)
+    + entry(`"cap","specimen":"femur-3","material":"bone","limit_mg":800`)
+    + entry(`"cap","specimen":"femur-3","limit_mg":350`)
+  expected = """
+    Fossil (mg)        Limit  Consumed    Held  Returned  Reserved  Available
+    femur-3          900.000     0.000   0.000     0.000   300.000    600.000
+    jaw-1 + molar-7  400.000   175.500  20.000    49.500     0.000    155.000
+
+    Cap (mg)             Limit  Sampled  Reserved  Available
+    femur-3            350.000    0.000   300.000     50.000
+    femur-3 (bone)     800.000    0.000   300.000     50.000
+    jaw-1              500.000  180.000     0.000    155.000
+    molar-7            400.000   65.000     0.000    155.000
+    molar-7 (dentine)   64.999   65.000     0.000      0.000  over the cap by 0.001 mg
+    molar-7 (Enamel)    70.000   60.000     0.000     10.000
+
+    Researcher  May apply
+    Amara       yes
+    Bruno       no, overdue: S2 (due 2026-12-15)
+
+    """
+  with_demo(() => {
+    append(lines)
+    expect run_command("status demo --on 2027-01-08") == CommandResult { stdout: expected }
+  })
+}
+
+// An entry of three days before the one that's asked about.
+fn earlier(rest: Str) -> Text {
+  entry(rest).replace(`"on":"2027-01-08"`, `"on":"2027-01-05"`)
+}
+
+fn specimen(id: Str, limit_mg: Int) -> Text {
+  earlier(
+    `"specimen","custodians":["National Museum"],` + "\"id\":\"{id}\",\"limit_mg\":{limit_mg}"
+  )
+}
+
+fn tooth_permit(id: Str, material: Str, mg: Str, expires: Str = "2027-03-31") -> Text {
+  earlier(
+    `"permit","researcher":"Amara","specimen":"tooth-2","report_due":"2027-09-30",`
+      + "\"id\":\"{id}\",\"material\":\"{material}\",\"mg\":{mg},\"expires\":\"{expires}\""
+  )
+}
+
+// In seven lines a tooth is joined to a femur, whose limit is then restored. These lines follow.
+fn run_on_tooth(lines: Str, command: Str, check: fn(CommandResult)) {
+  history = earlier(`"researcher","id":"Amara"`)
+    + specimen("tooth-2", 50)
+    + specimen("femur-9", 2000)
+    + earlier(`"write_off","specimen":"femur-9","mg":300`)
+    + consent("National Museum", "Amara", "tooth-2").replace("2027-01-08", "2027-01-05")
+    + earlier(`"join","specimen":"tooth-2","other":"femur-9"`)
+    + earlier(`"limit","specimen":"femur-9","limit_mg":2000`)
+  scenarios.run(main, autostart: false, () => {
+    write_file("history", history + lines)
+    check(run_command("{command} history --on 2027-01-08"))
+  })
+}
+
+test "a femur's limit doesn't open up the tooth that's joined to it" with scenarios {
+  expected = """
+    The request can't proceed.
+    Available: 50 mg, which is 1450 mg short
+    Limited by the cap on tooth-2
+    Leftovers: none of that material
+
+    """
+  command = "request --researcher Amara --specimen tooth-2 --material enamel --mg 1500"
+  run_on_tooth("", command, result => {
+    expect result == CommandResult { exit_code: 1, stdout: expected }
+  })
+}
+
+test "a permit is refused a microgram over its material's cap" with scenarios {
+  lines = earlier(`"cap","specimen":"tooth-2","material":"enamel","limit_mg":20`)
+    + tooth_permit("P1", "enamel", "15")
+    + tooth_permit("P2", "dentine", "25")
+    + tooth_permit("P3", "Enamel", "5.001")
+  stderr = "allowances: line 11: the cap on tooth-2 (enamel) has only 5 mg available\n"
+  run_on_tooth(lines, "status", result => {
+    expect result == CommandResult { exit_code: 2, stderr }
+  })
+}
+
+test "a cut is refused over a lowered cap, even after material has come back" with scenarios {
+  lines = tooth_permit("P1", "enamel", "30")
+    + tooth_permit("P2", "dentine", "20")
+    + earlier(`"cap","specimen":"tooth-2","limit_mg":35`)
+    + earlier(`"cut","permit":"P1","sample":"S1","mg":30`)
+    + earlier(`"returned","sample":"S1","mg":30`)
+    + earlier(`"cut","permit":"P2","sample":"S2","mg":6`)
+  stderr = "allowances: line 13: the cap on tooth-2 leaves only 5 mg\n"
+  run_on_tooth(lines, "status", result => {
+    expect result == CommandResult { exit_code: 2, stderr }
+  })
+}
+
+test "only a specimen's first join caps it, and an expired permit is let go" with scenarios {
+  lines = earlier(`"uncap","specimen":"femur-9"`)
+    + specimen("rib-4", 1000)
+    + earlier(`"cap","specimen":"rib-4","limit_mg":100`)
+    + specimen("ulna-5", 700)
+    + earlier(`"cap","specimen":"ulna-5","limit_mg":900`)
+    + earlier(`"join","specimen":"femur-9","other":"rib-4"`)
+    + earlier(`"join","specimen":"ulna-5","other":"tooth-2"`)
+    + tooth_permit("P1", "enamel", "30", expires: "2027-01-07")
+    + tooth_permit("P2", "enamel", "12.5", expires: "2027-01-08")
+  expected = """
+    Fossil (mg)                           Limit  Consumed   Held  Returned  Reserved  Available
+    femur-9 + rib-4 + tooth-2 + ulna-5  700.000   300.000  0.000     0.000    12.500    387.500
+
+    Cap (mg)    Limit  Sampled  Reserved  Available
+    rib-4     100.000    0.000     0.000    100.000
+    tooth-2    50.000    0.000    12.500     37.500
+    ulna-5    700.000    0.000     0.000    387.500
+
+    Researcher  May apply
+    Amara       yes
+
+    """
+  run_on_tooth(lines, "status", result => { expect result == CommandResult { stdout: expected } })
 }

@@ -116,10 +116,17 @@ fn are_same(a: Material?, b: Material?) -> Bool {
 }
 
 fn Model.cap(self, id: SpecimenId, material: Material?) -> Cap? {
-  for _, entry in reverse @log {
+  for at, entry in reverse @log {
     match entry.event {
       :cap(it) if it.specimen == id and are_same(it.material, material) => return it
       :uncap(it) if it.specimen == id and are_same(it.material, material) => return none
+      :join(it) if material is none and (it.specimen == id or it.other == id) => {
+        earlier = Model { log: copy @log[..at] }
+        if earlier.kin(id).size > 1 { continue }
+        limit_mg = earlier.limit(id)
+        if earlier.cap(id, none) is some(cap) and cap.limit_mg < limit_mg { return cap }
+        return Cap { specimen: id, limit_mg }
+      }
       else => {}
     }
   }
@@ -252,7 +259,7 @@ fn Model.tightest(self, id: SpecimenId, material: Material?, on: Date) -> (Mg, C
 
 // In no particular order.
 pub fn Model.cap_allowances(self, on: Date) -> List<CapAllowance> {
-  var caps = List<Cap>()
+  var caps = @specimens().filter_map(id => @cap(id, none))
   for entry in @log {
     if entry.event is :cap(it) and @cap(it.specimen, it.material) is some(cap) {
       caps.push_unique(cap)

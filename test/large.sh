@@ -1,6 +1,6 @@
 #!/bin/sh
 # Runs the built program on a history far larger than an institute's: 50,000 specimens that are
-# each sampled once and then all joined into one individual, in 400,000 entries.
+# each sampled once, all joined into one individual and then capped, in 450,000 entries.
 set -e
 
 awk -v count=50000 'BEGIN {
@@ -17,6 +17,7 @@ awk -v count=50000 'BEGIN {
     print day "\"results\",\"sample\":\"s" i "\"}"
   }
   for (i = 1; i < count; i++) print day "\"join\",\"specimen\":\"f" i "\",\"other\":\"f" i - 1 "\"}"
+  for (i = 0; i < count; i++) print day "\"cap\",\"specimen\":\"f" i "\",\"material\":\"Bone\",\"limit_mg\":" (i ? 25 : 700000) "}"
 }' > history.jsonl
 
 "$PROGRAM" status history.jsonl --on 2026-06-01 > status.txt
@@ -24,6 +25,11 @@ awk -v count=50000 'BEGIN {
 # The fragments have line 2 to themselves, and their figures follow.
 totals=$(awk 'NR == 3 { $1 = $1; print }' status.txt)
 test "$totals" = "1000000.000 250000.000 100000.000 50000.000 100000.000 500000.000"
+
+# Each fragment has the cap that its join made, and one on its bone, which is low for all but f0.
+awk '{ $1 = $1; print }' status.txt > rows.txt
+test "$(grep -c '^f[0-9]* 1000000.000 8.000 2.000 500000.000$' rows.txt)" = 50000
+test "$(grep -c '^f[0-9]* (Bone) 25.000 8.000 2.000 15.000$' rows.txt)" = 49999
 
 "$PROGRAM" request history.jsonl --on 2026-06-02 \
   --researcher r0 --specimen f0 --material bone --mg 600000 > request.txt

@@ -1,10 +1,10 @@
 // Which entries a ledger accepts. Ledger.record is proved to accept these and no others. None of
 // this is compiled, and it mustn't call the code that makes these checks.
 import time { Date }
-import ./events { Consent, Cut, Entry, Join, Loan, Part, Permit }
+import ./events { Consent, Cut, Entry, Join, Loan, Part, Permit, Uncap, WriteOff }
 import ./individual { Individual, can_count, promised }
-import ./ledger { Ledger, has_allowance, has_consent, is_in_order, may_apply }
-import ./tally { target_of }
+import ./ledger { Ledger, fits_caps, has_allowance, has_consent, is_in_order, may_apply }
+import ./tally { is_target }
 import ./values { Researcher, SpecimenId, are_alike }
 
 pub spec fn admits(ledger: Ledger, entry: Entry) -> Bool {
@@ -15,8 +15,7 @@ pub spec fn admits(ledger: Ledger, entry: Entry) -> Bool {
     :specimen(it) => is_new_specimen(ledger, it.id)
     :limit(it) => collection.account(it.specimen) is not none
     :cap(it) => collection.account(it.specimen) is not none
-    :uncap(it) => collection.account(it.specimen) is not none
-      and ledger.caps.by_target.has(target_of(it.specimen, it.material))
+    :uncap(it) => admits_uncap(ledger, it)
     :custody(it) => collection.account(it.specimen) is not none
     :join(it) => admits_join(ledger, it, on)
     :consent(it) => admits_consent(ledger, it, on)
@@ -26,8 +25,7 @@ pub spec fn admits(ledger: Ledger, entry: Entry) -> Bool {
     :consumed(it) | :returned(it) => is_held(ledger, it)
     :loan(it) => admits_loan(ledger, it, on)
     :results(it) => ledger.samples.has(it.sample)
-    :write_off(it) =>
-      collection.account(it.specimen) is some(fossil) and can_count(fossil, it.mg, on)
+    :write_off(it) => admits_write_off(ledger, it, on)
   }
 }
 
@@ -39,6 +37,11 @@ pub spec fn is_new_specimen(ledger: Ledger, id: SpecimenId) -> Bool {
   every earlier: SpecimenId {
     ledger.collection.account(earlier) is none or not are_alike(Str(earlier), Str(id))
   }
+}
+
+pub spec fn admits_uncap(ledger: Ledger, uncap: Uncap) -> Bool {
+  opaque
+  any target, _ in ledger.caps.by_target { is_target(target, uncap.specimen, uncap.material) }
 }
 
 pub spec fn admits_join(ledger: Ledger, join: Join, on: Date) -> Bool {
@@ -64,6 +67,7 @@ pub spec fn admits_permit(ledger: Ledger, permit: Permit, on: Date) -> Bool {
     and has_consent(ledger, permit.researcher, permit.specimen, on)
     and may_apply(ledger, permit.researcher, on)
     and has_allowance(ledger, permit.specimen, permit.mg, on)
+    and fits_caps(ledger, permit.specimen, permit.material, permit.mg, on)
 }
 
 pub spec fn admits_cut(ledger: Ledger, cut: Cut, on: Date) -> Bool {
@@ -73,6 +77,7 @@ pub spec fn admits_cut(ledger: Ledger, cut: Cut, on: Date) -> Bool {
     and has_consent(ledger, terms.researcher, terms.specimen, on)
     and ledger.collection.account(terms.specimen) is some(fossil)
     and fossil.sampled + cut.mg <= fossil.limit
+    and ledger.caps.can_bear(terms.specimen, terms.material, cut.mg, reservations: [], on: on)
     and any it in fossil.reservations {
       it.permit.id == cut.permit and on <= it.permit.expires and cut.mg <= it.unused
     }
@@ -94,4 +99,8 @@ pub spec fn admits_loan(ledger: Ledger, loan: Loan, on: Date) -> Bool {
     and may_apply(ledger, loan.researcher, on)
     and ledger.collection.account(terms.specimen) is some(fossil)
     and any it in fossil.samples { it.id == loan.leftover and loan.mg <= it.returned }
+}
+
+pub spec fn admits_write_off(ledger: Ledger, lost: WriteOff, on: Date) -> Bool {
+  ledger.collection.account(lost.specimen) is some(fossil) and can_count(fossil, lost.mg, on)
 }

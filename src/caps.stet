@@ -4,14 +4,15 @@ import time { Date }
 import ./events { Cap, Uncap }
 import ./individual { Reservation }
 import ./refusal { Refusal }
-import ./tally { Tally, Target, target_of }
-import ./values { Mass, Material, SpecimenId, likeness }
+import ./tally { Tally, Target, covers, is_target, target_of }
+import ./values { Mass, Material, Mg, Portion, SpecimenId, likeness }
 
 pub type Caps {
   pub readonly by_target: Map<Target, Cap>,
   // Every cut and write-off, since a cap counts those from before it was set.
   pub readonly sampled: Tally,
 }
+  claim every target, cap in @by_target { is_target(target, cap.specimen, cap.material) }
 
 // A cap, and how much it leaves.
 pub data Room { cap: Cap, mg: Mass }
@@ -33,12 +34,61 @@ pub fn Caps.remove(edit self, uncap: Uncap) {
 
 // Caps the whole specimen at this mass, unless its cap is lower already.
 pub fn Caps.lower(edit self, specimen: SpecimenId, limit_mg: Mass) {
+  claim identical(@sampled, old @sampled)
+  claim every target: Target {
+    was = (old @by_target).get(target)
+    @by_target.get(target)
+      == if is_target(target, specimen, none)
+          and not (was is some(cap) and cap.limit_mg < limit_mg) {
+            some(Cap { specimen, limit_mg })
+          } else {
+            was
+          }
+  }
+
   if @by_target.get(target_of(specimen, none)) is some(cap) and cap.limit_mg < limit_mg { return }
   @set(Cap { specimen, limit_mg })
 }
 
 pub fn Caps.count(edit self, specimen: SpecimenId, material: Material?, mg: Mass) {
   @sampled.add(specimen, material, mg)
+}
+
+// What those of the permits that a cap on the target covers could yet take, on a day.
+pub spec fn promised_under(target: Target, reservations: [Reservation], on: Date) -> Mg {
+  reservations.sum(
+    it => if on <= it.permit.expires and covers(target, it.permit.specimen, it.permit.material) {
+      it.unused
+    } else {
+      0
+    }
+  )
+}
+
+// What counts against a cap on the target, if these permits were all used in full.
+pub spec fn Caps.committed(self, target: Target, reservations: [Reservation], on: Date) -> Mg {
+  @sampled.total(target) + promised_under(target, reservations, on)
+}
+
+// Every cap on that specimen and material could bear this much more.
+pub spec fn Caps.can_bear(
+  self,
+  specimen: SpecimenId,
+  material: Material,
+  mg: Mg,
+  reservations: [Reservation],
+  on: Date,
+) -> Bool {
+  every target, cap in @by_target {
+    if covers(target, specimen, material) {
+      @committed(target, reservations, on) + mg <= cap.limit_mg
+    }
+  }
+}
+
+// What the cap on a target leaves, or none if there's no such cap.
+pub spec fn Caps.spare(self, target: Target, reservations: [Reservation], on: Date) -> Mg? {
+  max((try @by_target.get(target)).limit_mg - @committed(target, reservations, on), 0)
 }
 
 // Of the caps on that specimen and material, the one that leaves the least after what's sampled and
@@ -50,12 +100,18 @@ pub fn Caps.tightest(
   reservations: [Reservation],
   on: Date,
 ) -> Room? {
+  claim every mg: Portion {
+    @can_bear(specimen, material, mg, reservations, on) == not (result is some(it) and mg > it.mg)
+  }
+
   whole = @room(target_of(specimen, none), reservations, on)
   part = @room(target_of(specimen, material), reservations, on) else return whole
   if whole is some(it) and it.mg <= part.mg { it } else { part }
 }
 
 fn Caps.room(self, target: Target, reservations: [Reservation], on: Date) -> Room? {
+  claim result?.cap == @by_target.get(target) and result?.mg == @spare(target, reservations, on)
+
   cap = try @by_target.get(target)
   reserved = reservations.sum(it => if holds_back(it, target, on) { it.unused } else { 0 })
   Room { cap, mg: max(cap.limit_mg - @sampled.against(target) - reserved, 0) }

@@ -1,7 +1,7 @@
 // Follows each specimen to the individual that it's now known to be part of.
 import time { Date }
 import ./events { Join, Specimen }
-import ./individual { Fragment, Individual, combines }
+import ./individual { Fragment, Individual, can_count, combines, promised }
 import ./refusal { Refusal }
 import ./values { Likeness, SpecimenId, are_alike, likeness }
 
@@ -98,6 +98,11 @@ pub fn Collection.join(edit self, join: Join, on: Date) {
   spec before = old self
 
   claim @is_consistent()
+  claim succeeds
+    == (not before.are_one(join.specimen, join.other)
+      and before.account(join.specimen) is some(one)
+      and before.account(join.other) is some(another)
+      and can_count(one, another.sampled + promised(another.reservations, on), on))
   claim if succeeds { is_joined(before, join, self) }
   claim if fails { identical(self, old self) }
 
@@ -109,6 +114,11 @@ pub fn Collection.join(edit self, join: Join, on: Date) {
   is_first_larger = @individuals[first].fragments.size >= @individuals[second].fragments.size
   (kept, moved) = if is_first_larger { (first, second) } else { (second, first) }
   other = copy @individuals[moved]
+
+  // Whether the two can be counted together doesn't depend on which one moves.
+  spec stays = @individuals[kept]
+  prove can_count(stays, other.sampled + promised(other.reservations, on), on)
+    == can_count(other, stays.sampled + promised(stays.reservations, on), on)
   @individuals[kept].absorb(other, on)
   @individuals.swap_remove(moved)
   for at, fragment in other.fragments {

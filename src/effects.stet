@@ -1,14 +1,16 @@
 // What an accepted entry does to a ledger, and what it leaves alone. Ledger.record is proved to do
 // just this. None of it is compiled, and it mustn't call the code that makes these changes.
 import time { Date }
+import ./caps { Caps }
 import ./collection { Collection }
 import ./consents { Consents, Scope }
-import ./events { Event }
+import ./events { Cap, Event }
 import ./individual {
   Fragment, Individual, Reservation, changes_custody, consumes, cuts, lends, takes_back,
 }
 import ./ledger { Ledger, Terms }
 import ./researchers { Report, Researchers }
+import ./tally { Target, covers, is_target }
 import ./values { Mg, PermitId, Researcher, SampleId, SpecimenId }
 
 // The entry is filed where it belongs, and every other record stays as it was.
@@ -17,6 +19,7 @@ pub spec fn applies(before: Ledger, event: Event, after: Ledger) -> Bool {
     and files_terms(before, event, after.permits, after.samples)
     and files_reports(before, event, after.researchers)
     and files_accounts(before, event, after.collection)
+    and files_caps(before, event, after.caps)
 }
 
 spec fn files_consents(before: Ledger, event: Event, after: Consents) -> Bool {
@@ -51,6 +54,46 @@ spec fn files_reports(before: Ledger, event: Event, after: Researchers) -> Bool 
 spec fn files_accounts(before: Ledger, event: Event, after: Collection) -> Bool {
   opaque
   every id: SpecimenId { is_account_after(before, event, id, after.account(id)) }
+}
+
+spec fn files_caps(before: Ledger, event: Event, after: Caps) -> Bool {
+  opaque
+  every target: Target {
+    after.by_target.get(target) == cap_after(before, event, target)
+      and after.sampled.total(target)
+        == before.caps.sampled.total(target) + taken(before, event, target)
+  }
+}
+
+// A specimen's first join caps all of it at its limit, unless it has a lower cap.
+spec fn cap_after(before: Ledger, event: Event, target: Target) -> Cap? {
+  was = before.caps.by_target.get(target)
+  match event {
+    :cap(it) if is_target(target, it.specimen, it.material) => it
+    :uncap(it) if is_target(target, it.specimen, it.material) => none
+    :join(it)
+      if (is_target(target, it.specimen, none) or is_target(target, it.other, none))
+        and before.collection.account(target.0) is some(fossil)
+        and fossil.fragments.size == 1
+        and not (was is some(cap) and cap.limit_mg < fossil.limit) => Cap {
+          specimen: target.0,
+          material: none,
+          limit_mg: fossil.limit,
+        }
+    else => was
+  }
+}
+
+// What an entry adds to the mass that a cap on the target counts as sampled, even if there's no
+// such cap yet.
+spec fn taken(before: Ledger, event: Event, target: Target) -> Mg {
+  match event {
+    :cut(it)
+      if before.permits.get(it.permit) is some(terms)
+        and covers(target, terms.specimen, terms.material) => it.mg
+    :write_off(it) if covers(target, it.specimen, it.material) => it.mg
+    else => 0
+  }
 }
 
 // The last day of a consent, or none if it was never given or has been withdrawn.

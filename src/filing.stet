@@ -1,5 +1,6 @@
 // Says that a ledger's permits and samples agree with its accounts, so that an entry which names
 // one is checked against the right terms and reaches the right record. None of this is compiled.
+import ./caps { Caps }
 import ./collection { Collection, is_joined }
 import ./events { Join, Permit }
 import ./individual { Individual, Reservation, combines }
@@ -48,6 +49,11 @@ spec fn has_own_samples(
       and collection.are_one(it.specimen, home)
       and every earlier in 0..at { fossil.samples[earlier].id != it.id }
   }
+}
+
+// Only a specimen that has been entered has caps.
+pub spec fn lists_caps(collection: Collection, caps: Caps) -> Bool {
+  every target, _ in caps.by_target { collection.account(target.0) is not none }
 }
 
 // A report is only owed for a sample that the researcher was given, by the day in its terms.

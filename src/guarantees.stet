@@ -4,11 +4,12 @@
 import time { Date }
 import ./admission { admits }
 import ./effects { applies }
-import ./events { Cut, Entry, Event, Permit, Withdrawal }
+import ./events { Cap, Cut, Entry, Event, Join, Permit, Withdrawal }
 import ./individual { Individual, Reservation, combines, cuts, promised, spare }
-import ./ledger { Ledger, has_consent, is_in_order, may_apply }
+import ./ledger { Ledger, has_consent, is_in_order, may_apply, terms_of }
 import ./researchers { Report }
-import ./values { Researcher, SampleId, SpecimenId }
+import ./tally { Target, covers }
+import ./values { Material, Researcher, SampleId, SpecimenId, are_alike }
 
 // No specimen is lost, or made less sampled than it was.
 pub proof fn sampling_is_never_undone(before: Ledger, event: Event, after: Ledger, id: SpecimenId) {
@@ -114,8 +115,8 @@ pub spec fn is_within_limit(fossil: Individual, on: Date) -> Bool {
   fossil.sampled + promised(fossil.reservations, on) <= fossil.limit
 }
 
-// A reservation is good: unless its specimen is overcommitted, all of it can be cut while there's
-// consent, through its last day.
+// A reservation is good: unless its individual or one of its caps is overcommitted, all of it can
+// be cut while there's consent, through its last day.
 pub proof fn a_reservation_can_be_cut(
   ledger: Ledger,
   id: SpecimenId,
@@ -126,11 +127,99 @@ pub proof fn a_reservation_can_be_cut(
   require ledger.collection.account(id) is some(fossil)
     and fossil.reservations.has(it)
     and is_within_limit(fossil, on)
+    and ledger.caps.can_bear(it.permit.specimen, it.permit.material, 0, fossil.reservations, on)
   require cut.permit == it.permit.id, cut.mg <= it.unused, not ledger.samples.has(cut.sample)
   require is_in_order(ledger, on), on <= it.permit.expires
   require has_consent(ledger, it.permit.researcher, it.permit.specimen, on)
 
   claim admits(ledger, Entry { on, event: :cut(cut) })
+}
+
+// The cap is on all of that specimen, or on a material of it that's alike to this one.
+spec fn protects(cap: Cap, specimen: SpecimenId, material: Material) -> Bool {
+  cap.specimen == specimen
+    and not (cap.material is some(it) and not are_alike(Str(it), Str(material)))
+}
+
+// A permit counts against each cap that protects its material, which could still bear all its
+// permits. No other cap is touched by it.
+pub proof fn no_permit_passes_a_cap(
+  before: Ledger,
+  permit: Permit,
+  on: Date,
+  after: Ledger,
+  target: Target,
+) {
+  require admits(before, Entry { on, event: :permit(permit) }),
+    applies(before, :permit(permit), after)
+
+  claim if before.caps.by_target.get(target) is some(cap)
+      and before.collection.account(permit.specimen) is some(was)
+      and after.collection.account(permit.specimen) is some(now) {
+    committed = after.caps.committed(target, now.reservations, on)
+    added = committed - before.caps.committed(target, was.reservations, on)
+    if protects(cap, permit.specimen, permit.material) {
+      added == permit.mg and committed <= cap.limit_mg
+    } else {
+      added == 0
+    }
+  }
+}
+
+// The same is true of a cut, and of what's sampled. The material is that of the permit as granted.
+pub proof fn no_cut_passes_a_cap(
+  before: Ledger,
+  cut: Cut,
+  on: Date,
+  after: Ledger,
+  id: SpecimenId,
+  it: Reservation,
+  target: Target,
+) {
+  require admits(before, Entry { on, event: :cut(cut) }), applies(before, :cut(cut), after)
+  require before.collection.account(id) is some(fossil) and fossil.reservations.has(it)
+  require it.permit.id == cut.permit
+
+  claim if before.caps.by_target.get(target) is some(cap) {
+    sampled = after.caps.sampled.total(target)
+    added = sampled - before.caps.sampled.total(target)
+    if protects(cap, it.permit.specimen, it.permit.material) {
+      added == cut.mg and sampled <= cap.limit_mg
+    } else {
+      added == 0
+    }
+  }
+
+  prove before.permits.get(cut.permit) == terms_of(it.permit)
+  prove before.caps.can_bear(it.permit.specimen, it.permit.material, cut.mg, [], on)
+  prove if before.caps.by_target.get(target) is some(cap) {
+    protects(cap, it.permit.specimen, it.permit.material)
+      == covers(target, it.permit.specimen, it.permit.material)
+  }
+}
+
+// Only a cap or an uncap raises or removes a cap, and nothing takes back what it counts as sampled.
+pub proof fn caps_are_never_loosened(before: Ledger, event: Event, after: Ledger, target: Target) {
+  require applies(before, event, after)
+
+  claim after.caps.sampled.total(target) >= before.caps.sampled.total(target)
+  claim if before.caps.by_target.get(target) is some(was) and event is not :cap(_) | :uncap(_) {
+    after.caps.by_target.get(target) is some(now) and now.limit_mg <= was.limit_mg
+  }
+}
+
+// However its individual's limit is raised later, a lone specimen that's joined keeps its own.
+pub proof fn a_joined_specimen_stays_protected(
+  before: Ledger,
+  join: Join,
+  after: Ledger,
+  id: SpecimenId,
+) {
+  require applies(before, :join(join), after), id == join.specimen or id == join.other
+
+  claim if before.collection.account(id) is some(was) and was.fragments.size == 1 {
+    after.caps.by_target.get((id, none)) is some(cap) and cap.limit_mg <= was.limit
+  }
 }
 
 // Once one of an individual's custodians withdraws, the researcher has no consent on any day.

@@ -278,6 +278,7 @@ pub spec fn combines(whole: Individual, first: Individual, second: Individual) -
 
 // Takes over the fragments and the history of what has turned out to be the same individual.
 pub fn Individual.absorb(edit self, other: Individual, on: Date) {
+  claim succeeds == can_count(old self, other.sampled + promised(other.reservations, on), on)
   claim if succeeds { combines(self, old self, other) }
   claim if fails { identical(self, old self) }
 

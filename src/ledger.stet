@@ -14,6 +14,7 @@ import ./filing
 import ./individual { promised }
 import ./refusal { Refusal }
 import ./researchers { Report, Researchers }
+import ./tally { Target }
 import ./values { Mass, Material, PermitId, Portion, Researcher, SampleId, SpecimenId }
 
 pub type Ledger {
@@ -26,6 +27,7 @@ pub type Ledger {
   pub readonly samples: Map<SampleId, Terms> = Map(),
 }
   claim @collection.is_consistent()
+  claim filing.lists_caps(@collection, @caps)
   claim filing.lists_reports(@researchers, @samples)
   claim filing.lists_permits(@collection, @permits)
   claim filing.lists_samples(@collection, @samples)
@@ -61,6 +63,8 @@ pub spec fn terms_of(permit: Permit) -> Terms {
 pub spec fn is_new(ledger: Ledger) -> Bool {
   ledger.latest is none
     and ledger.collection.individuals.is_empty()
+    and ledger.caps.by_target.is_empty()
+    and (every target: Target { ledger.caps.sampled.total(target) == 0 })
     and ledger.consents.last_days.is_empty()
     and ledger.researchers.owed.is_empty()
     and ledger.permits.is_empty()
@@ -103,6 +107,18 @@ pub spec fn has_allowance(ledger: Ledger, specimen: SpecimenId, mg: Portion, on:
     and fossil.sampled + promised(fossil.reservations, on) + mg <= fossil.limit
 }
 
+// So could each cap on that specimen and material.
+pub spec fn fits_caps(
+  ledger: Ledger,
+  specimen: SpecimenId,
+  material: Material,
+  mg: Portion,
+  on: Date,
+) -> Bool {
+  ledger.collection.account(specimen) is some(fossil)
+    and ledger.caps.can_bear(specimen, material, mg, fossil.reservations, on)
+}
+
 // No entry so far is dated after that day.
 pub spec fn is_in_order(ledger: Ledger, on: Date) -> Bool {
   not (ledger.latest is some(latest) and latest > on)
@@ -116,6 +132,7 @@ pub fn Ledger.record(edit self, entry: Entry) {
     has_consent(old self, permit.researcher, permit.specimen, entry.on)
       and may_apply(old self, permit.researcher, entry.on)
       and has_allowance(old self, permit.specimen, permit.mg, entry.on)
+      and fits_caps(old self, permit.specimen, permit.material, permit.mg, entry.on)
   }
 
   claim if succeeds and entry.event is :cut(cut) {
@@ -184,11 +201,25 @@ fn Ledger.add_specimen(edit self, specimen: Specimen) {
 }
 
 fn Ledger.set_cap(edit self, cap: Cap) {
+  claim succeeds == ((old @collection).account(cap.specimen) is not none)
+  claim if succeeds {
+    effects.applies(old self, :cap(cap), self)
+  } else {
+    identical(self, old self)
+  }
+
   @collection.check_entered(cap.specimen)
   @caps.set(cap)
 }
 
 fn Ledger.remove_cap(edit self, uncap: Uncap) {
+  claim succeeds == admission.admits_uncap(old self, uncap)
+  claim if succeeds {
+    effects.applies(old self, :uncap(uncap), self)
+  } else {
+    identical(self, old self)
+  }
+
   @collection.check_entered(uncap.specimen)
   @caps.remove(uncap)
 }
@@ -216,6 +247,11 @@ fn Ledger.join(edit self, join: Join, on: Date) {
 
 // A specimen's limit, if it has never been joined.
 fn Ledger.own_limit(self, specimen: SpecimenId) -> Mass? {
+  claim succeeds == (@collection.account(specimen) is not none)
+  claim if succeeds and @collection.account(specimen) is some(fossil) {
+    result == if fossil.fragments.size == 1 { some(fossil.limit) } else { none }
+  }
+
   fossil = @collection.individual(specimen)
   if fossil.fragments.size == 1 { fossil.limit } else { none }
 }
@@ -333,6 +369,13 @@ fn Ledger.lend(edit self, loan: Loan, on: Date) {
 }
 
 fn Ledger.write_off(edit self, lost: WriteOff, on: Date) {
+  claim succeeds == admission.admits_write_off(old self, lost, on)
+  claim if succeeds {
+    effects.applies(old self, :write_off(lost), self)
+  } else {
+    identical(self, old self)
+  }
+
   @collection.individual(lost.specimen).write_off(lost.mg, on)
   @caps.count(lost.specimen, lost.material, lost.mg)
 }
@@ -381,6 +424,8 @@ fn Ledger.check_consent(self, terms: Terms, on: Date) {
 
 // If the permit doesn't fit, the refusal names the tightest bound, which may be the limit.
 fn Ledger.check_permit_fits_caps(self, permit: Permit, on: Date) {
+  claim succeeds == fits_caps(self, permit.specimen, permit.material, permit.mg, on)
+
   fossil = @collection.individual(permit.specimen)
   room = @caps.tightest(permit.specimen, permit.material, fossil.reservations, on) else return
   if permit.mg <= room.mg { return }
@@ -392,6 +437,8 @@ fn Ledger.check_permit_fits_caps(self, permit: Permit, on: Date) {
 
 // Cuts are first come, first served, so what's reserved doesn't count.
 fn Ledger.check_cut_fits_caps(self, cut: Cut, terms: Terms, on: Date) {
+  claim succeeds == @caps.can_bear(terms.specimen, terms.material, cut.mg, [], on)
+
   room = @caps.tightest(terms.specimen, terms.material, reservations: [], on: on) else return
   if cut.mg <= room.mg { return }
 

@@ -5,8 +5,9 @@ import ./caps { Caps }
 import ./consents { Consents, is_current }
 import ./events { Cap, Entry, Loan }
 import ./individual { Individual, Sample, spare }
-import ./ledger { Ledger, has_allowance, has_consent, is_in_order, may_apply }
+import ./ledger { Ledger, fits_caps, has_allowance, has_consent, is_in_order, may_apply }
 import ./researchers { Report, overdue_reports }
+import ./tally { Target }
 import ./values {
   Custodian, Mass, Material, Mg, Portion, Researcher, SampleId, SpecimenId, are_alike, likeness,
 }
@@ -82,6 +83,31 @@ spec fn lists_missing(
   }
 }
 
+// The bound leaves that mass, and none leaves less. Ties go to the limit, which is none, and then
+// to the whole specimen.
+spec fn is_tightest(
+  mg: Mass,
+  bound: Cap?,
+  caps: Caps,
+  fossil: Individual,
+  request: Request,
+  on: Date,
+) -> Bool {
+  limit = spare(fossil, on)
+  whole: Target = (request.specimen, none)
+  part: Target = (request.specimen, likeness(Str(request.material)))
+
+  // A cap that isn't there is no tighter than the limit.
+  whole_mg = caps.spare(whole, fossil.reservations, on) else limit
+  part_mg = caps.spare(part, fossil.reservations, on) else limit
+  mg == min(limit, min(whole_mg, part_mg))
+    and if mg == limit {
+      bound is none
+    } else {
+      bound == caps.by_target.get(if mg == whole_mg { whole } else { part })
+    }
+}
+
 // This reserves nothing. To grant the request, record a permit.
 pub fn assess(ledger: Ledger, request: Request, on: Date) -> Assessment {
   claim succeeds
@@ -92,7 +118,8 @@ pub fn assess(ledger: Ledger, request: Request, on: Date) -> Assessment {
     result.can_proceed
       == (has_consent(ledger, request.researcher, request.specimen, on)
         and may_apply(ledger, request.researcher, on)
-        and has_allowance(ledger, request.specimen, request.mg, on))
+        and has_allowance(ledger, request.specimen, request.mg, on)
+        and fits_caps(ledger, request.specimen, request.material, request.mg, on))
   }
 
   // It names every custodian who has yet to agree, and nobody else.
@@ -112,9 +139,18 @@ pub fn assess(ledger: Ledger, request: Request, on: Date) -> Assessment {
     result.overdue == overdue_reports(ledger.researchers.owed[request.researcher], on)
   }
 
+  // What's available is exactly the most that the limit and the caps let a permit have.
+  claim if succeeds {
+    every mg: Portion {
+      (mg <= result.available_mg)
+        == (has_allowance(ledger, request.specimen, mg, on)
+          and fits_caps(ledger, request.specimen, request.material, mg, on))
+    }
+  }
+
   claim if succeeds and ledger.collection.account(request.specimen) is some(fossil) {
-    result.available_mg == spare(fossil, on)
-      and result.shortfall_mg == max(request.mg - spare(fossil, on), 0)
+    is_tightest(result.available_mg, result.limited_by, ledger.caps, fossil, request, on)
+      and result.shortfall_mg == max(request.mg - result.available_mg, 0)
       and result.leftovers_would_serve == (returned_of(fossil, request.material) >= request.mg)
       and lists_leftovers(result.leftovers, fossil, request.material)
   }
@@ -186,6 +222,13 @@ pub proof fn listed_leftovers_can_be_lent(ledger: Ledger, request: Request, loan
 
 // What the tightest bound leaves, and that bound if it's a cap.
 fn find_tightest(caps: Caps, fossil: Individual, request: Request, on: Date) -> (Mass, Cap?) {
+  claim is_tightest(result.0, result.1, caps, fossil, request, on)
+  claim every mg: Portion {
+    (mg <= result.0)
+      == (mg <= spare(fossil, on)
+        and caps.can_bear(request.specimen, request.material, mg, fossil.reservations, on))
+  }
+
   available = fossil.available(on)
   room = caps.tightest(request.specimen, request.material, fossil.reservations, on)
   if room is some(it) and it.is_tighter_than(available) {

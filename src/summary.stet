@@ -1,6 +1,6 @@
 // How much of each fossil may still be sampled, and which researchers may apply again.
 import time { Date }
-import ./caps { Caps }
+import ./caps { Caps, promised_under }
 import ./events { Cap }
 import ./individual { Individual, promised, spare }
 import ./ledger { Ledger, is_in_order, may_apply }
@@ -48,6 +48,25 @@ pub spec fn describes(row: Allowance, fossil: Individual, on: Date) -> Bool {
     and row.excess_mg == max(fossil.sampled + row.reserved_mg - fossil.limit, 0)
 }
 
+// The row is a true account of the cap on that target, which is part of that individual.
+pub spec fn describes_cap(
+  row: CapAllowance,
+  caps: Caps,
+  target: Target,
+  fossil: Individual,
+  on: Date,
+) -> Bool {
+  opaque
+  limit = spare(fossil, on)
+  own = caps.spare(target, fossil.reservations, on) else limit
+  whole = caps.spare((target.0, none), fossil.reservations, on) else limit
+  caps.by_target.get(target) == row.cap
+    and row.sampled_mg == caps.sampled.total(target)
+    and row.reserved_mg == promised_under(target, fossil.reservations, on)
+    and row.available_mg == min(limit, min(whole, own))
+    and row.excess_mg == max(row.sampled_mg + row.reserved_mg - row.cap.limit_mg, 0)
+}
+
 // One for each individual, in order of their specimens' ids.
 pub fn allowances(ledger: Ledger, on: Date) -> List<Allowance> {
   claim succeeds == is_in_order(ledger, on)
@@ -66,11 +85,30 @@ pub fn allowances(ledger: Ledger, on: Date) -> List<Allowance> {
 
 // One for each cap, in order of specimen. A whole specimen's comes first, and then its materials'.
 pub fn cap_allowances(ledger: Ledger, on: Date) -> List<CapAllowance> {
+  claim succeeds == is_in_order(ledger, on)
+  claim if succeeds { result.size == ledger.caps.by_target.size }
+  claim if succeeds {
+    every target, _ in ledger.caps.by_target {
+      ledger.collection.account(target.0) is some(fossil)
+        and any row in result { describes_cap(row, ledger.caps, target, fossil, on) }
+    }
+  }
+
   ledger.check_date(on)
 
   // An individual's permits are added up once, however many caps its fragments have.
   var by_home = Map<SpecimenId, Commitments>(), rows = List<CapAllowance>()
-  for target in ledger.caps.by_target.keys().sorted_by(it => (it.0, it.1 else [])) {
+  targets = ledger.caps.by_target.keys().sorted_by(it => (it.0, it.1 else []))
+  for at, target in targets {
+    invariant every home, it in by_home {
+      ledger.collection.individuals.get(home) is some(fossil) and it.are_of(fossil, on)
+    }
+
+    invariant rows.size == at and every done in 0..at {
+      ledger.collection.account(targets[done].0) is some(fossil)
+        and describes_cap(rows[done], ledger.caps, targets[done], fossil, on)
+    }
+
     home = ledger.collection.home(target.0)
     if not by_home.has(home) {
       by_home[home] = commitments(ledger.collection.individuals[home], on)
@@ -124,9 +162,21 @@ fn allowance(fossil: Individual, on: Date) -> Allowance {
 // What an individual's permits hold on one day, and what its limit leaves after that.
 data Commitments { reserved: Tally, available: Mass }
 
+spec fn Commitments.are_of(self, fossil: Individual, on: Date) -> Bool {
+  @available == spare(fossil, on) and every target: Target {
+    @reserved.total(target) == promised_under(target, fossil.reservations, on)
+  }
+}
+
 fn commitments(fossil: Individual, on: Date) -> Commitments {
+  claim result.are_of(fossil, on)
+
   var reserved = Tally()
-  for it in fossil.reservations {
+  for at, it in fossil.reservations {
+    invariant every target: Target {
+      reserved.total(target) == promised_under(target, fossil.reservations[..at], on)
+    }
+
     if on <= it.permit.expires {
       reserved.add(it.permit.specimen, it.permit.material, it.unused)
     }
@@ -136,6 +186,12 @@ fn commitments(fossil: Individual, on: Date) -> Commitments {
 }
 
 fn cap_allowance(caps: Caps, target: Target, commitments: Commitments) -> CapAllowance {
+  claim every fossil: Individual {
+    every on: Date {
+      if commitments.are_of(fossil, on) { describes_cap(result, caps, target, fossil, on) }
+    }
+  }
+
   cap = caps.by_target[target]
   sampled_mg = caps.sampled.against(target)
   reserved_mg = commitments.reserved.against(target)

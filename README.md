@@ -10,6 +10,10 @@ Build it with `stet release -o out/allowances`.
     femur-3          900.000     0.000   0.000     0.000   300.000    600.000
     jaw-1 + molar-7  400.000   170.500  20.000    49.500     0.000    160.000
 
+    Cap (mg)    Limit  Sampled  Reserved  Available
+    jaw-1     500.000  180.000     0.000    160.000
+    molar-7   400.000   60.000     0.000    160.000
+
     Researcher  May apply
     Amara       yes
     Bruno       no, overdue: S2 (due 2026-12-15)
@@ -35,6 +39,8 @@ Each line is a JSON object with a date `on`, a `type`, and that type's fields, a
 | `researcher` | `id` | Someone who may apply |
 | `specimen` | `id`, `limit_mg`, `custodians` | A fossil, and the most that may ever be sampled from it |
 | `limit` | `specimen`, `limit_mg` | A new limit for the specimen's whole individual |
+| `cap` | `specimen`, `limit_mg`, and optionally `material` | The most that may be taken from that specimen alone, or from that material of it. It replaces any earlier cap on the same thing |
+| `uncap` | `specimen`, and optionally `material` | The end of just that cap, which has to exist |
 | `custody` | `specimen`, `custodians` | The specimen's new list of custodians |
 | `join` | `specimen`, `other` | That two specimens are one individual |
 | `consent` | `custodian`, `researcher`, `specimen`, `until` | A custodian's agreement |
@@ -45,16 +51,28 @@ Each line is a JSON object with a date `on`, a `type`, and that type's fields, a
 | `returned` | `sample`, `mg` | Held material that came back, and is now a leftover |
 | `loan` | `leftover`, `sample`, `researcher`, `mg`, `report_due` | A new sample, handed out from the returned part of the sample `leftover` |
 | `results` | `sample` | That the sample's report was delivered |
-| `write_off` | `specimen`, `mg` | Material destroyed outside any permit, such as before the records began. It counts as consumed |
+| `write_off` | `specimen`, `mg`, and optionally `material` | Material destroyed outside any permit, such as before the records began. It counts as consumed |
 
 Two names are *alike* if they are equal once capitals are ignored (Unicode's simple case folding) and the dashes U+2010 to U+2015 and U+2212 are read as `-`. Any other difference makes a different name.
 
-- Materials that are alike are one material, in permits and in requests, and their leftovers are pooled.
+- Materials that are alike are one material, in entries and in requests. They share one cap, and their leftovers are pooled.
 - A new specimen is refused if its id is alike to an earlier specimen's, and likewise a new researcher. Entries and requests have to spell a specimen or a researcher as it was entered.
 - Custodians, permits and samples are compared exactly.
 
+## Caps
+A cap applies besides the individual's limit, and never covers other fragments. When a specimen is first joined, its limit at that moment becomes its whole-specimen cap, unless it has a lower one. An older history that breaks such a cap is refused until a `cap` or an `uncap` is added after the join.
+
+A cap counts the cuts and write-offs of its specimen and material as sampled, even earlier ones, and the uncut mass of such permits as reserved until they expire. A write-off with no material counts against every cap of its specimen. Returns and loans change neither figure, and no cap stops a loan.
+
+A permit has to fit what the limit and each of its caps leave after what's sampled and reserved. A cut has to fit what they leave after what's sampled, so the permits under an overcommitted cap are cut first come, first served. The *tightest* bound is the one that leaves the least, counting less than 0 as 0, with ties going to the limit and then to the whole specimen. A refusal for lack of room names it, and `request` answers by it. If it's a cap, the answer says so, with the material spelled as in that cap's latest entry:
+
+    Available: 20 mg, which is 20 mg short
+    Limited by the cap on jaw-1 (Enamel)
+
+If there are caps, `status` lists them by specimen, with the whole specimen's first and then by material, with capitals and dashes folded. A row's Available is the least that this cap, its specimen's whole cap and the limit leave. It ends with `over the cap by …` if what's sampled and reserved passes its own cap. The table of fossils takes no account of caps.
+
 ## The library
-`history.fold` reads that format into a `Ledger`, or you can start from `Ledger()` and `record` each of src/events.stet's entries yourself. Then ask `requests.assess`, `summary.allowances` or `summary.standings`. They fail with a `Refusal`, and none of them reads a file or the clock. It isn't a package that another project can add, so call it from a module in src/:
+`history.fold` reads that format into a `Ledger`, or you can start from `Ledger()` and `record` each of src/events.stet's entries yourself. Then ask `requests.assess`, `summary.allowances`, `summary.cap_allowances` or `summary.standings`. They fail with a `Refusal`, and none of them reads a file or the clock. It isn't a package that another project can add, so call it from a module in src/:
 
 ```stet
 import time { Date }
@@ -77,13 +95,14 @@ These hold for a ledger of any size. The proofs assume the claims of Stet's own 
 
 - **Names.** No two specimens, and no two researchers, are ever on record under names that are alike. Any other new one is accepted if it's in order of date.
 - **Mass.** An individual's consumed, held and returned milligrams always add up to what was sampled. An entry moves just its own mass, in the samples that it names. A cut counts against every fragment of its permit's individual, and no entry makes a specimen less sampled than it was.
-- **The limit.** No permit is granted unless what's sampled, what's reserved and the new permit fit within the limit. No cut goes past the limit, or its permit's mass or last day. Only a join, a write-off or a new limit can put an individual over its limit, which means that what's sampled and reserved no longer fits. What's available only rises when a permit expires or a new limit is set.
-- **Reservations.** A permit's uncut mass counts against its whole individual through its last day, and only a cut under that permit reduces it. All of it can be cut until then, if there's consent and the individual isn't over its limit.
+- **The limit.** No permit is granted unless what's sampled, what's reserved and the new permit fit within the limit. No cut goes past the limit, or its permit's mass or last day. Only a join, a write-off or a new limit can put an individual over its limit, which means that what's sampled and reserved no longer fits. What the limit leaves only rises when a permit expires or a new limit is set.
+- **Caps.** No permit is granted unless it fits each cap on its specimen and material, along with what's sampled and reserved under that cap. No cut takes what's sampled past one. A permit, a cut or a write-off counts against just the caps that cover it, and nothing lowers what a cap counts as sampled. Only a `cap` or an `uncap` raises or removes a cap, and then just the one that it names. A specimen's first join leaves it capped at no more than its own limit.
+- **Reservations.** A permit's uncut mass counts against its whole individual through its last day, and only a cut under that permit reduces it. All of it can be cut until then, if there's consent, the individual isn't over its limit, and none of the permit's caps is overcommitted.
 - **Joins.** After a join both specimens, and all that was joined to either, lead to one account. It has every fragment, permit, sample and write-off of both, under the smaller limit. Other specimens are left alone.
 - **Consent.** No permit, cut or loan is accepted without a current consent from every custodian of every fragment. A consent stays on record until it's replaced or withdrawn. A withdrawal that matches a consent is always accepted if it's in order of date, and ends that consent.
 - **Reports.** Every cut and loan makes its researcher owe a report, which that sample's results clear and nothing else does. No permit or loan goes to a researcher with an overdue report.
 
-**Answers.** An assessment says that a request can proceed exactly when consent, reports and allowance all allow it. It names exactly the missing custodians, the overdue reports and the leftovers, and has the right masses and the right advice on whether leftovers would serve. The summaries have one true row for each individual and each researcher. All three answer unless a name is unknown or the day is before the latest entry.
+**Answers.** An assessment says that a request can proceed exactly when consent, reports, the limit and the caps all allow it. What it calls available is exactly the most that the limit and caps let a permit have that day, and it names a cap just when that's the tightest bound. It names exactly the missing custodians, the overdue reports and the leftovers, and has the right masses and the right advice on whether leftovers would serve. The summaries have one true row for each individual, each cap and each researcher. All four answer unless a name is unknown or the day is before the latest entry.
 
 **Leftovers.** An assessment lists and pools the leftovers of just the materials that are alike to the one asked for, and is the same for any spelling of the request's material that is alike. It names exactly the consents that are missing for those leftovers. If it names no missing consent and no overdue report, that ledger accepts a loan of any of them to that researcher on that day, given a new sample id and a report date that hasn't passed.
 
@@ -93,9 +112,9 @@ These hold for a ledger of any size. The proofs assume the claims of Stet's own 
 - That nothing panics, as an overflow would. The proofs only cover calls that return. src/extremes.tests tries the largest masses.
 - Reading a line into an entry, which names are valid, that `history.fold` accepts a valid history, and its count of the later entries.
 - Which names are alike, which is tried on every character.
-- Which reason a refusal gives, the order of rows, fragments, custodians and leftovers, and that a missing custodian, or a fragment that lacks consent, is named only once.
+- Which reason a refusal gives, including which bound it names, the order of rows, fragments, custodians and leftovers, and that a missing custodian, or a fragment that lacks consent, is named only once.
 - The command: its options, its output and its exit codes.
 
-The library is also compared with a separate, plain model on random histories, which checks the specs above against a second reading of the rules. test/large.sh runs the built program on 400,000 entries.
+The library is also compared with a separate, plain model on random histories, which checks the specs above against a second reading of the rules. test/large.sh runs the built program on 450,000 entries, which make one individual of 50,000 capped fragments.
 
 At run time, masses and names are checked as they're read, and an entry is refused if it would make a total too large to count.

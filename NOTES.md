@@ -1,7 +1,8 @@
 # Notes
 
 ## Open questions
-None.
+- **Should a late extension be refused when its mass no longer fits?** The ticket lists six refusals, and lack of room isn't one. But an expired permit's uncut mass is free, and may since have gone to another permit. Reserving it again would break rules 2 and 11, which outrank the ticket. So it's refused for now, after those six, in the words that a new permit for that mass would get. The curator can raise the limit or the cap, or grant a smaller permit.
+- **Should a permit that's still in force be extended while its limit or a cap is overcommitted?** It is for now, as the ticket has it, since that adds nothing to what's reserved. The overcommitment can then last longer, and cuts still stop at the limit and the caps.
 
 ## Rules that must always hold
 1. Every sampled milligram is consumed, held or returned.
@@ -17,6 +18,8 @@ None.
 11. No permit promises, and no cut takes, more than any cap on its specimen and material leaves.
 12. Only a `cap` or an `uncap` entry ever raises or removes a cap.
 13. The mass that a request reports as available is exactly the most that the limit and caps let a permit have that day.
+14. An extension never changes a permit's mass, or what has been cut under it.
+15. An extension never moves the report date of a sample that was already cut.
 
 ## Other rules
 - A joined individual has the smaller of the two limits, over both histories together. A curator can then set another, which covers the whole individual. Each fragment keeps the limit that it had when it was first joined, as a cap.
@@ -32,14 +35,17 @@ None.
 - Leftovers would serve when the returned material of the same individual and the same kind, pooled, weighs at least what was asked for. That is advice, and doesn't block a fresh cut.
 - An entry that breaks a rule is refused, and the command gives no answer until it's mended. Material that really was taken without a permit is recorded as a write-off, which may pass the limit or a cap.
 - A permit can't be canceled. It reserves its mass until it expires, even if consent has been withdrawn or its last day is centuries away.
-- A researcher with an overdue report may still cut under a permit that was already granted. Only new permits and loans are blocked.
-- A request doesn't heed entries dated after it. It can proceed, with a warning on standard error, even if a later permit takes the same allowance. Granting it would then make that later line be refused.
+- A researcher with an overdue report may still cut under a permit that was already granted. Only new permits, extensions and loans are blocked.
+- A request doesn't heed entries dated after it. It can proceed, with a warning on standard error, even if a later permit or extension takes the same allowance. Granting it can then make that later line be refused.
 - Only modules in this project's src/ can use the library. It isn't laid out as a package for `stet add`.
 - A consent, a permit and a report's deadline all include their last day. One that has already passed when it is entered is refused. Entries of one day take effect in the order of their lines.
 - A later consent replaces an earlier one of the same custodian, researcher and specimen, even if it ends sooner.
 - A consent is refused unless it comes from one of the individual's custodians. A withdrawal is refused unless it matches a consent.
 - Consent has to be current at each cut, so a withdrawal, a new custodian or a join can halt a granted permit. It keeps its reservation meanwhile.
-- A permit may be used in several cuts. It can't be extended, and its report can't be due before it expires.
+- A permit may be used in several cuts. Its report can't be due before it expires.
+- An extension gives a permit a later last day, and may be entered after the old one has passed. It needs current consent and no overdue report, as a new permit does. A permit may be extended again, and even if it's fully cut.
+- An extension's `report_due` is for the samples that are cut after it. It may be earlier than the permit's present report date, but not before the new last day. If it's left out or `null`, the permit's report date stays.
+- A late extension doesn't reach back. The permit reserves nothing, and can't be cut, between its old last day and the extension's line.
 - A join, a write-off or a lowered limit can leave an individual over its limit, which `status` points out. Its permits are then cut first come, first served, up to the limit.
 - A join or a write-off is refused if what's sampled and reserved would pass 9,223,372,036,854,775.807 mg, the most that can be counted.
 - A join can't be undone, and is refused for specimens that are already one individual.

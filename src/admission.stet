@@ -1,7 +1,7 @@
 // Which entries a ledger accepts. Ledger.record is proved to accept these and no others. None of
 // this is compiled, and it mustn't call the code that makes these checks.
 import time { Date }
-import ./events { Consent, Cut, Entry, Join, Loan, Part, Permit, Uncap, WriteOff }
+import ./events { Consent, Cut, Entry, Extension, Join, Loan, Part, Permit, Uncap, WriteOff }
 import ./individual { Individual, can_count, promised }
 import ./ledger { Ledger, fits_caps, has_allowance, has_consent, is_in_order, may_apply }
 import ./tally { is_target }
@@ -21,6 +21,7 @@ pub spec fn admits(ledger: Ledger, entry: Entry) -> Bool {
     :consent(it) => admits_consent(ledger, it, on)
     :withdrawal(it) => ledger.consents.last_days.has((it.custodian, it.researcher, it.specimen))
     :permit(it) => admits_permit(ledger, it, on)
+    :extension(it) => admits_extension(ledger, it, on)
     :cut(it) => admits_cut(ledger, it, on)
     :consumed(it) | :returned(it) => is_held(ledger, it)
     :loan(it) => admits_loan(ledger, it, on)
@@ -68,6 +69,18 @@ pub spec fn admits_permit(ledger: Ledger, permit: Permit, on: Date) -> Bool {
     and may_apply(ledger, permit.researcher, on)
     and has_allowance(ledger, permit.specimen, permit.mg, on)
     and fits_caps(ledger, permit.specimen, permit.material, permit.mg, on)
+}
+
+pub spec fn admits_extension(ledger: Ledger, extension: Extension, on: Date) -> Bool {
+  opaque
+  ledger.permits.get(extension.permit) is some(terms)
+    and on <= extension.expires <= (extension.report_due else terms.report_due)
+    and has_consent(ledger, terms.researcher, terms.specimen, on)
+    and may_apply(ledger, terms.researcher, on)
+    and ledger.collection.account(terms.specimen) is some(fossil)
+    and any it in fossil.reservations {
+      it.permit.id == extension.permit and it.permit.expires < extension.expires
+    }
 }
 
 pub spec fn admits_cut(ledger: Ledger, cut: Cut, on: Date) -> Bool {

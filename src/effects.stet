@@ -6,7 +6,7 @@ import ./collection { Collection }
 import ./consents { Consents, Scope }
 import ./events { Cap, Event }
 import ./individual {
-  Fragment, Individual, Reservation, changes_custody, consumes, cuts, lends, takes_back,
+  Fragment, Individual, Reservation, changes_custody, consumes, cuts, extends, lends, takes_back,
 }
 import ./ledger { Ledger, Terms }
 import ./researchers { Report, Researchers }
@@ -106,15 +106,18 @@ spec fn consent_after(before: Ledger, event: Event, scope: Scope) -> Date? {
 }
 
 spec fn permit_after(before: Ledger, event: Event, id: PermitId) -> Terms? {
-  if event is :permit(it) and it.id == id {
-    Terms {
+  match event {
+    :permit(it) if it.id == id => Terms {
       researcher: it.researcher,
       specimen: it.specimen,
       material: it.material,
       report_due: it.report_due,
     }
-  } else {
-    before.permits.get(id)
+    :extension(it) if it.permit == id and it.report_due is some(report_due) => Terms {
+      ..try before.permits.get(id),
+      report_due,
+    }
+    else => before.permits.get(id)
   }
 }
 
@@ -153,6 +156,7 @@ spec fn subject(before: Ledger, event: Event) -> SpecimenId? {
     :custody(it) => it.specimen
     :permit(it) => it.specimen
     :write_off(it) => it.specimen
+    :extension(it) => before.permits.get(it.permit)?.specimen
     :cut(it) => before.permits.get(it.permit)?.specimen
     :consumed(it) | :returned(it) => before.samples.get(it.sample)?.specimen
     :loan(it) => before.samples.get(it.leftover)?.specimen
@@ -169,6 +173,7 @@ spec fn updates(event: Event, was: Individual, now: Individual) -> Bool {
     :custody(custody) => changes_custody(custody, was.fragments, now.fragments)
     :permit(permit) =>
       now.reservations == was.reservations + [Reservation { permit, unused: permit.mg }]
+    :extension(extension) => extends(extension, was.reservations, now.reservations)
     :cut(cut) => cuts(cut, was, now)
     :consumed(part) => consumes(part, was.samples, now.samples)
     :returned(part) => takes_back(part, was.samples, now.samples)
@@ -181,7 +186,7 @@ spec fn updates(event: Event, was: Individual, now: Individual) -> Bool {
     and now.written_off == was.written_off + lost_mg
     and now.limit == (if event is :limit(it) { it.limit_mg } else { was.limit })
     and (event is :custody(_) or now.fragments == was.fragments)
-    and (event is :permit(_) | :cut(_) or now.reservations == was.reservations)
+    and (event is :permit(_) | :extension(_) | :cut(_) or now.reservations == was.reservations)
     and (event is :cut(_) | :consumed(_) | :returned(_) | :loan(_) or now.samples == was.samples)
 }
 

@@ -18,6 +18,7 @@ pub type Event =
   | consent(Consent)
   | withdrawal(Withdrawal)
   | permit(Permit)
+  | extension(Extension)
   | cut(Cut)
   | consumed(Part)
   | returned(Part)
@@ -69,6 +70,10 @@ pub data Permit {
   expires: Date,
   report_due: Date,
 }
+
+// Gives a permit a later last day. `report_due` replaces the permit's, for the samples that are cut
+// from then on.
+pub data Extension { permit: PermitId, expires: Date, report_due: Date? = none }
 
 // Takes a new sample from the fossil. The permit's researcher then holds all of it.
 pub data Cut { permit: PermitId, sample: SampleId, mg: Portion }

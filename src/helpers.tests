@@ -1,5 +1,7 @@
 import time { Date }
-import ./events { Cap, Consent, Cut, Enrollment, Entry, Event, Part, Permit, Specimen, Uncap }
+import ./events {
+  Cap, Consent, Cut, Enrollment, Entry, Event, Extension, Part, Permit, Specimen, Uncap,
+}
 import ./ledger { Ledger }
 import ./values { Custodian, Mass, Material, PermitId, Portion, Researcher, SpecimenId }
 
@@ -17,6 +19,10 @@ pub fn permit(id: PermitId, mg: Portion, specimen: SpecimenId = "jaw") -> Permit
     expires: day(10),
     report_due: day(20),
   }
+}
+
+pub fn extension(id: PermitId, expires: Int, report_due: Int? = none) -> Event {
+  :extension(Extension { permit: id, expires: day(expires), report_due: report_due.map(day) })
 }
 
 // A consent that lasts through the 30th.

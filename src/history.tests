@@ -1,6 +1,6 @@
 import ./events {
-  Cap, Consent, Custody, Cut, Enrollment, Join, Limit, Loan, Part, Permit, Results, Specimen, Uncap,
-  Withdrawal, WriteOff,
+  Cap, Consent, Custody, Cut, Enrollment, Extension, Join, Limit, Loan, Part, Permit, Results,
+  Specimen, Uncap, Withdrawal, WriteOff,
 }
 import ./helpers { day }
 
@@ -94,6 +94,10 @@ test "each kind of entry is read into its own fields" {
       report_due: day(9),
     })
 
+  expect event(`"extension","permit":"p","expires":"2026-01-08","report_due":"2026-01-09"`)
+    == :extension(Extension { permit: "p", expires: day(8), report_due: day(9) })
+  expect event(`"extension","permit":"p","expires":"2026-01-08"` + each("", `,"report_due":null`))
+    == :extension(Extension { permit: "p", expires: day(8), report_due: none })
   expect event(`"cut","permit":"p","sample":"s","mg":0.001`)
     == :cut(Cut { permit: "p", sample: "s", mg: 0.001 })
   expect event(`"consumed","sample":"s","mg":1`) == :consumed(Part { sample: "s", mg: 1 })
@@ -115,6 +119,7 @@ test "whichever field of whichever entry is given twice, the refusal names it" {
     dated("2027-01-02", `"limit","specimen":"f","limit_mg":1`),
     dated("2027-01-02", `"cap","specimen":"f","material":"m","limit_mg":1`),
     dated("2027-01-02", `"uncap","specimen":"f","material":"m"`),
+    dated("2027-01-02", extension("2027-06-30", report_due: "2027-12-31")),
     dated("2027-01-02", `"custody","specimen":"f","custodians":["c"]`),
     dated("2027-01-02", `"withdrawal","custodian":"c","researcher":"r","specimen":"f"`),
   ]
@@ -164,6 +169,39 @@ test "a refused cut says what stands in its way" {
     == "the lifetime limit leaves only 299 mg"
   expect refusal(on, [`"custody","specimen":"femur-3","custodians":["College"]`, cut])
     == "consent is missing from College"
+}
+
+// P2 is for 300 mg of the femur's bone through 2027-03-31, with its report due on 2027-09-30.
+fn extension(expires: Str, report_due: Str = "2027-09-30") -> Text {
+  `"extension","permit":"P2",` + "\"expires\":\"{expires}\",\"report_due\":\"{report_due}\""
+}
+
+test "a refused extension gives the first of the reasons that apply" {
+  // Amara borrows a leftover whose report is due at once, and loses her consent for the femur.
+  history = demo.utf8_lossy()
+    + [
+      `"consent","custodian":"Valley Elders","researcher":"Amara","specimen":"jaw-1","until":"2027-02-01"`,
+      `"loan","leftover":"S1","sample":"S3","researcher":"Amara","mg":1,"report_due":"2027-01-02"`,
+      `"withdrawal","custodian":"National Museum","researcher":"Amara","specimen":"femur-3"`,
+    ]
+      .map(rest => dated("2027-01-02", rest) + "\n")
+      .join("")
+  early = "2027-01-01"
+  (rest, reason) = each(
+    (extension("2027-03-31", early).replace("P2", "P9"), "there is no permit P9"),
+    (extension("2027-03-30", early), "the permit's last day is already 2027-03-31"),
+    (extension("2027-03-31", early), "the permit's last day is already 2027-03-31"),
+    (extension("2027-04-10", early), "2027-04-10 has already passed"),
+    (extension("2027-04-11", "2027-04-10"), "the report would be due before the permit expires"),
+    (extension("2027-04-11", "2027-04-11"), "the researcher's results are overdue for S3"),
+  )
+
+  expect complaint(history + dated("2027-04-11", rest)) == "line 21: {reason}"
+}
+
+test "an extension can't set any other term of its permit" {
+  expect refusal("2027-01-02", [extension("2027-06-30") + `,"mg":400`])
+    .contains("isn't allowed here")
 }
 
 // A cap on the femur, given its other fields.

@@ -1,6 +1,6 @@
 // The accounts of one fossil individual: its limit, what has been cut, and what has been promised.
 import time { Date }
-import ./events { Custody, Cut, Loan, Part, Permit }
+import ./events { Custody, Cut, Extension, Loan, Part, Permit }
 import ./refusal { Refusal }
 import ./values {
   Custodian, Custodians, Mass, Material, Mg, PermitId, Portion, SampleId, SpecimenId,
@@ -8,7 +8,7 @@ import ./values {
 
 pub data Fragment { id: SpecimenId, custodians: Custodians }
 
-// A permit that was granted, and the part of it that hasn't been cut.
+// A permit with the dates that it has now, and the part of it that hasn't been cut.
 pub data Reservation { permit: Permit, unused: Mass }
 
 // `held` is still with the researcher, and `returned` is back with the curators.
@@ -37,7 +37,7 @@ pub type Individual {
   claim every method { @sampled >= old @sampled }
 
   // Nothing but a cut or the calendar releases a reservation.
-  claim every method except [reserve, cut, absorb] { @reservations == old @reservations }
+  claim every method except [reserve, extend, cut, absorb] { @reservations == old @reservations }
 
 pub fn Individual.new(take fragment: Fragment, limit: Mass) -> Individual {
   Individual { fragments: [fragment], limit }
@@ -117,6 +117,29 @@ pub fn Individual.reserve(edit self, take permit: Permit, on: Date) {
   available = @available(on)
   if permit.mg > available { fail Refusal.over_allowance(available) }
   @reservations.push(Reservation { unused: permit.mg, permit })
+}
+
+// The permit has a later last day and any new report date, and nothing else in the list has
+// changed.
+pub spec fn extends(extension: Extension, was: [Reservation], now: [Reservation]) -> Bool {
+  opaque
+  any at, it in was {
+    permit = Permit {
+      ..it.permit,
+      expires: extension.expires,
+      report_due: extension.report_due else it.permit.report_due,
+    }
+
+    it.permit.id == extension.permit
+      and it.permit.expires < extension.expires
+      and now == was.with_item_at(at, Reservation { ..it, permit })
+  }
+}
+
+pub fn Individual.extend(edit self, extension: Extension) {
+  edit permit = @reservations[@find_reservation(extension.permit)].permit
+  permit.expires = extension.expires
+  if extension.report_due is some(due) { permit.report_due = due }
 }
 
 // The mass moves from the permit's reservation to a new sample, which is held.
@@ -324,6 +347,6 @@ pub fn Individual.find_usable_reservation(self, cut: Cut, on: Date) -> Int {
   at
 }
 
-fn Individual.find_reservation(self, id: PermitId) -> Int {
+pub fn Individual.find_reservation(self, id: PermitId) -> Int {
   @reservations.find_last_where(it => it.permit.id == id) else fail Refusal.unknown_permit(id)
 }

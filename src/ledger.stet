@@ -9,7 +9,9 @@ import ./caps { Caps }
 import ./collection { Collection, is_joined }
 import ./consents { Consents, is_current }
 import ./effects
-import ./events { Cap, Consent, Cut, Entry, Join, Loan, Part, Permit, Specimen, Uncap, WriteOff }
+import ./events {
+  Cap, Consent, Cut, Entry, Extension, Join, Loan, Part, Permit, Specimen, Uncap, WriteOff,
+}
 import ./filing
 import ./individual { promised }
 import ./refusal { Refusal }
@@ -168,6 +170,7 @@ pub fn Ledger.record(edit self, entry: Entry) {
     :consent(consent) => @accept_consent(consent, on)
     :withdrawal(withdrawal) => @consents.withdraw(withdrawal)
     :permit(permit) => @grant(permit, on)
+    :extension(extension) => @extend(extension, on)
     :cut(cut) => @cut(cut, on)
     :consumed(part) => @consume(part)
     :returned(part) => @take_back(part)
@@ -299,6 +302,29 @@ fn Ledger.grant(edit self, permit: Permit, on: Date) {
   @collection.individual(terms.specimen).reserve(permit, on)
   @permits[permit.id] = terms
   proof filing.new_permit_is_listed(old self, permit, @collection, @permits)
+}
+
+// Each sample has its own copy of the terms, so those that were already cut keep their report date.
+fn Ledger.extend(edit self, extension: Extension, on: Date) {
+  claim succeeds == admission.admits_extension(old self, extension, on)
+  claim if succeeds {
+    effects.applies(old self, :extension(extension), self)
+  } else {
+    identical(self, old self)
+  }
+
+  terms = @permits.get(extension.permit) else fail Refusal.unknown_permit(extension.permit)
+  fossil = @collection.individual(terms.specimen)
+  last_day = fossil.reservations[fossil.find_reservation(extension.permit)].permit.expires
+  report_due = extension.report_due else terms.report_due
+  if extension.expires <= last_day { fail Refusal.not_later(last_day) }
+  if extension.expires < on { fail Refusal.already_past(extension.expires) }
+  if report_due < extension.expires { fail Refusal.report_due_before_expiry }
+
+  @check_standing(terms.researcher, on)
+  @check_consent(terms, on)
+  @collection.individual(terms.specimen).extend(extension)
+  @permits[extension.permit].report_due = report_due
 }
 
 // An overdue report only blocks new applications, but consent has to be current at every cut.

@@ -1,5 +1,5 @@
 import ./events { Custody, Enrollment, Join, Limit, Results, Withdrawal }
-import ./helpers { after_sampling, consent, day, institute, permit, record }
+import ./helpers { after_sampling, consent, day, extension, institute, permit, record }
 
 test "a permit is granted once, and reserves its allowance against the next" {
   var ledger = institute()
@@ -104,4 +104,34 @@ test "custodians, permits and samples are compared exactly" {
   expect record(edit ledger, 4, consent("Museum")) fails :not_a_custodian("Museum")
   expect record(edit ledger, 4, :permit(permit("P1", 1))) succeeds
   expect record(edit ledger, 4, :cut(cut("S1"))) succeeds
+}
+
+test "an extended permit is reserved, and can be cut, through its new last day" {
+  var ledger = after_sampling()
+  record(edit ledger, each(4, 10, 11, 15), extension("p1", 15))
+  jaw = ledger.collection.individual("jaw")
+  expect jaw.sampled == 50 and jaw.reserved(day(15)) == 10 and jaw.reserved(day(16)) == 0
+  expect record(edit ledger, 16, :cut(cut("s2"))) fails Refusal.permit_expired(day(15))
+  expect record(edit ledger, 15, :cut(Cut { ..cut("s2"), mg: 10.001 })) fails :over_permit(10)
+  record(edit ledger, 15, :cut(Cut { ..cut("s2"), mg: 10 }))
+}
+
+test "an extension's report date is for later samples, and stays until another is given" {
+  var ledger = after_sampling()
+  due = each(15, 25)
+  record(edit ledger, 4, extension("p1", 12, report_due: due))
+  record(edit ledger, 4, :cut(cut("s2")))
+  expect record(edit ledger, 4, extension("p1", due + 1)) fails :report_due_before_expiry
+  record(edit ledger, 4, extension("p1", due))
+  record(edit ledger, 4, :cut(cut("s3")))
+  expect ledger.researchers.overdue("ada", day(31)).map(it => it.due)
+    == [day(20), day(due), day(due)]
+}
+
+test "an extension needs consent from the custodians that a join has brought in" {
+  var ledger = after_sampling()
+  record(edit ledger, 4, :join(Join { specimen: "tooth", other: "jaw" }))
+  expect record(edit ledger, 4, extension("p1", 15)) fails :consent_missing(["elders"])
+  record(edit ledger, 4, consent("elders"))
+  record(edit ledger, 4, extension("p1", 15))
 }

@@ -48,17 +48,43 @@ fn Model.has_specimen(self, id: SpecimenId) -> Bool {
   @log.any(entry => entry.event is :specimen(it) and it.id == id)
 }
 
+// Each has the dates that its extensions have left it with.
 fn Model.permits(self) -> List<Permit> {
-  @log.filter_map(entry => if entry.event is :permit(it) { it } else { none })
+  var permits = List<Permit>()
+  for entry in @log {
+    if entry.event is :permit(it) { permits.push(it) }
+    if entry.event is :extension(it) {
+      edit permit = permits.first_where(granted => granted.id == it.permit)
+        else panic("an extension was accepted with no permit")
+      permit.expires = it.expires
+      permit.report_due = it.report_due else permit.report_due
+    }
+  }
+
+  permits
 }
 
 fn Model.permit(self, id: PermitId) -> Permit? { @permits().first_where(it => it.id == id) }
 
+// The last report date that was given for a permit in the log's first entries.
+fn Model.report_due(self, id: PermitId, entries: Int) -> Date? {
+  for _, entry in reverse @log[..entries] {
+    if entry.event is :extension(it) and it.permit == id and it.report_due is some(due) {
+      return due
+    }
+
+    if entry.event is :permit(it) and it.id == id { return it.report_due }
+  }
+
+  none
+}
+
 fn Model.issue(self, id: SampleId) -> Issue? {
-  for entry in @log {
+  for at, entry in @log {
     if entry.event is :cut(cut) and cut.sample == id {
-      Permit { researcher, specimen, material, report_due, .. } = try @permit(cut.permit)
-      return Issue { id, to: researcher, specimen, material, mg: cut.mg, due: report_due }
+      Permit { researcher, specimen, material, .. } = try @permit(cut.permit)
+      due = try @report_due(cut.permit, entries: at)
+      return Issue { id, to: researcher, specimen, material, mg: cut.mg, due }
     }
 
     if entry.event is :loan(loan) and loan.sample == id {
@@ -331,6 +357,11 @@ pub fn Model.accepts(self, entry: Entry) -> Bool {
         },
         on,
       ).can_proceed
+    :extension(it) => @permit(it.permit) is some(permit)
+      and permit.expires < it.expires
+      and on <= it.expires <= (it.report_due else permit.report_due)
+      and @overdue(permit.researcher, on).is_empty()
+      and @missing(permit.researcher, permit.specimen, on).is_empty()
     :cut(it) => @issue(it.sample) is none
       and @permit(it.permit) is some(permit)
       and on <= permit.expires

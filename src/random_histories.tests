@@ -2,8 +2,8 @@
 import random { Rng }
 import time { Date }
 import ./events {
-  Consent, Custody, Cut, Enrollment, Entry, Event, Join, Limit, Loan, Part, Permit, Results,
-  Specimen, Withdrawal, WriteOff,
+  Consent, Custody, Cut, Enrollment, Entry, Event, Extension, Join, Limit, Loan, Part, Permit,
+  Results, Specimen, Withdrawal, WriteOff,
 }
 import ./helpers { cap, day, uncap }
 import ./ledger { Ledger }
@@ -49,7 +49,7 @@ fn random_event(edit rng: Rng, ledger: Ledger, on: Date) -> Event {
   expires = near(edit rng, on, 5)
   report_due = near(edit rng, expires, 3)
   part: Material? = if rng.below(3) == 0 { none } else { material }
-  match rng.below(64) {
+  match rng.below(70) {
     0..=3 => :researcher(Enrollment { id: researcher })
     4..=8 => :specimen(Specimen { id: specimen, limit_mg, custodians })
     9 => :limit(Limit { specimen, limit_mg })
@@ -73,6 +73,8 @@ fn random_event(edit rng: Rng, ledger: Ledger, on: Date) -> Event {
     55..=58 => :loan(Loan { leftover: sample, sample: new_sample, researcher, mg, report_due })
     59 => :results(Results { sample })
     60..=61 => cap(specimen, part, Mg.units(500 * rng.below(30)))
+    62..=65 => :extension(Extension { permit, expires, report_due })
+    66..=67 => :extension(Extension { permit, expires })
     else => uncap(specimen, part)
   }
 }
@@ -192,4 +194,5 @@ test "the library agrees with the model on histories that have every kind of ent
   expect entries.count(entry => entry.event is :join(_)) >= 50
   expect entries.count(entry => entry.event is :results(_)) >= 50
   expect entries.count(entry => entry.event is :uncap(_)) >= 50
+  expect entries.count(entry => entry.event is :extension(_)) >= 50
 }

@@ -7,6 +7,7 @@ pub type Refusal =
   | out_of_order(latest: Date)
   | already_past(Date)
   | report_due_before_expiry
+  | not_later(last_day: Date)
   | unknown_specimen(SpecimenId)
   | unknown_permit(PermitId)
   | unknown_sample(SampleId)
@@ -35,6 +36,7 @@ pub Refusal is Shown {
       :out_of_order(latest) => "the history has already reached {latest}"
       :already_past(day) => "{day} has already passed"
       :report_due_before_expiry => "the report would be due before the permit expires"
+      :not_later(last_day) => "the permit's last day is already {last_day}"
       :unknown_specimen(id) => "there is no specimen {id}"
       :unknown_permit(id) => "there is no permit {id}"
       :unknown_sample(id) => "there is no sample {id}"

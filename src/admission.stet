@@ -71,6 +71,7 @@ pub spec fn admits_permit(ledger: Ledger, permit: Permit, on: Date) -> Bool {
     and fits_caps(ledger, permit.specimen, permit.material, permit.mg, on)
 }
 
+// A permit that has expired has to find room for its uncut mass, as a new one would.
 pub spec fn admits_extension(ledger: Ledger, extension: Extension, on: Date) -> Bool {
   opaque
   ledger.permits.get(extension.permit) is some(terms)
@@ -79,7 +80,12 @@ pub spec fn admits_extension(ledger: Ledger, extension: Extension, on: Date) -> 
     and may_apply(ledger, terms.researcher, on)
     and ledger.collection.account(terms.specimen) is some(fossil)
     and any it in fossil.reservations {
-      it.permit.id == extension.permit and it.permit.expires < extension.expires
+      it.permit.id == extension.permit
+        and it.permit.expires < extension.expires
+        and if it.permit.expires < on and it.unused > 0 {
+          has_allowance(ledger, terms.specimen, it.unused, on)
+            and fits_caps(ledger, terms.specimen, terms.material, it.unused, on)
+        }
     }
 }
 

@@ -1,5 +1,5 @@
 import ./events { Cut, Event, Join, Limit, Loan, Permit, Specimen, WriteOff }
-import ./helpers { after_sampling, cap, day, institute, permit, record, uncap }
+import ./helpers { after_sampling, cap, day, extension, institute, permit, record, uncap }
 import ./ledger { Ledger }
 import ./values { PermitId, Portion, SampleId }
 
@@ -72,6 +72,16 @@ test "a permit's uncut mass counts against the caps on its material, through its
   next = Permit { ..permit("p3", 15), expires: day(15) }
   expect record(edit ledger, 10, :permit(next)) fails :over_cap_allowance(_, 5)
   record(edit ledger, 11, :permit(next))
+}
+
+test "a late extension can't take back room under a cap that has gone to another permit" {
+  var ledger = after_sampling()
+  material: Material? = each(none, "Bone")
+  record(edit ledger, 4, cap("jaw", material, 65))
+  record(edit ledger, 11, :permit(Permit { ..permit("p2", 5.001), expires: day(15) }))
+  expect record(edit ledger, 11, extension("p1", 15)) fails :over_cap_allowance(_, 9.999)
+  record(edit ledger, 11, cap("jaw", material, 65.001))
+  record(edit ledger, 11, extension("p1", 15))
 }
 
 fn join(specimen: SpecimenId, other: SpecimenId) -> Event { :join(Join { specimen, other }) }

@@ -2,7 +2,7 @@
 // cover calls that return, so it's these tests that would find an overflow.
 import random { Rng }
 import ./events { Custody, Cut, Event, Join, Limit, Part, Withdrawal, WriteOff }
-import ./helpers { cap, consent, day, institute, permit, record }
+import ./helpers { cap, consent, day, extension, institute, permit, record }
 import ./ledger { Ledger }
 import ./requests { Request, assess }
 import ./summary { allowances, cap_allowances, standings }
@@ -67,6 +67,16 @@ fn huge_event(edit rng: Rng, ledger: Ledger) -> Event {
     11..=12 => cap(specimen, material, mg)
     else => :join(Join { specimen: "jaw", other: "tooth" })
   }
+}
+
+test "a late extension can't make the totals overflow" {
+  most = Mg.units(Int.max_value())
+  var ledger = open_institute()
+  record(edit ledger, 2, :limit(Limit { specimen: "jaw", limit_mg: most }))
+  record(edit ledger, 2, :permit(permit("p1", most)))
+  record(edit ledger, 10, extension("p1", 11))
+  record(edit ledger, 12, :write_off(WriteOff { specimen: "jaw", mg: most }))
+  expect record(edit ledger, 12, extension("p1", 15)) fails :over_allowance(0)
 }
 
 test "no total overflows, however large the masses are" {

@@ -236,6 +236,22 @@ test "a permit that lacks room names the tightest bound, with the same ties" {
     == "the allowance has only 100 mg available"
 }
 
+test "a late extension that lacks room names the tightest bound, with the same ties" {
+  on = "2027-04-01"
+  late = extension("2027-06-30")
+  limit = `"limit","specimen":"femur-3","limit_mg":200`
+  whole = femur_cap(`"limit_mg":200`)
+  bone = femur_cap(`"material":"Bone","limit_mg":200`)
+  expect refusal(on, [bone, late]) == "the cap on femur-3 (Bone) has only 200 mg available"
+  expect refusal(on, [bone, whole, late]) == "the cap on femur-3 has only 200 mg available"
+  expect refusal(on, [bone, whole, limit, late]) == "the allowance has only 200 mg available"
+  expect refusal(on, [bone.replace("Bone", "enamel"), late]) == "none"
+
+  // Missing consent, the last of the other reasons, comes first.
+  custody = `"custody","specimen":"femur-3","custodians":["College"]`
+  expect refusal(on, [bone, limit, custody, late]) == "consent is missing from College"
+}
+
 test "any other reason to refuse a permit or a cut comes before a cap" {
   none_left = femur_cap(`"limit_mg":0`)
   expect refusal("2027-01-02", [none_left, permit("Bruno", "femur-3", 1)])

@@ -136,8 +136,18 @@ pub spec fn extends(extension: Extension, was: [Reservation], now: [Reservation]
   }
 }
 
-pub fn Individual.extend(edit self, extension: Extension) {
-  edit permit = @reservations[@find_reservation(extension.permit)].permit
+// The mass that extending the permit on that day would reserve anew.
+pub fn Reservation.lapsed(self, on: Date) -> Mass {
+  if @permit.expires < on { @unused } else { 0 }
+}
+
+pub fn Individual.extend(edit self, extension: Extension, on: Date) {
+  at = @find_reservation(extension.permit)
+  lapsed = @reservations[at].lapsed(on)
+  available = @available(on)
+  if lapsed > available { fail Refusal.over_allowance(available) }
+
+  edit permit = @reservations[at].permit
   permit.expires = extension.expires
   if extension.report_due is some(due) { permit.report_due = due }
 }
@@ -326,8 +336,9 @@ pub spec fn can_count(fossil: Individual, more: Mg, on: Date) -> Bool {
   fossil.sampled + promised(fossil.reservations, on) + more <= Mg.units(Int.max_value())
 }
 
-// Every total is at most what's sampled plus what's reserved. A permit keeps that within the limit,
-// and whatever else adds to it has to pass this check, so that no total can overflow.
+// Every total is at most what's sampled plus what's reserved. A permit or a late extension keeps
+// that within the limit, and whatever else adds to it has to pass this check, so that no total can
+// overflow.
 fn Individual.check_countable(self, more: Mass, on: Date) {
   claim succeeds == can_count(self, more, on)
 

@@ -298,7 +298,7 @@ fn Ledger.grant(edit self, permit: Permit, on: Date) {
 
   @check_standing(terms.researcher, on)
   @check_consent(terms, on)
-  @check_permit_fits_caps(permit, on)
+  @check_permit_fits_caps(terms, permit.mg, on)
   @collection.individual(terms.specimen).reserve(permit, on)
   @permits[permit.id] = terms
   proof filing.new_permit_is_listed(old self, permit, @collection, @permits)
@@ -315,7 +315,8 @@ fn Ledger.extend(edit self, extension: Extension, on: Date) {
 
   terms = @permits.get(extension.permit) else fail Refusal.unknown_permit(extension.permit)
   fossil = @collection.individual(terms.specimen)
-  last_day = fossil.reservations[fossil.find_reservation(extension.permit)].permit.expires
+  reservation = fossil.reservations[fossil.find_reservation(extension.permit)]
+  last_day = reservation.permit.expires
   report_due = extension.report_due else terms.report_due
   if extension.expires <= last_day { fail Refusal.not_later(last_day) }
   if extension.expires < on { fail Refusal.already_past(extension.expires) }
@@ -323,7 +324,11 @@ fn Ledger.extend(edit self, extension: Extension, on: Date) {
 
   @check_standing(terms.researcher, on)
   @check_consent(terms, on)
-  @collection.individual(terms.specimen).extend(extension)
+
+  // What an expired permit let go of may have gone to others since, so it has to fit again.
+  lapsed = reservation.lapsed(on)
+  if lapsed > 0 { @check_permit_fits_caps(terms, lapsed, on) }
+  @collection.individual(terms.specimen).extend(extension, on)
   @permits[extension.permit].report_due = report_due
 }
 
@@ -448,13 +453,13 @@ fn Ledger.check_consent(self, terms: Terms, on: Date) {
   }
 }
 
-// If the permit doesn't fit, the refusal names the tightest bound, which may be the limit.
-fn Ledger.check_permit_fits_caps(self, permit: Permit, on: Date) {
-  claim succeeds == fits_caps(self, permit.specimen, permit.material, permit.mg, on)
+// If the mass doesn't fit, the refusal names the tightest bound, which may be the limit.
+fn Ledger.check_permit_fits_caps(self, terms: Terms, mg: Portion, on: Date) {
+  claim succeeds == fits_caps(self, terms.specimen, terms.material, mg, on)
 
-  fossil = @collection.individual(permit.specimen)
-  room = @caps.tightest(permit.specimen, permit.material, fossil.reservations, on) else return
-  if permit.mg <= room.mg { return }
+  fossil = @collection.individual(terms.specimen)
+  room = @caps.tightest(terms.specimen, terms.material, fossil.reservations, on) else return
+  if mg <= room.mg { return }
 
   available = fossil.available(on)
   if room.is_tighter_than(available) { fail Refusal.over_cap_allowance(room.cap, room.mg) }

@@ -1,5 +1,5 @@
 import ./events { Custody, Enrollment, Join, Limit, Results, Withdrawal }
-import ./helpers { after_sampling, consent, day, extension, institute, permit, record }
+import ./helpers { after_sampling, cap, consent, day, extension, institute, permit, record }
 
 test "a permit is granted once, and reserves its allowance against the next" {
   var ledger = institute()
@@ -134,4 +134,27 @@ test "an extension needs consent from the custodians that a join has brought in"
   expect record(edit ledger, 4, extension("p1", 15)) fails :consent_missing(["elders"])
   record(edit ledger, 4, consent("elders"))
   record(edit ledger, 4, extension("p1", 15))
+}
+
+test "a late extension can't take back allowance that has gone to another permit" {
+  var ledger = after_sampling()
+  record(edit ledger, 11, :permit(Permit { ..permit("p2", 40.001), expires: day(12) }))
+  before = copy ledger
+  expect record(edit ledger, 12, extension("p1", 15, report_due: 25)) fails :over_allowance(9.999)
+  expect ledger == before
+
+  // Only the 10 mg that weren't cut have to fit.
+  record(edit ledger, 12, :limit(Limit { specimen: "jaw", limit_mg: 100.001 }))
+  record(edit ledger, 12, extension("p1", 15))
+  expect ledger.collection.individual("jaw").available(day(12)) == 0
+}
+
+test "a permit in force needs no room to be extended, and neither does one that's fully cut" {
+  var ledger = after_sampling()
+  (on, reserved) = each((10, 10), (11, 0))
+  if reserved == 0 { record(edit ledger, 4, :cut(Cut { ..cut("s2"), mg: 10 })) }
+  record(edit ledger, 4, :limit(Limit { specimen: "jaw", limit_mg: 0 }))
+  record(edit ledger, 4, cap("jaw", "bone", 0))
+  record(edit ledger, on, extension("p1", 15))
+  expect ledger.collection.individual("jaw").reserved(day(15)) == Mass(reserved)
 }

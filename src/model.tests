@@ -362,6 +362,8 @@ pub fn Model.accepts(self, entry: Entry) -> Bool {
       and on <= it.expires <= (it.report_due else permit.report_due)
       and @overdue(permit.researcher, on).is_empty()
       and @missing(permit.researcher, permit.specimen, on).is_empty()
+      and (on <= permit.expires
+        or permit.mg - @cut_under(permit.id) <= @tightest(permit.specimen, permit.material, on).0)
     :cut(it) => @issue(it.sample) is none
       and @permit(it.permit) is some(permit)
       and on <= permit.expires

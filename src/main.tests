@@ -454,3 +454,132 @@ test "only a specimen's first join caps it, and an expired permit is let go" wit
     """
   run_on_tooth(lines, "status", result => { expect result == CommandResult { stdout: expected } })
 }
+
+// In six lines, Amara cuts 100 mg of P2's 500 as S1. P2's last day is 2027-03-31, and its report is
+// due on 2027-09-30.
+const femur_history: Str = """
+  \{"on":"2027-01-04","type":"researcher","id":"Amara"}
+  \{"on":"2027-01-04","type":"specimen","id":"femur-3","limit_mg":900,"custodians":["National Museum"]}
+  \{"on":"2027-01-04","type":"cap","specimen":"femur-3","material":"bone","limit_mg":600}
+  \{"on":"2027-01-04","type":"consent","custodian":"National Museum","researcher":"Amara","specimen":"femur-3","until":"2027-12-31"}
+  \{"on":"2027-01-11","type":"permit","id":"P2","researcher":"Amara","specimen":"femur-3","material":"bone","mg":500,"expires":"2027-03-31","report_due":"2027-09-30"}
+  \{"on":"2027-02-01","type":"cut","permit":"P2","sample":"S1","mg":100}
+
+  """
+
+fn run_on_femur(lines: Str, command: Str, expected: CommandResult) {
+  scenarios.run(main, autostart: false, () => {
+    write_file("history", femur_history + lines)
+    expect run_command("{command} history") == expected
+  })
+}
+
+fn dated(on: Str, rest: Str) -> Text { "\{\"on\":\"{on}\",\"type\":{rest}}\n" }
+
+fn extension(on: Str, expires: Str, more: Str = "") -> Text {
+  dated(on, `"extension","permit":"P2",` + "\"expires\":\"{expires}\"{more}")
+}
+
+fn second_cut(on: Str, mg: Int) -> Text {
+  dated(on, `"cut","permit":"P2","sample":"S2","mg":` + "{mg}")
+}
+
+test "an extended permit is still reserved on its new last day" with scenarios {
+  stdout = """
+    Fossil (mg)    Limit  Consumed     Held  Returned  Reserved  Available
+    femur-3      900.000     0.000  100.000     0.000   400.000    400.000
+
+    Cap (mg)          Limit  Sampled  Reserved  Available
+    femur-3 (bone)  600.000  100.000   400.000    100.000
+
+    Researcher  May apply
+    Amara       yes
+
+    """
+  lines = extension("2027-03-20", "2027-06-30")
+  run_on_femur(lines, "status --on 2027-06-30", CommandResult { stdout })
+}
+
+test "a permit that's extended twice is cut on its last day, and let go on the next"
+    with scenarios {
+  lines = extension("2027-03-31", "2027-05-31", `,"report_due":null`)
+    + extension("2027-05-20", "2027-06-30")
+    + second_cut("2027-06-30", 150)
+  stdout = """
+    The request can proceed.
+    Available: 350 mg
+    Limited by the cap on femur-3 (bone)
+    Leftovers: none of that material
+
+    """
+  command = "request --on 2027-07-01 --researcher Amara --specimen femur-3 --material bone --mg 350"
+  run_on_femur(lines, command, CommandResult { stdout })
+}
+
+test "a late extension's report date is only for the sample that's cut after it" with scenarios {
+  lines = extension("2027-04-06", "2027-06-30", `,"report_due":"2027-12-31"`)
+    + second_cut("2027-05-03", 150)
+  stdout = """
+    Fossil (mg)    Limit  Consumed     Held  Returned  Reserved  Available
+    femur-3      900.000     0.000  250.000     0.000     0.000    650.000
+
+    Cap (mg)          Limit  Sampled  Reserved  Available
+    femur-3 (bone)  600.000  250.000     0.000    350.000
+
+    Researcher  May apply
+    Amara       no, overdue: S1 (due 2027-09-30), S2 (due 2027-12-31)
+
+    """
+  run_on_femur(lines, "status --on 2028-01-01", CommandResult { stdout })
+}
+
+test "a late extension doesn't change the answer for a day before it" with scenarios {
+  stdout = """
+    The request can proceed.
+    Available: 500 mg
+    Limited by the cap on femur-3 (bone)
+    Leftovers: none of that material
+
+    """
+  stderr = "allowances: left out 1 entry dated after 2027-04-05\n"
+  command = "request --on 2027-04-05 --researcher Amara --specimen femur-3 --material bone --mg 500"
+  run_on_femur(extension("2027-04-06", "2027-06-30"), command, CommandResult { stdout, stderr })
+}
+
+test "a refused extension, or a cut after its last day, gives no answer" with scenarios {
+  to_june = extension("2027-03-20", "2027-06-30")
+  withdrawal =
+    `"withdrawal","custodian":"National Museum","researcher":"Amara","specimen":"femur-3"`
+  custody = `"custody","specimen":"femur-3","custodians":["National Museum","Valley Elders"]`
+  (lines, on, reason) = each(
+    (
+      to_june + second_cut("2027-07-01", 1),
+      "2027-07-01",
+      "line 8: the permit's last day was 2027-06-30",
+    ),
+    (
+      to_june + extension("2027-03-22", "2027-06-30", `,"report_due":"2027-12-31"`),
+      "2027-03-22",
+      "line 8: the permit's last day is already 2027-06-30",
+    ),
+    (
+      extension("2027-03-20", "2027-10-01"),
+      "2027-03-20",
+      "line 7: the report would be due before the permit expires",
+    ),
+    (
+      dated("2027-09-01", withdrawal)
+        + extension("2027-10-01", "2027-11-30", `,"report_due":"2028-03-31"`),
+      "2027-10-01",
+      "line 8: the researcher's results are overdue for S1",
+    ),
+    (
+      dated("2027-03-01", custody) + to_june,
+      "2027-03-20",
+      "line 8: consent is missing from Valley Elders",
+    ),
+  )
+
+  stderr = "allowances: {reason}\n"
+  run_on_femur(lines, "status --on {on}", CommandResult { exit_code: 2, stderr })
+}

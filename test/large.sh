@@ -1,6 +1,7 @@
 #!/bin/sh
 # Runs the built program on a history far larger than an institute's: 50,000 specimens that are
-# each sampled once, all joined into one individual and then capped, in 450,000 entries.
+# each sampled once, all joined into one individual and then capped, in 450,000 entries. Then
+# it extends 200 of their permits, after they have expired.
 set -e
 
 awk -v count=50000 'BEGIN {
@@ -37,3 +38,12 @@ test "$(head -n 1 request.txt)" = "The request can proceed."
 
 # Every fragment has a leftover, and r0 has consent for only 100 of them.
 test "$(grep -c '^Consent missing for leftovers from f[0-9]*: museum$' request.txt)" = 49900
+
+# Each of these reserves its uncut 2 mg again, which has to fit the limit and both its caps.
+awk 'BEGIN {
+  for (i = 0; i < 200; i++) print "{\"on\":\"2026-06-02\",\"type\":\"extension\",\"permit\":\"p" i "\",\"expires\":\"2026-07-01\"}"
+}' >> history.jsonl
+
+"$PROGRAM" status history.jsonl --on 2026-07-01 > status.txt
+totals=$(awk 'NR == 3 { $1 = $1; print }' status.txt)
+test "$totals" = "1000000.000 250000.000 100000.000 50000.000 400.000 599600.000"

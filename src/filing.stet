@@ -2,8 +2,8 @@
 // one is checked against the right terms and reaches the right record. None of this is compiled.
 import ./caps { Caps }
 import ./collection { Collection, is_joined }
-import ./events { Join, Permit }
-import ./individual { Individual, Reservation, combines }
+import ./events { Extension, Join, Permit }
+import ./individual { Individual, Reservation, combines, extends }
 import ./ledger { Ledger, Terms, terms_of }
 import ./researchers { Researchers }
 import ./values { PermitId, SampleId, SpecimenId }
@@ -149,6 +149,15 @@ pub proof fn sample_ids_differ(ledger: Ledger, specimen: SpecimenId) {
   }
 }
 
+// The same is true of a permit.
+pub proof fn permit_ids_differ(ledger: Ledger, specimen: SpecimenId) {
+  claim if ledger.collection.account(specimen) is some(fossil) {
+    every at, it in fossil.reservations {
+      every earlier in 0..at { fossil.reservations[earlier].permit.id != it.permit.id }
+    }
+  }
+}
+
 // A cut or a loan has added the sample `id`, of this specimen, to the end of the individual's list.
 pub spec fn adds_sample(
   before: Collection,
@@ -244,6 +253,32 @@ pub proof fn new_permit_is_listed(
     was = before.collection.account(home) else never
     prove has_own_permits(before.collection, home, was, before.permits)
     prove has_own_permits(after, home, was, permits)
+  }
+}
+
+pub proof fn extended_permit_is_listed(
+  before: Ledger,
+  extension: Extension,
+  after: Collection,
+  permits: Map<PermitId, Terms>,
+) {
+  require after.is_consistent()
+  require before.permits.get(extension.permit) is some(terms)
+    and keeps_others(before.collection, after, terms.specimen)
+    and before.collection.account(terms.specimen) is some(was)
+    and after.account(terms.specimen) is some(now)
+    and extends(extension, was.reservations, now.reservations)
+    and permits.get(extension.permit)
+      == Terms { ..terms, report_due: extension.report_due else terms.report_due }
+  require every id, terms in before.permits { id == extension.permit or permits.get(id) == terms }
+
+  claim lists_permits(after, permits)
+
+  prove every home, fossil in after.individuals {
+    has_own_permits(after, home, fossil, permits)
+  } by {
+    was = before.collection.account(home) else never
+    prove has_own_permits(before.collection, home, was, before.permits)
   }
 }
 

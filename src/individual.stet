@@ -142,6 +142,13 @@ pub fn Reservation.lapsed(self, on: Date) -> Mass {
 }
 
 pub fn Individual.extend(edit self, extension: Extension, on: Date) {
+  proved require every it in @reservations {
+    if it.permit.id == extension.permit { it.permit.expires < extension.expires }
+  }
+
+  claim if succeeds { extends(extension, old @reservations, @reservations) }
+  claim if fails { identical(self, old self) }
+
   at = @find_reservation(extension.permit)
   lapsed = @reservations[at].lapsed(on)
   available = @available(on)

@@ -152,7 +152,7 @@ pub fn Ledger.record(edit self, entry: Entry) {
 
   claim if succeeds { effects.applies(old self, entry.event, self) }
 
-  // Entries are in order of date, so a permit that has expired never comes back into force.
+  // Entries are in order of date, so only an extension brings an expired permit back into force.
   claim if succeeds { is_in_order(old self, entry.on) and @latest == entry.on }
 
   claim if succeeds and entry.event is :join(join) { is_joined(old @collection, join, @collection) }
@@ -316,6 +316,8 @@ fn Ledger.extend(edit self, extension: Extension, on: Date) {
   terms = @permits.get(extension.permit) else fail Refusal.unknown_permit(extension.permit)
   fossil = @collection.individual(terms.specimen)
   reservation = fossil.reservations[fossil.find_reservation(extension.permit)]
+  proof filing.permit_ids_differ(self, terms.specimen)
+  prove every it in fossil.reservations { it.permit.id != extension.permit or it == reservation }
   last_day = reservation.permit.expires
   report_due = extension.report_due else terms.report_due
   if extension.expires <= last_day { fail Refusal.not_later(last_day) }
@@ -330,6 +332,7 @@ fn Ledger.extend(edit self, extension: Extension, on: Date) {
   if lapsed > 0 { @check_permit_fits_caps(terms, lapsed, on) }
   @collection.individual(terms.specimen).extend(extension, on)
   @permits[extension.permit].report_due = report_due
+  proof filing.extended_permit_is_listed(old self, extension, @collection, @permits)
 }
 
 // An overdue report only blocks new applications, but consent has to be current at every cut.

@@ -164,7 +164,6 @@ pub proof fn no_extension_overcommits(
     now = after.collection.account(id) else never
     it = was.reservations.first_where(it => it.permit.id == extension.permit) else never
     filing.permit_ids_differ(before, id)
-    prove every other in was.reservations { other.permit.id != extension.permit or other == it }
     prove terms == terms_of(it.permit)
     extending_adds_days(extension, was.reservations, now.reservations, it, target, on)
     prove after.caps.by_target.get(target) == before.caps.by_target.get(target)

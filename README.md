@@ -46,6 +46,7 @@ Each line is a JSON object with a date `on`, a `type`, and that type's fields, a
 | `consent` | `custodian`, `researcher`, `specimen`, `until` | A custodian's agreement |
 | `withdrawal` | `custodian`, `researcher`, `specimen` | The end of that agreement |
 | `permit` | `id`, `researcher`, `specimen`, `material`, `mg`, `expires`, `report_due` | A granted request, which reserves its mass |
+| `extension` | `permit`, `expires`, and optionally `report_due` | A later last day for a permit, and a new report date for the samples that are cut after it |
 | `cut` | `permit`, `sample`, `mg` | A new sample, which the researcher now holds |
 | `consumed` | `sample`, `mg` | Held material that was destroyed |
 | `returned` | `sample`, `mg` | Held material that came back, and is now a leftover |
@@ -70,6 +71,17 @@ A permit has to fit what the limit and each of its caps leave after what's sampl
     Limited by the cap on jaw-1 (Enamel)
 
 If there are caps, `status` lists them by specimen, with the whole specimen's first and then by material, with capitals and dashes folded. A row's Available is the least that this cap, its specimen's whole cap and the limit leave. It ends with `over the cap by …` if what's sampled and reserved passes its own cap. The table of fossils takes no account of caps.
+
+## Extensions
+An extension keeps the permit's id, researcher, specimen, material and mass. The uncut mass is reserved, and can be cut, through the new last day. Samples that were already cut keep their report dates. It may be entered after the permit has expired, and is refused with the first of these that applies:
+
+1. The permit is unknown.
+2. `expires` isn't after the permit's present last day.
+3. `expires` is before the entry's own date.
+4. The permit's report would be due before `expires`.
+5. The researcher has an overdue report.
+6. A consent is missing.
+7. The permit has expired, and its uncut mass no longer fits what the limit and its caps leave. The refusal names the tightest bound, as it does for a new permit.
 
 ## The library
 `history.fold` reads that format into a `Ledger`, or you can start from `Ledger()` and `record` each of src/events.stet's entries yourself. Then ask `requests.assess`, `summary.allowances`, `summary.cap_allowances` or `summary.standings`. They fail with a `Refusal`, and none of them reads a file or the clock. It isn't a package that another project can add, so call it from a module in src/:
@@ -98,9 +110,10 @@ These hold for a ledger of any size. The proofs assume the claims of Stet's own 
 - **The limit.** No permit is granted unless what's sampled, what's reserved and the new permit fit within the limit. No cut goes past the limit, or its permit's mass or last day. Only a join, a write-off or a new limit can put an individual over its limit, which means that what's sampled and reserved no longer fits. What the limit leaves only rises when a permit expires or a new limit is set.
 - **Caps.** No permit is granted unless it fits each cap on its specimen and material, along with what's sampled and reserved under that cap. No cut takes what's sampled past one. A permit, a cut or a write-off counts against just the caps that cover it, and nothing lowers what a cap counts as sampled. Only a `cap` or an `uncap` raises or removes a cap, and then just the one that it names. A specimen's first join leaves it capped at no more than its own limit.
 - **Reservations.** A permit's uncut mass counts against its whole individual through its last day, and only a cut under that permit reduces it. All of it can be cut until then, if there's consent, the individual isn't over its limit, and none of the permit's caps is overcommitted.
+- **Extensions.** An extension changes nothing of a permit but its dates, so its mass and what was cut under it stay. It moves no sample's report date. It reserves the uncut mass once, through the new last day. If that adds to what's reserved on the day of the entry, it still all fits the limit and each cap that it counts against.
 - **Joins.** After a join both specimens, and all that was joined to either, lead to one account. It has every fragment, permit, sample and write-off of both, under the smaller limit. Other specimens are left alone.
-- **Consent.** No permit, cut or loan is accepted without a current consent from every custodian of every fragment. A consent stays on record until it's replaced or withdrawn. A withdrawal that matches a consent is always accepted if it's in order of date, and ends that consent.
-- **Reports.** Every cut and loan makes its researcher owe a report, which that sample's results clear and nothing else does. No permit or loan goes to a researcher with an overdue report.
+- **Consent.** No permit, extension, cut or loan is accepted without a current consent from every custodian of every fragment. A consent stays on record until it's replaced or withdrawn. A withdrawal that matches a consent is always accepted if it's in order of date, and ends that consent.
+- **Reports.** Every cut and loan makes its researcher owe a report, which that sample's results clear and nothing else does. No permit, extension or loan goes to a researcher with an overdue report.
 
 **Answers.** An assessment says that a request can proceed exactly when consent, reports, the limit and the caps all allow it. What it calls available is exactly the most that the limit and caps let a permit have that day, and it names a cap just when that's the tightest bound. It names exactly the missing custodians, the overdue reports and the leftovers, and has the right masses and the right advice on whether leftovers would serve. The summaries have one true row for each individual, each cap and each researcher. All four answer unless a name is unknown or the day is before the latest entry.
 
@@ -115,6 +128,6 @@ These hold for a ledger of any size. The proofs assume the claims of Stet's own 
 - Which reason a refusal gives, including which bound it names, the order of rows, fragments, custodians and leftovers, and that a missing custodian, or a fragment that lacks consent, is named only once.
 - The command: its options, its output and its exit codes.
 
-The library is also compared with a separate, plain model on random histories, which checks the specs above against a second reading of the rules. test/large.sh runs the built program on 450,000 entries, which make one individual of 50,000 capped fragments.
+The library is also compared with a separate, plain model on random histories, which checks the specs above against a second reading of the rules. test/large.sh runs the built program on 450,000 entries, which make one individual of 50,000 capped fragments, and then extends 200 of its permits.
 
 At run time, masses and names are checked as they're read, and an entry is refused if it would make a total too large to count.

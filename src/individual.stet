@@ -36,7 +36,7 @@ pub type Individual {
   // Nothing undoes a cut.
   claim every method { @sampled >= old @sampled }
 
-  // Nothing but a cut or the calendar releases a reservation.
+  // Nothing but a cut or the calendar releases a reservation. An extension only moves its dates.
   claim every method except [reserve, extend, cut, absorb] { @reservations == old @reservations }
 
 pub fn Individual.new(take fragment: Fragment, limit: Mass) -> Individual {

@@ -101,33 +101,38 @@ pub fn whom_to_ask(text: Str, today: Date) -> List<Text> {
 An entry takes time in proportion to its own individual's history and its researcher's unreported samples. 350,000 entries on 50,000 fossils fold in under a second.
 
 ## What's proved
-These hold for a ledger of any size. The proofs assume the claims of Stet's own libraries, and nothing about this project's code except that its calls return. Which names are alike is only tested, and the proofs can't tell if one fossil or researcher was entered under two names that aren't.
+These hold of the library, for a ledger of any size. The proofs assume the claims of Stet's own libraries, and nothing about this project's code except that its calls return.
 
-**Entries.** An entry is accepted exactly when src/admission.stet says so, and then it changes just what src/effects.stet says. A refused entry changes nothing, and one that's out of order is refused. src/guarantees.stet checks those two files in turn, by proving from them that no entry does harm, such as undoing a cut.
+The proofs take names as they're written. If one fossil, researcher or material is spelled in two ways that aren't alike, it counts as two, so a cap on `dentine` doesn't hold back a permit for `dentin`. Which names are valid, and which are alike, is only tested.
+
+**Entries.** src/admission.stet states which entries are accepted, and src/effects.stet states what each one changes. The ledger is proved to do exactly that. A refused entry changes nothing, and one that's out of order is refused. These rules are proved too:
 
 - **Names.** No two specimens, and no two researchers, are ever on record under names that are alike. Any other new one is accepted if it's in order of date.
 - **Mass.** An individual's consumed, held and returned milligrams always add up to what was sampled. An entry moves just its own mass, in the samples that it names. A cut counts against every fragment of its permit's individual, and no entry makes a specimen less sampled than it was.
 - **The limit.** No permit is granted unless what's sampled, what's reserved and the new permit fit within the limit. No cut goes past the limit, or its permit's mass or last day. Only a join, a write-off or a new limit can put an individual over its limit, which means that what's sampled and reserved no longer fits. What the limit leaves only rises when a permit expires or a new limit is set.
 - **Caps.** No permit is granted unless it fits each cap on its specimen and material, along with what's sampled and reserved under that cap. No cut takes what's sampled past one. A permit, a cut or a write-off counts against just the caps that cover it, and nothing lowers what a cap counts as sampled. Only a `cap` or an `uncap` raises or removes a cap, and then just the one that it names. A specimen's first join leaves it capped at no more than its own limit.
-- **Reservations.** A permit's uncut mass counts against its whole individual through its last day, and only a cut under that permit reduces it. All of it can be cut until then, if there's consent, the individual isn't over its limit, and none of the permit's caps is overcommitted.
-- **Extensions.** An extension changes nothing of a permit but its dates, so its mass and what was cut under it stay. It moves no sample's report date. It reserves the uncut mass once, through the new last day. If that adds to what's reserved on the day of the entry, it still all fits the limit and each cap that it counts against.
-- **Joins.** After a join both specimens, and all that was joined to either, lead to one account. It has every fragment, permit, sample and write-off of both, under the smaller limit. Other specimens are left alone.
-- **Consent.** No permit, extension, cut or loan is accepted without a current consent from every custodian of every fragment. A consent stays on record until it's replaced or withdrawn. A withdrawal that matches a consent is always accepted if it's in order of date, and ends that consent.
-- **Reports.** Every cut and loan makes its researcher owe a report, which that sample's results clear and nothing else does. No permit, extension or loan goes to a researcher with an overdue report.
+- **Reservations.** A permit's uncut mass counts against its whole individual through its last day, and only a cut under that permit reduces it. All of it can be cut until then, if there's consent and neither the limit nor any of the permit's caps is overcommitted.
+- **Extensions.** An extension changes only its permit's dates, and never its mass, what was cut under it, or the report date of a sample that was already cut. The uncut mass is reserved once, through the new last day. An expired permit is only extended if any uncut mass still fits the limit and its caps. One that's still in force needs no room, so extending it can keep an individual over its limit, or a cap overcommitted, for longer.
+- **Joins.** After a join both specimens, and all that was joined to either, share one account. It has every fragment, permit, sample and write-off of both, under the smaller limit. Other specimens are left alone.
+- **Consent.** No permit, extension, cut or loan is accepted unless every custodian of every fragment has a current consent for that researcher and the specimen that's sampled. A consent stays on record until it's replaced or withdrawn. A withdrawal that matches a consent is always accepted if it's in order of date. It ends just that consent, and not those for other fragments.
+- **Reports.** Every cut and loan makes its researcher owe a report, which that sample's results clear and nothing else does. No permit, extension or loan goes to a researcher with an overdue report, though they may still cut under a permit that they have.
 
-**Answers.** An assessment says that a request can proceed exactly when consent, reports, the limit and the caps all allow it. What it calls available is exactly the most that the limit and caps let a permit have that day, and it names a cap just when that's the tightest bound. It names exactly the missing custodians, the overdue reports and the leftovers, and has the right masses and the right advice on whether leftovers would serve. The summaries have one true row for each individual, each cap and each researcher. All four answer unless a name is unknown or the day is before the latest entry.
+**Answers.** A request and the summaries are answered unless a name is unknown or the day is before the ledger's latest entry. An answer knows only the entries in that ledger, so a request may proceed on mass that a later line of the history reserves.
 
-**Leftovers.** An assessment lists and pools the leftovers of just the materials that are alike to the one asked for, and is the same for any spelling of the request's material that is alike. It names exactly the consents that are missing for those leftovers. If it names no missing consent and no overdue report, that ledger accepts a loan of any of them to that researcher on that day, given a new sample id and a report date that hasn't passed.
+- **Requests.** A request can proceed exactly when consent, reports, the limit and the caps all allow it. What's called available is exactly the most that the limit and caps let a permit have that day, and a cap is named just when it's the tightest bound. The answer gives the right shortfall, and names exactly the missing custodians and the overdue reports.
+- **Leftovers.** The answer lists exactly the individual's leftovers of that material, with their masses, and says that they would serve just when together they weigh enough. Asking for the material by a spelling that's alike gives the same answer.
+- **Loans.** The answer names exactly the consents that are missing for those leftovers. If it names no missing consent and no overdue report, any of them can be lent to that researcher on that day, given a new sample id and a report date that hasn't passed.
+- **Summaries.** There's one row for each individual, each cap and each researcher, and it agrees with the ledger.
 
-**Folding.** If `history.fold` succeeds, it has recorded the entry read from every line that isn't blank, in order, with none refused. It hands back exactly the ledger that the entries up to the day asked for built, starting from a new one.
+**Reading a history.** If `history.fold` succeeds, every line that isn't blank was recorded, in order, and none was refused. The ledger that it returns has exactly the entries up to the day asked for. Turning a line's text into an entry is only tested.
 
 ## What's only tested
 - That nothing panics, as an overflow would. The proofs only cover calls that return. src/extremes.tests tries the largest masses.
-- Reading a line into an entry, which names are valid, that `history.fold` accepts a valid history, and its count of the later entries.
-- Which names are alike, which is tried on every character.
+- Reading a line into an entry, that `history.fold` accepts a valid history, and its count of the later entries.
+- Which names are valid, and which are alike. Being alike is tried on every character.
 - Which reason a refusal gives, including which bound it names, the order of rows, fragments, custodians and leftovers, and that a missing custodian, or a fragment that lacks consent, is named only once.
 - The command: its options, its output and its exit codes.
 
-The library is also compared with a separate, plain model on random histories, which checks the specs above against a second reading of the rules. test/large.sh runs the built program on 450,000 entries, which make one individual of 50,000 capped fragments, and then extends 200 of its permits.
+The library is also compared with a separate, plain model on random histories, which checks src/admission.stet and src/effects.stet against a second reading of the rules. test/large.sh runs the built program on 450,000 entries, which make one individual of 50,000 capped fragments, and then extends 200 of its permits.
 
 At run time, masses and names are checked as they're read, and an entry is refused if it would make a total too large to count.

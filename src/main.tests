@@ -299,6 +299,7 @@ test "an answer names the cap that limits it, as its latest entry spelled it" wi
     The request can't proceed.
     Available: 20 mg, which is 20 mg short
     Limited by the cap on jaw-1 (Enamel)
+    Other materials capped on jaw-1: bone
     Consent missing: Valley Elders
     Leftovers would serve: 49.5 mg of S1 (from jaw-1)
 
@@ -361,6 +362,51 @@ test "status lists the caps that entries and joins have made" with scenarios {
 // An entry of three days before the one that's asked about.
 fn earlier(rest: Str) -> Text {
   entry(rest).replace(`"on":"2027-01-08"`, `"on":"2027-01-05"`)
+}
+
+fn material_cap(specimen: Str, material: Str, limit_mg: Int) -> Text {
+  earlier("\"cap\",\"specimen\":\"{specimen}\",\"material\":\"{material}\",\"limit_mg\":{limit_mg}")
+}
+
+test "a request for a misspelled material is told which materials are capped" with scenarios {
+  lines = material_cap("femur-3", "enamel", 50)
+    + material_cap("femur-3", "dentine", 0)
+    + material_cap("femur-3", "Enamel", 40)
+    + material_cap("femur-3", "cementum", 0)
+    + earlier(`"uncap","specimen":"femur-3","material":"cementum"`)
+    + earlier(`"cap","specimen":"femur-3","limit_mg":900`)
+  expected = """
+    The request can proceed.
+    Available: 600 mg
+    Other materials capped on femur-3: dentine, Enamel
+    Leftovers: none of that material
+
+    """
+  with_demo(() => {
+    append(lines)
+    expect ask("--researcher Amara --specimen femur-3 --material dentin --mg 500")
+      == CommandResult { stdout: expected }
+  })
+}
+
+test "a request's own cap, and other specimens' caps, aren't listed as other materials"
+    with scenarios {
+  lines = material_cap("jaw-1", "enamel", 200)
+    + material_cap("molar-7", "bone", 0)
+    + material_cap("femur-3", "dentine", 0)
+  expected = """
+    The request can't proceed.
+    Available: 20 mg, which is 20 mg short
+    Limited by the cap on jaw-1 (enamel)
+    Consent missing: Valley Elders
+    Leftovers would serve: 49.5 mg of S1 (from jaw-1)
+
+    """
+  with_demo(() => {
+    append(lines)
+    expect ask("--researcher Amara --specimen jaw-1 --material ENAMEL --mg 40")
+      == CommandResult { exit_code: 1, stdout: expected }
+  })
 }
 
 fn specimen(id: Str, limit_mg: Int) -> Text {

@@ -1,7 +1,9 @@
 import random { Rng }
-import ./events { Cap }
-import ./helpers { day }
-import ./values { Mg, Researcher, SpecimenId }
+import ./events { Cap, Join }
+import ./helpers { day, institute, record, uncap }
+import ./requests { Request, assess }
+import ./summary { cap_allowances }
+import ./values { Material, Mg, Researcher, SpecimenId }
 
 // Most lists and names are short, and a few are very long.
 fn uneven_size(edit rng: Rng) -> Int {
@@ -81,4 +83,38 @@ test "a cap's label that's too wide has a line of its own" {
               5.000    1.000     0.000      4.000
 
     """
+}
+
+// A few materials, which capitals and dashes would put in another order if they weren't folded.
+const spellings: List<List<Material>> = [
+  ["bone", "Bone"],
+  ["bone-ash", "bone\u{2013}ash"],
+  ["bones", "BONES"],
+  ["dentine", "Dentine"],
+  ["émail", "Émail"],
+]
+
+fn random_material(edit rng: Rng) -> Material { spellings[rng.below(spellings.size)][rng.below(2)] }
+
+test "an answer names the other materials that status shows capped on its specimen, in that order" {
+  for seed in 0..200 {
+    var rng = random.new(u64(seed)), ledger = institute()
+    record(edit ledger, 1, :join(Join { specimen: "jaw", other: "tooth" }))
+    for _ in 0..rng.below(20) {
+      specimen: SpecimenId = if rng.below(2) == 0 { "jaw" } else { "tooth" }
+      material = random_material(edit rng)
+      record(edit ledger, 1, :cap(Cap { specimen, material, limit_mg: Mg(rng.below(200)) }))
+      if rng.below(4) == 0 { record(edit ledger, 1, uncap(specimen, material)) }
+    }
+
+    rows = cap_table(cap_allowances(ledger, day(1)))
+    capped = rows.lines().filter_map(row => Material((try row.strip_prefix("jaw (")).cut(')').0))
+    for alike in spellings {
+      request = Request { researcher: "ada", specimen: "jaw", material: alike[rng.below(2)], mg: 1 }
+      others = capped.filter(it => not alike.has(it))
+      lines = assessment(assess(ledger, request, day(1))).lines().map(line => Text(line))
+      expect lines.filter_map(line => copy try line.strip_prefix("Other materials capped on jaw: "))
+        == if others.is_empty() { [] } else { [listed(others)] }
+    }
+  }
 }

@@ -318,6 +318,11 @@ pub fn Model.assess(self, request: Request, on: Date) -> Assessment {
     overdue,
     available_mg,
     limited_by,
+    other_capped_materials: @cap_allowances(on)
+      .filter(it => it.cap.specimen == request.specimen)
+      .filter_map(it => it.cap.material)
+      .filter(it => not are_alike(Str(it), Str(request.material)))
+      .sorted_by(it => unicode.fold_simple(with_hyphens(Str(it)))),
     shortfall_mg: if fits { 0 } else { request.mg - available_mg },
     leftovers: leftovers.sorted_by(it => it.sample).sorted_by(it => -it.mg),
     leftovers_would_serve: request.mg <= leftovers.sum(it => it.mg),

@@ -28,6 +28,8 @@ pub data Assessment {
   available_mg: Mass,
   // The tightest of those bounds, or none if that's the individual's limit.
   limited_by: Cap?,
+  // The specimen's other materials that have caps, in case the request misspells one of them.
+  other_capped_materials: List<Material>,
   // By how much the request exceeds what's available.
   shortfall_mg: Mass,
   // Those of the requested material, from any fragment of the individual, largest first.
@@ -108,6 +110,17 @@ spec fn is_tightest(
     }
 }
 
+// These are the materials that have caps on the specimen, as their caps spell them, except for the
+// requested one.
+spec fn lists_other_caps(materials: [Material], caps: Caps, request: Request) -> Bool {
+  every material: Material {
+    materials.has(material)
+      == (not are_alike(Str(material), Str(request.material)) and any _, cap in caps.by_target {
+        cap.specimen == request.specimen and cap.material == material
+      })
+  }
+}
+
 // This reserves nothing. To grant the request, record a permit.
 pub fn assess(ledger: Ledger, request: Request, on: Date) -> Assessment {
   claim succeeds
@@ -155,6 +168,12 @@ pub fn assess(ledger: Ledger, request: Request, on: Date) -> Assessment {
       and lists_leftovers(result.leftovers, fossil, request.material)
   }
 
+  // However the material is spelled, no cap on one of the specimen's materials goes unnoticed. It
+  // either bounds what's available, or is named.
+  claim if succeeds {
+    lists_other_caps(result.other_capped_materials, ledger.caps, request)
+  }
+
   // Together the leftovers weigh just what came back, so none is offered twice.
   claim if succeeds and ledger.collection.account(request.specimen) is some(fossil) {
     result.leftovers.sum(leftover => leftover.mg) == returned_of(fossil, request.material)
@@ -184,6 +203,7 @@ pub fn assess(ledger: Ledger, request: Request, on: Date) -> Assessment {
     overdue,
     available_mg,
     limited_by,
+    other_capped_materials: [],
     shortfall_mg: max(request.mg - available_mg, 0),
     leftovers_would_serve: leftovers.sum(leftover => leftover.mg) >= request.mg,
     missing_for_leftovers: find_missing(leftovers, fossil, ledger.consents, request, on),

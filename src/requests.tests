@@ -18,6 +18,7 @@ test "every obstacle is reported at once" {
     overdue: [Report { sample: "s1", due: day(20) }],
     available_mg: 50,
     limited_by: none,
+    other_capped_materials: [],
     shortfall_mg: 20,
     leftovers: [Leftover { sample: "s1", specimen: "jaw", mg: 15 }],
     leftovers_would_serve: false,

@@ -20,6 +20,7 @@
 13. The mass that a request reports as available is exactly the most that the limit and caps let a permit have that day.
 14. An extension never changes a permit's mass, or what has been cut under it.
 15. An extension never moves the report date of a sample that was already cut.
+16. An answer to a request names every other material that's capped on its specimen, and no others.
 
 ## Other rules
 - A joined individual has the smaller of the two limits, over both histories together. A curator can then set another, which covers the whole individual. Each fragment keeps the limit that it had when it was first joined, as a cap.

@@ -70,6 +70,13 @@ A permit has to fit what the limit and each of its caps leave after what's sampl
     Available: 20 mg, which is 20 mg short
     Limited by the cap on jaw-1 (Enamel)
 
+A cap on a material only holds back spellings that are alike to it, and the program doesn't guess what was meant. So if the requested specimen has caps on other materials, the answer lists them next, spelled and ordered as in `status`. With femur-3's `dentine` and `Enamel` capped, a request for `dentin` is told:
+
+    Available: 600 mg
+    Other materials capped on femur-3: dentine, Enamel
+
+That line is only a warning. It doesn't change whether the request can proceed, and a permit for `dentin` is accepted, and can be cut, whatever the cap on `dentine` is. So read it before you grant a permit.
+
 If there are caps, `status` lists them by specimen, with the whole specimen's first and then by material, with capitals and dashes folded. A row's Available is the least that this cap, its specimen's whole cap and the limit leave. It ends with `over the cap by …` if what's sampled and reserved passes its own cap. The table of fossils takes no account of caps.
 
 ## Extensions
@@ -119,7 +126,7 @@ The proofs take names as they're written. If one fossil, researcher or material 
 
 **Answers.** A request and the summaries are answered unless a name is unknown or the day is before the ledger's latest entry. An answer knows only the entries in that ledger, so a request may proceed on mass that a later line of the history reserves.
 
-- **Requests.** A request can proceed exactly when consent, reports, the limit and the caps all allow it. What's called available is exactly the most that the limit and caps let a permit have that day, and a cap is named just when it's the tightest bound. The answer gives the right shortfall, and names exactly the missing custodians and the overdue reports.
+- **Requests.** A request can proceed exactly when consent, reports, the limit and the caps all allow it. What's called available is exactly the most that the limit and caps let a permit have that day, and a cap is named just when it's the tightest bound. The answer gives the right shortfall, and names exactly the missing custodians, the overdue reports and the other materials that are capped on its specimen.
 - **Leftovers.** The answer lists exactly the individual's leftovers of that material, with their masses, and says that they would serve just when together they weigh enough. Asking for the material by a spelling that's alike gives the same answer.
 - **Loans.** The answer names exactly the consents that are missing for those leftovers. If it names no missing consent and no overdue report, any of them can be lent to that researcher on that day, given a new sample id and a report date that hasn't passed.
 - **Summaries.** There's one row for each individual, each cap and each researcher, and it agrees with the ledger.
@@ -130,7 +137,7 @@ The proofs take names as they're written. If one fossil, researcher or material 
 - That nothing panics, as an overflow would. The proofs only cover calls that return. src/extremes.tests tries the largest masses.
 - Reading a line into an entry, that `history.fold` accepts a valid history, and its count of the later entries.
 - Which names are valid, and which are alike. Being alike is tried on every character.
-- Which reason a refusal gives, including which bound it names, the order of rows, fragments, custodians and leftovers, and that a missing custodian, or a fragment that lacks consent, is named only once.
+- Which reason a refusal gives, including which bound it names, the order of rows, fragments, custodians, capped materials and leftovers, and that a missing custodian, a capped material or a fragment that lacks consent is named only once.
 - The command: its options, its output and its exit codes.
 
 The library is also compared with a separate, plain model on random histories, which checks src/admission.stet and src/effects.stet against a second reading of the rules. test/large.sh runs the built program on 450,000 entries, which make one individual of 50,000 capped fragments, and then extends 200 of its permits.

@@ -3,7 +3,7 @@ import unicode
 import ./requests { Assessment }
 import ./researchers { Report }
 import ./summary { Allowance, CapAllowance, Standing }
-import ./values { listed, milligrams }
+import ./values { SpecimenId, listed, milligrams }
 
 // The most that a table's first column may take, which is half of a plain terminal.
 const max_label_columns = 40
@@ -26,7 +26,7 @@ pub fn status(allowances: [Allowance], caps: [CapAllowance], standings: [Standin
     + labeled_table(researchers, [])
 }
 
-pub fn assessment(answer: Assessment) -> Text {
+pub fn assessment(answer: Assessment, specimen: SpecimenId) -> Text {
   var text = if answer.can_proceed {
     "The request can proceed.\n"
   } else {
@@ -37,6 +37,10 @@ pub fn assessment(answer: Assessment) -> Text {
   if answer.shortfall_mg > 0 { text += ", which is {milligrams(answer.shortfall_mg)} short" }
   text += "\n"
   if answer.limited_by is some(cap) { text += "Limited by the cap on {cap.label()}\n" }
+  if not answer.other_capped_materials.is_empty() {
+    text += "Other materials capped on {specimen}: {listed(answer.other_capped_materials)}\n"
+  }
+
   if not answer.missing_consent.is_empty() {
     text += "Consent missing: {listed(answer.missing_consent)}\n"
   }

@@ -3,7 +3,7 @@ import ./events { Cap, Join }
 import ./helpers { day, institute, record, uncap }
 import ./requests { Request, assess }
 import ./summary { cap_allowances }
-import ./values { Material, Mg, Researcher, SpecimenId }
+import ./values { Material, Mg, Researcher }
 
 // Most lists and names are short, and a few are very long.
 fn uneven_size(edit rng: Rng) -> Int {
@@ -112,7 +112,7 @@ test "an answer names the other materials that status shows capped on its specim
     for alike in spellings {
       request = Request { researcher: "ada", specimen: "jaw", material: alike[rng.below(2)], mg: 1 }
       others = capped.filter(it => not alike.has(it))
-      lines = assessment(assess(ledger, request, day(1))).lines().map(line => Text(line))
+      lines = assessment(assess(ledger, request, day(1)), "jaw").lines().map(line => Text(line))
       expect lines.filter_map(line => copy try line.strip_prefix("Other materials capped on jaw: "))
         == if others.is_empty() { [] } else { [listed(others)] }
     }

@@ -55,7 +55,7 @@ fn run(command: Command) -> u8 {
     }
     :request(file, Asked { on, researcher, specimen, material, mg }) => {
       answer = requests.assess(load(file, on), Request { researcher, specimen, material, mg }, on)
-      io.write_stdout(display.assessment(answer))
+      io.write_stdout(display.assessment(answer, specimen))
       if answer.can_proceed { 0 } else { 1 }
     }
   }

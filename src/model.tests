@@ -283,16 +283,21 @@ fn Model.tightest(self, id: SpecimenId, material: Material?, on: Date) -> (Mg, C
   bounds.sorted_by(it => it.0)[0]
 }
 
-// In no particular order.
-pub fn Model.cap_allowances(self, on: Date) -> List<CapAllowance> {
-  var caps = @specimens().filter_map(id => @cap(id, none))
+fn Model.caps_of(self, id: SpecimenId) -> List<Cap> {
+  var caps = List<Cap>()
+  if @cap(id, none) is some(whole) { caps.push(whole) }
   for entry in @log {
-    if entry.event is :cap(it) and @cap(it.specimen, it.material) is some(cap) {
+    if entry.event is :cap(it) and it.specimen == id and @cap(id, it.material) is some(cap) {
       caps.push_unique(cap)
     }
   }
 
-  caps.map(cap => CapAllowance {
+  caps
+}
+
+// In no particular order.
+pub fn Model.cap_allowances(self, on: Date) -> List<CapAllowance> {
+  @specimens().flat_map(id => @caps_of(id)).map(cap => CapAllowance {
     cap,
     sampled_mg: @sampled_under(cap),
     reserved_mg: @reserved_under(cap, on),
@@ -318,9 +323,8 @@ pub fn Model.assess(self, request: Request, on: Date) -> Assessment {
     overdue,
     available_mg,
     limited_by,
-    other_capped_materials: @cap_allowances(on)
-      .filter(it => it.cap.specimen == request.specimen)
-      .filter_map(it => it.cap.material)
+    other_capped_materials: @caps_of(request.specimen)
+      .filter_map(it => it.material)
       .filter(it => not are_alike(Str(it), Str(request.material)))
       .sorted_by(it => unicode.fold_simple(with_hyphens(Str(it)))),
     shortfall_mg: if fits { 0 } else { request.mg - available_mg },

@@ -113,6 +113,7 @@ spec fn is_tightest(
 // These are the materials that have caps on the specimen, as their caps spell them, except for the
 // requested one.
 spec fn lists_other_caps(materials: [Material], caps: Caps, request: Request) -> Bool {
+  opaque
   every material: Material {
     materials.has(material)
       == (not are_alike(Str(material), Str(request.material)) and any _, cap in caps.by_target {
@@ -203,7 +204,7 @@ pub fn assess(ledger: Ledger, request: Request, on: Date) -> Assessment {
     overdue,
     available_mg,
     limited_by,
-    other_capped_materials: [],
+    other_capped_materials: find_other_caps(ledger.caps, request),
     shortfall_mg: max(request.mg - available_mg, 0),
     leftovers_would_serve: leftovers.sum(leftover => leftover.mg) >= request.mg,
     missing_for_leftovers: find_missing(leftovers, fossil, ledger.consents, request, on),
@@ -256,6 +257,17 @@ fn find_tightest(caps: Caps, fossil: Individual, request: Request, on: Date) -> 
   } else {
     (available, none)
   }
+}
+
+// In the order that summary.cap_allowances has them.
+fn find_other_caps(caps: Caps, request: Request) -> List<Material> {
+  claim lists_other_caps(result, caps, request)
+
+  wanted = likeness(Str(request.material))
+  caps.by_target
+    .filter_map((_, cap) => if cap.specimen == request.specimen { cap.material } else { none })
+    .filter(material => likeness(Str(material)) != wanted)
+    .sorted_by(material => likeness(Str(material)))
 }
 
 fn find_leftovers(fossil: Individual, material: Material) -> List<Leftover> {

@@ -128,6 +128,33 @@ test "an extension's report date is for later samples, and stays until another i
     == [day(20), day(due), day(due)]
 }
 
+test "a cut that's held up by its permit's overdue report is refused for that before most else" {
+  var ledger = after_sampling()
+  record(edit ledger, 4, extension("p1", 25, report_due: 30))
+  record(edit ledger, 20, :cut(cut("s2")))
+  before = copy ledger
+  expect record(edit ledger, 21, :cut(cut("s3"))) fails :reports_overdue(["s1"])
+  expect ledger == before and ledger.collection.individual("jaw").reserved(day(21)) == 9
+
+  // It comes before the permit's last day and its mass, a cap and the limit.
+  record(edit ledger, 21, cap("jaw", "bone", 0))
+  record(edit ledger, 21, :limit(Limit { specimen: "jaw", limit_mg: 0 }))
+  large = Cut { ..cut("s3"), mg: 10 }
+  expect record(edit ledger, each(21, 26), :cut(large)) fails :reports_overdue(["s1"])
+
+  record(edit ledger, 21, :custody(Custody { specimen: "jaw", custodians: ["elders"] }))
+  expect record(edit ledger, 21, :cut(cut("s3"))) fails :consent_missing(["elders"])
+  expect record(edit ledger, 21, :cut(cut("s1"))) fails :name_taken("s1")
+}
+
+test "an overdue loan of a permit's own leftover doesn't stop its cuts" {
+  var ledger = after_sampling()
+  record(edit ledger, 4, extension("p1", 30, report_due: 30))
+  record(edit ledger, 4, :loan(loan("ada")))
+  record(edit ledger, 4, :results(Results { sample: "s1" }))
+  expect record(edit ledger, 26, :cut(cut("s3"))) succeeds
+}
+
 test "an extension needs consent from the custodians that a join has brought in" {
   var ledger = after_sampling()
   record(edit ledger, 4, :join(Join { specimen: "tooth", other: "jaw" }))

@@ -526,9 +526,7 @@ fn extension(on: Str, expires: Str, more: Str = "") -> Text {
   dated(on, `"extension","permit":"P2",` + "\"expires\":\"{expires}\"{more}")
 }
 
-fn second_cut(on: Str, mg: Int) -> Text {
-  dated(on, `"cut","permit":"P2","sample":"S2","mg":` + "{mg}")
-}
+fn second_cut(on: Str, mg: Int) -> Text { cut(on, "P2", "S2", mg) }
 
 test "an extended permit is still reserved on its new last day" with scenarios {
   stdout = """
@@ -628,4 +626,62 @@ test "a refused extension, or a cut after its last day, gives no answer" with sc
 
   stderr = "allowances: {reason}\n"
   run_on_femur(lines, "status --on {on}", CommandResult { exit_code: 2, stderr })
+}
+
+fn cut(on: Str, permit: Str, sample: Str, mg: Int) -> Text {
+  dated(on, "\"cut\",\"permit\":\"{permit}\",\"sample\":\"{sample}\",\"mg\":{mg}")
+}
+
+// Amara cuts S4 and then S3 under P2, which is extended past their report date of 2027-09-30. She
+// also owes S5 by then under another permit, and S6 by 2027-06-30 for a loan.
+fn extended_past_reports() -> Text {
+  on = "2027-01-05"
+  cut(on, "P2", "S4", 5)
+    + earlier(
+      `"permit","id":"P3","researcher":"Amara","specimen":"femur-3","material":"enamel","mg":10,`
+        + `"expires":"2027-03-31","report_due":"2027-09-30"`
+    )
+    + cut(on, "P3", "S5", 10)
+    + consent("Valley Elders", "Amara", "jaw-1").replace("2027-01-08", on)
+    + earlier(
+      `"loan","leftover":"S1","sample":"S6","researcher":"Amara","mg":9.5,"report_due":"2027-06-30"`
+    )
+    + cut(on, "P2", "S3", 5)
+    + extension(on, "2027-12-31", `,"report_due":"2028-06-30"`)
+}
+
+test "an extended permit can't be cut while its own samples' reports are overdue" with scenarios {
+  with_demo(() => {
+    append(extended_past_reports() + cut("2027-10-01", "P2", "S7", 290))
+    expect run_command("status demo --on 2027-10-01") == CommandResult {
+      exit_code: 2,
+      stderr: "allowances: line 25: the researcher's results are overdue for S4, S3\n",
+    }
+  })
+}
+
+test "a permit is cut again once its results are in, whatever else is overdue" with scenarios {
+  lines = extended_past_reports()
+    + cut("2027-09-30", "P2", "S7", 90)
+    + dated("2027-11-01", `"results","sample":"S3"`)
+    + dated("2027-11-01", `"results","sample":"S4"`)
+    + cut("2027-11-01", "P2", "S8", 150)
+  expected = """
+    Fossil (mg)        Limit  Consumed     Held  Returned  Reserved  Available
+    femur-3          900.000     0.000  260.000     0.000    50.000    590.000
+    jaw-1 + molar-7  400.000   170.500   29.500    40.000     0.000    160.000
+
+    Cap (mg)    Limit  Sampled  Reserved  Available
+    jaw-1     500.000  180.000     0.000    160.000
+    molar-7   400.000   60.000     0.000    160.000
+
+    Researcher  May apply
+    Amara       no, overdue: S5 (due 2027-09-30), S6 (due 2027-06-30)
+    Bruno       no, overdue: S2 (due 2026-12-15)
+
+    """
+  with_demo(() => {
+    append(lines)
+    expect run_command("status demo --on 2027-11-01") == CommandResult { stdout: expected }
+  })
 }

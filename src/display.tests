@@ -34,7 +34,7 @@ fn random_standing(edit rng: Rng) -> Standing {
   Standing {
     researcher: Researcher(random_name(edit rng)),
     may_apply: count == 0,
-    overdue: List.filled(count, Report { sample: "s", due: day(1) }),
+    overdue: List.filled(count, Report { sample: "s", due: day(1), permit: none }),
   }
 }
 

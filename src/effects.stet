@@ -141,8 +141,9 @@ spec fn reports_after(before: Ledger, event: Event, name: Researcher) -> [Report
   owed = before.researchers.owed.get(name) else []
   match event {
     :cut(it) if before.permits.get(it.permit) is some(terms) and terms.researcher == name =>
-      owed + [Report { sample: it.sample, due: terms.report_due }]
-    :loan(it) if it.researcher == name => owed + [Report { sample: it.sample, due: it.report_due }]
+      owed + [Report { sample: it.sample, due: terms.report_due, permit: it.permit }]
+    :loan(it) if it.researcher == name =>
+      owed + [Report { sample: it.sample, due: it.report_due, permit: none }]
     :results(it) if before.samples.get(it.sample) is some(terms) and terms.researcher == name =>
       owed.filter(report => report.sample != it.sample)
     else => owed

@@ -369,6 +369,38 @@ pub proof fn a_new_sample_owes_a_report(
   }
 }
 
+// The report is for a sample that was cut under a permit, whose researcher still owes it.
+spec fn is_awaited(ledger: Ledger, report: Report) -> Bool {
+  report.permit is some(id)
+    and ledger.permits.get(id) is some(terms)
+    and ledger.researchers.owed.get(terms.researcher) is some(reports)
+    and reports.has(report)
+}
+
+// Nobody goes on cutting under a permit while its results are late, whatever has happened to the
+// permit since. That takes three steps. First, every cut leaves a report awaited under its permit.
+pub proof fn a_cut_awaits_its_report(before: Ledger, cut: Cut, on: Date, after: Ledger) {
+  require admits(before, Entry { on, event: :cut(cut) }), applies(before, :cut(cut), after)
+
+  claim before.permits.get(cut.permit) is some(terms)
+    and is_awaited(after, Report { sample: cut.sample, due: terms.report_due, permit: cut.permit })
+}
+
+// It's then awaited, by the same day, until its own results come.
+pub proof fn a_report_stays_awaited(before: Ledger, entry: Entry, after: Ledger, report: Report) {
+  require admits(before, entry), applies(before, entry.event, after), is_awaited(before, report)
+
+  claim is_awaited(after, report)
+    == not (entry.event is :results(it) and it.sample == report.sample)
+}
+
+// And after that day, no cut under the permit is accepted.
+pub proof fn no_cut_while_a_report_is_late(ledger: Ledger, report: Report, cut: Cut, on: Date) {
+  require is_awaited(ledger, report), report.permit == cut.permit, on > report.due
+
+  claim not admits(ledger, Entry { on, event: :cut(cut) })
+}
+
 proof fn combining_frees_nothing(
   whole: Individual,
   first: Individual,

@@ -352,7 +352,7 @@ fn Ledger.cut(edit self, cut: Cut, on: Date) {
   @caps.count(terms.specimen, terms.material, cut.mg)
   proof filing.permits_stay_listed(old self, terms.specimen, @collection)
   prove filing.adds_sample(old @collection, @collection, cut.sample, terms.specimen)
-  hand_out(edit @researchers, edit @samples, cut.sample, terms)
+  hand_out(edit @researchers, edit @samples, cut.sample, terms, cut.permit)
   proof filing.new_sample_is_listed(old self, cut.sample, terms.specimen, @collection, @samples)
 }
 
@@ -398,7 +398,7 @@ fn Ledger.lend(edit self, loan: Loan, on: Date) {
   @collection.individual(specimen).lend(loan)
   proof filing.permits_stay_listed(old self, specimen, @collection)
   prove filing.adds_sample(old @collection, @collection, loan.sample, specimen)
-  hand_out(edit @researchers, edit @samples, loan.sample, terms)
+  hand_out(edit @researchers, edit @samples, loan.sample, terms, permit: none)
   proof filing.new_sample_is_listed(old self, loan.sample, specimen, @collection, @samples)
 }
 
@@ -420,11 +420,12 @@ fn hand_out(
   edit samples: Map<SampleId, Terms>,
   sample: SampleId,
   terms: Terms,
+  permit: PermitId?,
 ) {
   proved require not samples.has(sample), filing.lists_reports(researchers, samples)
   claim filing.lists_reports(researchers, samples)
 
-  researchers.expect_report(terms.researcher, Report { sample, due: terms.report_due })
+  researchers.expect_report(terms.researcher, Report { sample, due: terms.report_due, permit })
   samples[sample] = terms
 }
 

@@ -85,7 +85,8 @@ test "a loan needs consent, and its borrower owes the report" {
   record(edit ledger, 4, :loan(loan("bo")))
   record(edit ledger, 5, :results(Results { sample: "s1" }))
   expect ledger.researchers.overdue("ada", day(26)).is_empty()
-  expect ledger.researchers.overdue("bo", day(26)) == [Report { sample: "s2", due: day(25) }]
+  expect ledger.researchers.overdue("bo", day(26))
+    == [Report { sample: "s2", due: day(25), permit: none }]
 }
 
 test "an entry has to spell a specimen or a researcher as it was entered" {

@@ -17,6 +17,7 @@ data Issue {
   material: Material,
   mg: Mg,
   due: Date,
+  permit: PermitId?,
 }
 
 fn with_hyphens(name: Str) -> Text {
@@ -84,7 +85,7 @@ fn Model.issue(self, id: SampleId) -> Issue? {
     if entry.event is :cut(cut) and cut.sample == id {
       Permit { researcher, specimen, material, .. } = try @permit(cut.permit)
       due = try @report_due(cut.permit, entries: at)
-      return Issue { id, to: researcher, specimen, material, mg: cut.mg, due }
+      return Issue { id, to: researcher, specimen, material, mg: cut.mg, due, permit: cut.permit }
     }
 
     if entry.event is :loan(loan) and loan.sample == id {
@@ -94,6 +95,7 @@ fn Model.issue(self, id: SampleId) -> Issue? {
         to: loan.researcher,
         mg: loan.mg,
         due: loan.report_due,
+        permit: none,
       }
     }
   }
@@ -195,7 +197,7 @@ pub fn Model.overdue(self, researcher: Researcher, on: Date) -> List<Report> {
     .filter(
       it => not @log.any(entry => entry.event is :results(results) and results.sample == it.id)
     )
-    .map(it => Report { sample: it.id, due: it.due })
+    .map(it => Report { sample: it.id, due: it.due, permit: it.permit })
 }
 
 fn Model.cut_under(self, id: PermitId) -> Mg {
@@ -377,6 +379,7 @@ pub fn Model.accepts(self, entry: Entry) -> Bool {
       and @permit(it.permit) is some(permit)
       and on <= permit.expires
       and @missing(permit.researcher, permit.specimen, on).is_empty()
+      and not @overdue(permit.researcher, on).any(report => report.permit == permit.id)
       and @cut_under(permit.id) + it.mg <= permit.mg
       and @sampled(permit.specimen) + it.mg <= @limit(permit.specimen)
       and @caps_on(permit.specimen, permit.material)

@@ -196,3 +196,56 @@ test "the library agrees with the model on histories that have every kind of ent
   expect entries.count(entry => entry.event is :uncap(_)) >= 50
   expect entries.count(entry => entry.event is :extension(_)) >= 50
 }
+
+// One researcher's permits are cut, extended and reported on, and their leftovers are lent.
+fn reporting_event(edit rng: Rng, ledger: Ledger, on: Date) -> Event {
+  id = PermitId("p{rng.below(3)}")
+  sample = SampleId("s{ledger.samples.size - rng.below(6)}")
+  new_sample = SampleId("s{ledger.samples.size}")
+  expires = near(edit rng, on, 6)
+  report_due = near(edit rng, expires, 2)
+  match rng.below(12) {
+    0..=1 => :permit(Permit { ..helpers.permit(id, 10), expires, report_due })
+    2..=4 => :extension(Extension { permit: id, expires, report_due })
+    5..=7 => :cut(Cut { permit: id, sample: new_sample, mg: 1 })
+    8 => :returned(Part { sample, mg: 1 })
+    9 => :loan(Loan { leftover: sample, sample: new_sample, researcher: "ada", mg: 1, report_due })
+    else => :results(Results { sample })
+  }
+}
+
+// The histories above seldom keep a permit in force past a report date.
+test "a cut is refused for just the overdue samples of its own permit, in the order they were cut" {
+  var held_up = 0, cut_while_overdue = 0
+  for seed in 0..100 {
+    var rng = random.new(u64(seed)), ledger = Ledger(), model = Model {}
+    events: List<Event> = [
+      :researcher(Enrollment { id: "ada" }),
+      :specimen(Specimen { id: "jaw", limit_mg: 100, custodians: ["museum"] }),
+      helpers.consent("museum"),
+    ]
+    for event in events { model.log.push(Entry { on: day(1), event }) }
+    for entry in model.log { ledger.record(entry) }
+
+    for step in 0..120 {
+      on = day(1 + step / 8)
+      entry = Entry { on, event: reporting_event(edit rng, ledger, on) }
+      overdue = model.overdue("ada", on)
+      late = overdue
+        .filter(it => entry.event is :cut(cut) and it.permit == cut.permit)
+        .map(it => it.sample)
+      if not late.is_empty() {
+        expect ledger.record(entry) fails Refusal.reports_overdue(late)
+        held_up += 1
+      } else if model.accepts(entry) {
+        expect ledger.record(entry) succeeds
+        model.log.push(entry)
+        if entry.event is :cut(_) and not overdue.is_empty() { cut_while_overdue += 1 }
+      } else {
+        expect ledger.record(entry) fails _
+      }
+    }
+  }
+
+  expect held_up >= 50 and cut_while_overdue >= 50
+}

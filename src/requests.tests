@@ -15,7 +15,7 @@ test "every obstacle is reported at once" {
   expect assess(after_sampling(), request(70), day(31)) == Assessment {
     can_proceed: false,
     missing_consent: ["museum"],
-    overdue: [Report { sample: "s1", due: day(20) }],
+    overdue: [Report { sample: "s1", due: day(20), permit: "p1" }],
     available_mg: 50,
     limited_by: none,
     other_capped_materials: [],

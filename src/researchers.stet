@@ -1,9 +1,10 @@
 // The researchers, and the reports that each of them still owes.
 import time { Date }
 import ./refusal { Refusal }
-import ./values { Likeness, Researcher, SampleId, are_alike, likeness }
+import ./values { Likeness, PermitId, Researcher, SampleId, are_alike, likeness }
 
-pub data Report { sample: SampleId, due: Date }
+// `permit` is the one that the sample was cut under, or none if it was lent.
+pub data Report { sample: SampleId, due: Date, permit: PermitId? }
 
 pub type Researchers {
   pub readonly owed: Map<Researcher, List<Report>>,

@@ -3,8 +3,8 @@ import ./helpers { day }
 fn with_ada_owing() -> Researchers {
   var researchers = Researchers()
   researchers.enroll("ada")
-  researchers.expect_report("ada", Report { sample: "s1", due: day(20) })
-  researchers.expect_report("ada", Report { sample: "s2", due: day(25) })
+  researchers.expect_report("ada", Report { sample: "s1", due: day(20), permit: "p1" })
+  researchers.expect_report("ada", Report { sample: "s2", due: day(25), permit: none })
   researchers
 }
 

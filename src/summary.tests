@@ -53,7 +53,7 @@ test "only the researcher who is late is blocked" {
     Standing {
       researcher: "ada",
       may_apply: false,
-      overdue: [Report { sample: "s1", due: day(20) }],
+      overdue: [Report { sample: "s1", due: day(20), permit: "p1" }],
     },
     Standing { researcher: "bo", may_apply: true, overdue: [] },
   ]

@@ -21,6 +21,7 @@
 14. An extension never changes a permit's mass, or what has been cut under it.
 15. An extension never moves the report date of a sample that was already cut.
 16. An answer to a request names every other material that's capped on its specimen, and no others.
+17. No cut is accepted while a sample cut under the same permit has an overdue report.
 
 ## Other rules
 - A joined individual has the smaller of the two limits, over both histories together. A curator can then set another, which covers the whole individual. Each fragment keeps the limit that it had when it was first joined, as a cap.
@@ -36,7 +37,8 @@
 - Leftovers would serve when the returned material of the same individual and the same kind, pooled, weighs at least what was asked for. That is advice, and doesn't block a fresh cut.
 - An entry that breaks a rule is refused, and the command gives no answer until it's mended. Material that really was taken without a permit is recorded as a write-off, which may pass the limit or a cap.
 - A permit can't be canceled. It reserves its mass until it expires, even if consent has been withdrawn or its last day is centuries away.
-- A researcher with an overdue report may still cut under a permit that was already granted. Only new permits, extensions and loans are blocked.
+- Any overdue report blocks a researcher's new permits, extensions and loans. It only blocks cuts under the permit that its sample was cut under. A loan's report blocks no cut, even if the leftover came from that permit.
+- An entry that's out of order is refused for that before any other reason, even a cut whose permit has an overdue report.
 - A request doesn't heed entries dated after it. It can proceed, with a warning on standard error, even if a later permit or extension takes the same allowance. Granting it can then make that later line be refused.
 - Only modules in this project's src/ can use the library. It isn't laid out as a package for `stet add`.
 - A consent, a permit and a report's deadline all include their last day. One that has already passed when it is entered is refused. Entries of one day take effect in the order of their lines.

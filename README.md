@@ -90,6 +90,8 @@ An extension keeps the permit's id, researcher, specimen, material and mass. The
 6. A consent is missing.
 7. The permit has expired, and its uncut mass no longer fits what the limit and its caps leave. The refusal names the tightest bound, as it does for a new permit.
 
+An extension can keep a permit in force after its samples' reports are due. A cut is refused while any sample that was cut under the same permit has an overdue report, and the refusal names just those samples, in the order they were cut. Of a cut's own faults, only a sample id that's in use, an unknown permit and missing consent are named first. The permit keeps its reservation, and can be cut again once the results are in. Overdue reports from other permits or from loans don't stop a cut. An older history that has such a cut is refused.
+
 ## The library
 `history.fold` reads that format into a `Ledger`, or you can start from `Ledger()` and `record` each of src/events.stet's entries yourself. Then ask `requests.assess`, `summary.allowances`, `summary.cap_allowances` or `summary.standings`. They fail with a `Refusal`, and none of them reads a file or the clock. It isn't a package that another project can add, so call it from a module in src/:
 
@@ -118,11 +120,11 @@ The proofs take names as they're written. If one fossil, researcher or material 
 - **Mass.** An individual's consumed, held and returned milligrams always add up to what was sampled. An entry moves just its own mass, in the samples that it names. A cut counts against every fragment of its permit's individual, and no entry makes a specimen less sampled than it was.
 - **The limit.** No permit is granted unless what's sampled, what's reserved and the new permit fit within the limit. No cut goes past the limit, or its permit's mass or last day. Only a join, a write-off or a new limit can put an individual over its limit, which means that what's sampled and reserved no longer fits. What the limit leaves only rises when a permit expires or a new limit is set.
 - **Caps.** No permit is granted unless it fits each cap on its specimen and material, along with what's sampled and reserved under that cap. No cut takes what's sampled past one. A permit, a cut or a write-off counts against just the caps that cover it, and nothing lowers what a cap counts as sampled. Only a `cap` or an `uncap` raises or removes a cap, and then just the one that it names. A specimen's first join leaves it capped at no more than its own limit.
-- **Reservations.** A permit's uncut mass counts against its whole individual through its last day, and only a cut under that permit reduces it. All of it can be cut until then, if there's consent and neither the limit nor any of the permit's caps is overcommitted.
+- **Reservations.** A permit's uncut mass counts against its whole individual through its last day, and only a cut under that permit reduces it. All of it can be cut until then, if there's consent, none of the permit's own reports is overdue, and neither the limit nor any of the permit's caps is overcommitted.
 - **Extensions.** An extension changes only its permit's dates, and never its mass, what was cut under it, or the report date of a sample that was already cut. The uncut mass is reserved once, through the new last day. An expired permit is only extended if any uncut mass still fits the limit and its caps. One that's still in force needs no room, so extending it can keep an individual over its limit, or a cap overcommitted, for longer.
 - **Joins.** After a join both specimens, and all that was joined to either, share one account. It has every fragment, permit, sample and write-off of both, under the smaller limit. Other specimens are left alone.
 - **Consent.** No permit, extension, cut or loan is accepted unless every custodian of every fragment has a current consent for that researcher and the specimen that's sampled. A consent stays on record until it's replaced or withdrawn. A withdrawal that matches a consent is always accepted if it's in order of date. It ends just that consent, and not those for other fragments.
-- **Reports.** Every cut and loan makes its researcher owe a report, which that sample's results clear and nothing else does. No permit, extension or loan goes to a researcher with an overdue report, though they may still cut under a permit that they have.
+- **Reports.** Every cut and loan makes its researcher owe a report, which that sample's results clear and nothing else does. No permit, extension or loan goes to a researcher with an overdue report. No cut is accepted while a sample cut under the same permit has an overdue report, and no other report stops a cut.
 
 **Answers.** A request and the summaries are answered unless a name is unknown or the day is before the ledger's latest entry. An answer knows only the entries in that ledger, so a request may proceed on mass that a later line of the history reserves.
 
@@ -137,7 +139,7 @@ The proofs take names as they're written. If one fossil, researcher or material 
 - That nothing panics, as an overflow would. The proofs only cover calls that return. src/extremes.tests tries the largest masses.
 - Reading a line into an entry, that `history.fold` accepts a valid history, and its count of the later entries.
 - Which names are valid, and which are alike. Being alike is tried on every character.
-- Which reason a refusal gives, including which bound it names, the order of rows, fragments, custodians, capped materials and leftovers, and that a missing custodian, a capped material or a fragment that lacks consent is named only once.
+- Which reason a refusal gives, including which bound or which samples it names, the order of rows, fragments, custodians, capped materials and leftovers, and that a missing custodian, a capped material or a fragment that lacks consent is named only once.
 - The command: its options, its output and its exit codes.
 
 The library is also compared with a separate, plain model on random histories, which checks src/admission.stet and src/effects.stet against a second reading of the rules. test/large.sh runs the built program on 450,000 entries, which make one individual of 50,000 capped fragments, and then extends 200 of its permits.

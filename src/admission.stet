@@ -3,7 +3,7 @@
 import time { Date }
 import ./events { Consent, Cut, Entry, Extension, Join, Loan, Part, Permit, Uncap, WriteOff }
 import ./individual { Individual, can_count, promised }
-import ./ledger { Ledger, fits_caps, has_allowance, has_consent, is_in_order, may_apply }
+import ./ledger { Ledger, fits_caps, has_allowance, has_consent, is_in_order, may_apply, may_cut }
 import ./tally { is_target }
 import ./values { Researcher, SpecimenId, are_alike }
 
@@ -94,6 +94,7 @@ pub spec fn admits_cut(ledger: Ledger, cut: Cut, on: Date) -> Bool {
   not ledger.samples.has(cut.sample)
     and ledger.permits.get(cut.permit) is some(terms)
     and has_consent(ledger, terms.researcher, terms.specimen, on)
+    and may_cut(ledger, terms.researcher, cut.permit, on)
     and ledger.collection.account(terms.specimen) is some(fossil)
     and fossil.sampled + cut.mg <= fossil.limit
     and ledger.caps.can_bear(terms.specimen, terms.material, cut.mg, reservations: [], on: on)

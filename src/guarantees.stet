@@ -8,7 +8,7 @@ import ./effects { applies }
 import ./events { Cap, Cut, Entry, Event, Extension, Join, Permit, Withdrawal }
 import ./filing
 import ./individual { Individual, Reservation, combines, cuts, extends, promised, spare }
-import ./ledger { Ledger, has_consent, is_in_order, may_apply, terms_of }
+import ./ledger { Ledger, has_consent, is_in_order, may_apply, may_cut, terms_of }
 import ./researchers { Report }
 import ./tally { Target, covers }
 import ./values { Material, Researcher, SampleId, SpecimenId, are_alike }
@@ -224,7 +224,7 @@ pub spec fn is_within_limit(fossil: Individual, on: Date) -> Bool {
 }
 
 // A reservation is good: unless its individual or one of its caps is overcommitted, all of it can
-// be cut while there's consent, through its last day.
+// be cut through its last day, while there's consent and none of its own reports is overdue.
 pub proof fn a_reservation_can_be_cut(
   ledger: Ledger,
   id: SpecimenId,
@@ -239,6 +239,7 @@ pub proof fn a_reservation_can_be_cut(
   require cut.permit == it.permit.id, cut.mg <= it.unused, not ledger.samples.has(cut.sample)
   require is_in_order(ledger, on), on <= it.permit.expires
   require has_consent(ledger, it.permit.researcher, it.permit.specimen, on)
+  require may_cut(ledger, it.permit.researcher, it.permit.id, on)
 
   claim admits(ledger, Entry { on, event: :cut(cut) })
 }

@@ -103,6 +103,12 @@ pub spec fn may_apply(ledger: Ledger, researcher: Researcher, on: Date) -> Bool 
     and every report in reports { on <= report.due }
 }
 
+// No sample that the researcher cut under that permit has an overdue report.
+pub spec fn may_cut(ledger: Ledger, researcher: Researcher, permit: PermitId, on: Date) -> Bool {
+  ledger.researchers.owed.get(researcher) is some(reports)
+    and every report in reports { report.permit != permit or on <= report.due }
+}
+
 // The individual could bear this much more, even if every permit in force were used in full.
 pub spec fn has_allowance(ledger: Ledger, specimen: SpecimenId, mg: Portion, on: Date) -> Bool {
   ledger.collection.account(specimen) is some(fossil)
@@ -335,7 +341,8 @@ fn Ledger.extend(edit self, extension: Extension, on: Date) {
   proof filing.extended_permit_is_listed(old self, extension, @collection, @permits)
 }
 
-// An overdue report only blocks new applications, but consent has to be current at every cut.
+// Consent has to be current at every cut. An overdue report only stops one if it's for a sample of
+// the same permit.
 fn Ledger.cut(edit self, cut: Cut, on: Date) {
   claim succeeds == admission.admits_cut(old self, cut, on)
   claim if succeeds {
@@ -347,6 +354,8 @@ fn Ledger.cut(edit self, cut: Cut, on: Date) {
   @check_new_sample(cut.sample)
   terms = @permits.get(cut.permit) else fail Refusal.unknown_permit(cut.permit)
   @check_consent(terms, on)
+  overdue = @researchers.overdue_under(terms.researcher, cut.permit, on)
+  if not overdue.is_empty() { fail Refusal.reports_overdue(overdue) }
   @check_cut_fits_caps(cut, terms, on)
   @collection.individual(terms.specimen).cut(cut, on)
   @caps.count(terms.specimen, terms.material, cut.mg)

@@ -72,3 +72,19 @@ pub fn Researchers.overdue(self, name: Researcher, on: Date) -> List<Report> {
   @check_enrolled(name)
   @owed[name].filter(report => report.due < on)
 }
+
+// Those of them that are for samples cut under one permit.
+pub fn Researchers.overdue_under(
+  self,
+  name: Researcher,
+  permit: PermitId,
+  on: Date,
+) -> List<SampleId> {
+  claim succeeds == @owed.has(name)
+  claim if succeeds {
+    result.is_empty() == every report in @owed[name] { report.permit != permit or on <= report.due }
+  }
+
+  @check_enrolled(name)
+  @owed[name].filter(it => it.due < on and it.permit == permit).map(it => it.sample)
+}

@@ -142,6 +142,6 @@ The proofs take names as they're written. If one fossil, researcher or material 
 - Which reason a refusal gives, including which bound or which samples it names, the order of rows, fragments, custodians, capped materials and leftovers, and that a missing custodian, a capped material or a fragment that lacks consent is named only once.
 - The command: its options, its output and its exit codes.
 
-The library is also compared with a separate, plain model on random histories, which checks src/admission.stet and src/effects.stet against a second reading of the rules. test/large.sh runs the built program on 450,000 entries, which make one individual of 50,000 capped fragments, and then extends 200 of its permits.
+The library is also compared with a separate, plain model on random histories, which checks src/admission.stet and src/effects.stet against a second reading of the rules. test/large.sh runs the built program on 450,000 entries, which make one individual of 50,000 capped fragments, and then extends 200 of its permits. It also runs 200,000 cuts by one researcher who delivers no results.
 
 At run time, masses and names are checked as they're read, and an entry is refused if it would make a total too large to count.

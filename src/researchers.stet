@@ -10,6 +10,9 @@ pub type Researchers {
   pub readonly owed: Map<Researcher, List<Report>>,
   // How each researcher's name was spelled when it was entered.
   spellings: Map<Likeness, Researcher>,
+  // The earliest report date that any of a permit's samples has had. Until it passes, a cut needn't
+  // look through all that its researcher owes.
+  earliest_due: Map<PermitId, Date>,
 }
   // Nobody is on record under two names that are alike.
   claim every a, _ in @owed {
@@ -18,8 +21,15 @@ pub type Researchers {
 
   claim every name, _ in @owed { @spellings.get(likeness(Str(name))) == name }
   claim every key, name in @spellings { @owed.has(name) and likeness(Str(name)) == key }
+  claim every _, reports in @owed {
+    every report in reports {
+      if report.permit is some(id) { @earliest_due.get(id) is some(day) and day <= report.due }
+    }
+  }
 
-pub fn Researchers.new() -> Researchers { Researchers { owed: Map(), spellings: Map() } }
+pub fn Researchers.new() -> Researchers {
+  Researchers { owed: Map(), spellings: Map(), earliest_due: Map() }
+}
 
 pub fn Researchers.enroll(edit self, name: Researcher) {
   // Enrolling again can't wipe out what someone owes, or get them past a block.
@@ -42,6 +52,11 @@ pub fn Researchers.expect_report(edit self, name: Researcher, take report: Repor
   require @owed.has(name)
   claim @owed[name] == (old @owed)[name] + [report]
   claim every other: Researcher { other == name or @owed.get(other) == (old @owed).get(other) }
+
+  if report.permit is some(id) {
+    edit earliest = @earliest_due.get_or_insert(id, report.due)
+    if report.due < earliest { earliest = report.due }
+  }
 
   @owed[name].push(report)
 }
@@ -86,5 +101,7 @@ pub fn Researchers.overdue_under(
   }
 
   @check_enrolled(name)
+  earliest = @earliest_due.get(permit) else return []
+  if on <= earliest { return [] }
   @owed[name].filter(it => it.due < on and it.permit == permit).map(it => it.sample)
 }

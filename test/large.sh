@@ -47,3 +47,24 @@ awk 'BEGIN {
 "$PROGRAM" status history.jsonl --on 2026-07-01 > status.txt
 totals=$(awk 'NR == 3 { $1 = $1; print }' status.txt)
 test "$totals" = "1000000.000 250000.000 100000.000 50000.000 400.000 599600.000"
+
+# One researcher cuts 100,000 samples under p0 and reports on none. They stop none of the 100,000
+# cuts under p1, but they do stop the next cut under p0, though both permits were extended.
+awk -v count=100000 'BEGIN {
+  day = "{\"on\":\"2026-01-01\",\"type\":"
+  later = "{\"on\":\"2027-01-01\",\"type\":"
+  who = "\"researcher\":\"r\",\"specimen\":\"f\""
+  print day "\"researcher\",\"id\":\"r\"}"
+  print day "\"specimen\",\"id\":\"f\",\"limit_mg\":1000000,\"custodians\":[\"museum\"]}"
+  print day "\"consent\",\"custodian\":\"museum\"," who ",\"until\":\"2030-01-01\"}"
+  for (i = 0; i < 2; i++) print day "\"permit\",\"id\":\"p" i "\"," who ",\"material\":\"bone\",\"mg\":200000,\"expires\":\"2026-06-01\",\"report_due\":\"2026-12-01\"}"
+  for (i = 0; i < count; i++) print day "\"cut\",\"permit\":\"p0\",\"sample\":\"s" i "\",\"mg\":1}"
+  for (i = 0; i < 2; i++) print day "\"extension\",\"permit\":\"p" i "\",\"expires\":\"2027-06-01\",\"report_due\":\"2027-12-01\"}"
+  for (i = 0; i < count; i++) print later "\"cut\",\"permit\":\"p1\",\"sample\":\"t" i "\",\"mg\":1}"
+  print later "\"cut\",\"permit\":\"p0\",\"sample\":\"last\",\"mg\":1}"
+}' > history.jsonl
+
+code=0
+"$PROGRAM" status history.jsonl --on 2027-01-01 2> error.txt || code=$?
+test "$code" = 2
+grep -q "^allowances: line 200008: the researcher's results are overdue for s0, s1, s2, " error.txt

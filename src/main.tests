@@ -119,6 +119,36 @@ test "a wrong option or history exits with 2, and gives no answer" with scenario
   })
 }
 
+test "a request for two specimens isn't answered for just the last" with scenarios {
+  with_demo(() => {
+    expect ask("--researcher Amara --specimen jaw-1 --material bone --mg 200 --specimen femur-3")
+      == CommandResult {
+        exit_code: 2,
+        stderr: "allowances: --specimen was given twice (see --help)\n",
+      }
+  })
+}
+
+test "any option of either command is refused if it's given twice, even with one value"
+    with scenarios {
+  request =
+    "request demo --on 2027-01-08 --researcher Amara --specimen femur-3 --material bone --mg 1"
+  (command, name, value) = each(
+    ("status demo --on 2027-01-08", "--on", "2027-01-08"),
+    (request, "--on", "2027-01-08"),
+    (request, "--researcher", "Amara"),
+    (request, "--specimen", "femur-3"),
+    (request, "--material", "bone"),
+    (request, "--mg", "1"),
+  )
+
+  again = name + each(" ", "=") + value
+  with_demo(() => {
+    expect run_command("{command} {again}")
+      == CommandResult { exit_code: 2, stderr: "allowances: {name} was given twice (see --help)\n" }
+  })
+}
+
 // The line for an entry of the day that's asked about, given all that follows "type".
 fn entry(rest: Str) -> Text { `{"on":"2027-01-08","type":` + rest + "}\n" }
 

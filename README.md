@@ -29,7 +29,7 @@ Leftovers are listed largest first, with ties in order of sample. A loan of one 
     Leftovers would serve: 49.5 mg of S1 (from jaw-1)
     Consent missing for leftovers from jaw-1: Valley Elders
 
-The command answers for the end of the day `--on`, and says on standard error if that left out later entries. It exits with 1 if a request can't proceed, and with 2 for a wrong option or history. It writes no file, so to grant a request, add a permit to the history.
+The command answers for the end of the day `--on`, and says on standard error if that left out later entries. It exits with 1 if a request can't proceed, and with 2 for a wrong history, or an option that's wrong or given twice. It writes no file, so to grant a request, add a permit to the history.
 
 ## The history
 Each line is a JSON object with a date `on`, a `type`, and that type's fields, as in demo/history.jsonl. Lines are in order of date. Masses are milligrams, with up to three decimal places.

@@ -62,6 +62,6 @@ fn run(command: Command) -> u8 {
 }
 
 fn main() -> u8 {
-  command = cli.read<Command>("allowances") catch e { return cli.report(e) }
+  command = cli.read<Command>("allowances", reject_repeats: true) catch e { return cli.report(e) }
   run(command) catch e { io.report(2, "allowances: {system.unquoted_line("{e}")}") }
 }

@@ -303,3 +303,12 @@ test "a difference that can't be seen gives no fresh allowance, and lifts no blo
   expect refusal(on, [specimen("KNM-ER 1470"), specimen("KNM-ER\u{a0}1470")]) == reason
   expect refusal(on, [researcher("G\u{f3}mez"), researcher("Go\u{301}mez")]) == reason
 }
+
+test "a format character gets no permit past a cap, and a braille blank lifts no block" {
+  reason = "has an invisible character, an odd space or a separate accent"
+  on = "2027-01-05"
+  none_left = femur_cap(`"material":"enamel","limit_mg":0`)
+  hidden = permit("Amara", "femur-3", 500).replace("bone", `enamel\ufff9`)
+  expect refusal(on, [none_left, hidden]) == `"material": ` + reason
+  expect refusal(on, [researcher(`Bruno\u2800`)]) == `"id": ` + reason
+}

@@ -103,6 +103,18 @@ test "a difference that can't be seen doesn't hide a material's leftovers" with 
   })
 }
 
+test "no option takes a name with a format character or a blank symbol" with scenarios {
+  (option, name) =
+    each(("--researcher", "Amara"), ("--specimen", "jaw-1"), ("--material", "enamel"))
+  options = "--researcher Amara --specimen jaw-1 --material enamel --mg 40"
+  reason = "has an invisible character, an odd space or a separate accent"
+  hidden = name + each("\u{fff9}", "\u{2800}")
+  with_demo(() => {
+    expect ask(options.replace(name, hidden))
+      == CommandResult { exit_code: 2, stderr: "allowances: {option}: {reason} (see --help)\n" }
+  })
+}
+
 test "a wrong option or history exits with 2, and gives no answer" with scenarios {
   with_demo(() => {
     expect ask("--researcher Amara --specimen femur-3 --material bone --mg 0").exit_code == 2

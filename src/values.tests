@@ -23,11 +23,25 @@ fn is_accepted(text: Str) -> Bool {
   verdict
 }
 
+// Every format character, and the others that are drawn as nothing or as a blank.
+const blanks: Set<Int> = list_blanks()
+
+fn list_blanks() -> Set<Int> {
+  var codes = Set.of([0x2800, 0xfffc, 0x13441, 0x13442, 0x16fe4, 0x1d159])
+  for range in (unicode.category_ranges("Cf") else panic("Cf is a category")).chunks(2) {
+    for code in range[0]..=range[1] { codes.add(code) }
+  }
+
+  codes
+}
+
+fn cannot_be_seen(c: Char) -> Bool { unicode.is_default_ignorable(c) or blanks.has(Int(c)) }
+
 // What a reader sees.
 fn appearance(text: Str) -> Text {
   var seen = ""
   for c in text.chars {
-    if not unicode.is_default_ignorable(c) {
+    if not cannot_be_seen(c) {
       seen.push_char(if c.is_space() { ' ' } else { c })
     }
   }
@@ -39,12 +53,33 @@ test "whatever character is in a name, just one of the spellings that look like 
   for code in 0..=0x10ffff {
     c = Char.of(u32(code)) else continue
     if c.is_unsafe_to_print() { continue }
-    if not (unicode.is_printable(c) or c.is_space() or unicode.is_default_ignorable(c)) { continue }
+    if not (unicode.is_printable(c) or c.is_space() or cannot_be_seen(c)) { continue }
 
     typed = "a{c}b"
     seen = appearance(typed)
     spellings = Set.of([typed, seen, unicode.nfc(typed), unicode.nfd(typed), unicode.nfc(seen)])
     expect (code, spellings.count(it => is_accepted(it))) == (code, 1)
+  }
+}
+
+test "no invisible character is accepted anywhere in a name, but for a joiner inside a word" {
+  for code in 0..=0x10ffff {
+    c = Char.of(u32(code)) else continue
+    if not cannot_be_seen(c) { continue }
+
+    names = [
+      "{c}",
+      "{c}ab",
+      "a{c}b",
+      "ab{c}",
+      "{c}علی",
+      "علی{c}",
+      "a{c}ر",
+      "ی{c}b",
+      "ی{c}\u{200c}ر",
+    ]
+    expect (code, names.count(it => is_accepted(it))) == (code, 0)
+    expect (code, is_accepted("علی{c}رضا")) == (code, code is 0x200c | 0x200d)
   }
 }
 

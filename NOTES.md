@@ -22,6 +22,7 @@
 15. An extension never moves the report date of a sample that was already cut.
 16. An answer to a request names every other material that's capped on its specimen, and no others.
 17. No cut is accepted while a sample cut under the same permit has an overdue report.
+18. No name with an invisible character, as README.md defines them, is ever accepted.
 
 ## Other rules
 - A joined individual has the smaller of the two limits, over both histories together. A curator can then set another, which covers the whole individual. Each fragment keeps the limit that it had when it was first joined, as a cap.
@@ -55,7 +56,8 @@
 - Every sample owes a report, even one that comes back untouched. A permit that was never used owes none. Results may be delivered more than once.
 - A loan takes no allowance, but needs consent for the specimen that the leftover came from.
 - A name can't be empty, begin or end with a space, or hold a control character. An id can't be used twice for the same kind of thing.
-- A name can't hold an invisible character or any space but the plain one, and its accents have to be composed (Unicode's NFC). A joiner or non-joiner is allowed inside a word in the Arabic and Indic scripts, which need them.
+- A name has to be in Unicode's NFC form.
+- A mark that changes the direction of text is refused like a control character, with `isn't a valid name`. So is an odd space at either end of a name.
 - A spelling that isn't a valid name is refused even if it's alike to a valid one, as `Keratin` is when its K is the Kelvin sign.
 - A researcher's name may be alike to a specimen's.
 - A researcher or a specimen that hasn't been entered is an error, and so is a field that's unknown or given twice. The whole history is checked, even the entries after the day that's asked about.

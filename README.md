@@ -54,7 +54,9 @@ Each line is a JSON object with a date `on`, a `type`, and that type's fields, a
 | `results` | `sample` | That the sample's report was delivered |
 | `write_off` | `specimen`, `mg`, and optionally `material` | Material destroyed outside any permit, such as before the records began. It counts as consumed |
 
-Two names are *alike* if they are equal once capitals are ignored (Unicode's simple case folding) and the dashes U+2010 to U+2015 and U+2212 are read as `-`. Any other difference makes a different name.
+No name, in an entry or an option, can hold an invisible character or any space but the plain one. The invisible characters are Unicode's default ignorable code points, its format characters (category Cf), and U+2800, U+FFFC, U+13441, U+13442, U+16FE4 and U+1D159. A joiner or a non-joiner is allowed inside a word in the Arabic and Indic scripts, which need them.
+
+Two names are *alike* if they are equal once capitals are ignored (Unicode's simple case folding) and the dashes U+2010 to U+2015 and U+2212 are read as `-`. Any other difference makes a different name, even if the two look the same. So `O'Neil` and `O’Neil` are two researchers, as are `Bruno` and the same name with a Cyrillic о, and one's overdue reports don't block the other.
 
 - Materials that are alike are one material, in entries and in requests. They share one cap, and their leftovers are pooled.
 - A new specimen is refused if its id is alike to an earlier specimen's, and likewise a new researcher. Entries and requests have to spell a specimen or a researcher as it was entered.
@@ -138,7 +140,7 @@ The proofs take names as they're written. If one fossil, researcher or material 
 ## What's only tested
 - That nothing panics, as an overflow would. The proofs only cover calls that return. src/extremes.tests tries the largest masses.
 - Reading a line into an entry, that `history.fold` accepts a valid history, and its count of the later entries.
-- Which names are valid, and which are alike. Being alike is tried on every character.
+- Which names are valid, and which are alike. Both are tried on every character.
 - Which reason a refusal gives, including which bound or which samples it names, the order of rows, fragments, custodians, capped materials and leftovers, and that a missing custodian, a capped material or a fragment that lacks consent is named only once.
 - The command: its options, its output and its exit codes.
 

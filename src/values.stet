@@ -66,10 +66,17 @@ fn is_plainly_spelled(text: Str) -> Bool {
   chars = text.char_list()
   for at, c in chars {
     if c.is_space() and c != ' ' { return false }
-    if unicode.is_default_ignorable(c) and not shapes_letters(chars, at) { return false }
+    if is_invisible(c) and not shapes_letters(chars, at) { return false }
   }
 
   unicode.nfc(text) == text
+}
+
+// The last six are symbols, letters or marks to Unicode, but are drawn as a blank or as nothing.
+fn is_invisible(c: Char) -> Bool {
+  unicode.is_default_ignorable(c)
+    or unicode.category(c) is :format
+    or c is '\u{2800}' | '\u{fffc}' | '\u{13441}' | '\u{13442}' | '\u{16fe4}' | '\u{1d159}'
 }
 
 // The scripts from Arabic to Sinhala are spelled with a joiner or a non-joiner inside some words.

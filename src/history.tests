@@ -296,19 +296,27 @@ fn specimen(id: Str) -> Text {
 fn researcher(id: Str) -> Text { "\"researcher\",\"id\":\"{id}\"" }
 
 test "a difference that can't be seen gives no fresh allowance, and lifts no block" {
-  reason = `"id": has an invisible character, an odd space or a separate accent`
+  reason = `"id": has an invisible character or an odd space`
   on = "2027-01-02"
   expect refusal(on, [specimen("jaw-1\u{200b}")]) == reason
   expect refusal(on, [researcher("Bruno\u{feff}")]) == reason
   expect refusal(on, [specimen("KNM-ER 1470"), specimen("KNM-ER\u{a0}1470")]) == reason
-  expect refusal(on, [researcher("G\u{f3}mez"), researcher("Go\u{301}mez")]) == reason
+  expect refusal(on, [researcher("G\u{f3}mez"), researcher("Go\u{301}mez")])
+    == `"id": has to be converted to Unicode's NFC form`
 }
 
 test "a format character gets no permit past a cap, and a braille blank lifts no block" {
-  reason = "has an invisible character, an odd space or a separate accent"
+  reason = "has an invisible character or an odd space"
   on = "2027-01-05"
   none_left = femur_cap(`"material":"enamel","limit_mg":0`)
   hidden = permit("Amara", "femur-3", 500).replace("bone", `enamel\ufff9`)
   expect refusal(on, [none_left, hidden]) == `"material": ` + reason
   expect refusal(on, [researcher(`Bruno\u2800`)]) == `"id": ` + reason
+}
+
+test "a name with a letter that NFC takes apart is told to be converted, and is then accepted" {
+  expect refusal("2027-01-05", [
+    researcher(`\u09b0\u09be\u09af\u09bc`),
+    researcher(`\u09b0\u09be\u09df`),
+  ]) == `"id": has to be converted to Unicode's NFC form`
 }

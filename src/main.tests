@@ -97,8 +97,7 @@ test "a difference that can't be seen doesn't hide a material's leftovers" with 
     expect ask("--researcher Amara --specimen jaw-1 --material enamel\u{200b} --mg 40")
       == CommandResult {
         exit_code: 2,
-        stderr: "allowances: --material: has an invisible character, an odd space or a separate "
-          + "accent (see --help)\n",
+        stderr: "allowances: --material: has an invisible character or an odd space (see --help)\n",
       }
   })
 }
@@ -107,7 +106,7 @@ test "no option takes a name with a format character or a blank symbol" with sce
   (option, name) =
     each(("--researcher", "Amara"), ("--specimen", "jaw-1"), ("--material", "enamel"))
   options = "--researcher Amara --specimen jaw-1 --material enamel --mg 40"
-  reason = "has an invisible character, an odd space or a separate accent"
+  reason = "has an invisible character or an odd space"
   hidden = name + each("\u{fff9}", "\u{2800}")
   with_demo(() => {
     expect ask(options.replace(name, hidden))

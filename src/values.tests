@@ -1,3 +1,5 @@
+import json { Json }
+
 test "a name is plain text with nothing around it" {
   expect is_name(each("KNM-ER 1470", "Gómez", "x"))
   expect not is_name(each("", " ", " ada", "ada ", "ada\u{a0}", "a\nb", "a\u{1b}[2Jb"))
@@ -80,6 +82,41 @@ test "no invisible character is accepted anywhere in a name, but for a joiner in
     ]
     expect (code, names.count(it => is_accepted(it))) == (code, 0)
     expect (code, is_accepted("علی{c}رضا")) == (code, code is 0x200c | 0x200d)
+  }
+}
+
+fn reason_as<T: Json + Owned>(text: Str) -> Text {
+  _ = json.decode_strict<T>(json.encode(Text(text))) catch e { return "{e.reason}" }
+  "none"
+}
+
+// Why the text isn't a name. Every kind of name has to agree.
+fn reason(text: Str) -> Text {
+  verdict = reason_as<SpecimenId>(text)
+  expect [
+    reason_as<PermitId>(text),
+    reason_as<SampleId>(text),
+    reason_as<Researcher>(text),
+    reason_as<Custodian>(text),
+    reason_as<Material>(text),
+  ].all(other => other == verdict)
+
+  verdict
+}
+
+test "whatever character spoils a name, the reason is true, and doing as it says mends the name" {
+  unseen = "has an invisible character or an odd space"
+  for code in 0..=0x10ffff {
+    c = Char.of(u32(code)) else continue
+    if c.is_unsafe_to_print() { continue }
+
+    typed = "a{c}b"
+    if cannot_be_seen(c) or (c.is_space() and c != ' ') {
+      expect (code, reason(typed), reason(typed + "e\u{301}")) == (code, unseen, unseen)
+    } else if unicode.nfc(typed) != typed {
+      expect (code, reason(typed)) == (code, "has to be converted to Unicode's NFC form")
+      expect (code, reason(unicode.nfc(typed))) == (code, "none")
+    }
   }
 }
 

@@ -56,7 +56,6 @@
 - Every sample owes a report, even one that comes back untouched. A permit that was never used owes none. Results may be delivered more than once.
 - A loan takes no allowance, but needs consent for the specimen that the leftover came from.
 - A name can't be empty, begin or end with a space, or hold a control character. An id can't be used twice for the same kind of thing.
-- A name has to be in Unicode's NFC form.
 - A mark that changes the direction of text is refused like a control character, with `isn't a valid name`. So is an odd space at either end of a name.
 - A spelling that isn't a valid name is refused even if it's alike to a valid one, as `Keratin` is when its K is the Kelvin sign.
 - A researcher's name may be alike to a specimen's.

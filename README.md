@@ -56,6 +56,11 @@ Each line is a JSON object with a date `on`, a `type`, and that type's fields, a
 
 No name, in an entry or an option, can hold an invisible character or any space but the plain one. The invisible characters are Unicode's default ignorable code points, its format characters (category Cf), and U+2800, U+FFFC, U+13441, U+13442, U+16FE4 and U+1D159. A joiner or a non-joiner is allowed inside a word in the Arabic and Indic scripts, which need them.
 
+A name also has to be in Unicode's NFC form. NFC joins most accents to their letters, so `o` and a separate accent have to be written as `ó`. But it takes some letters apart. The Bengali name `\u09b0\u09be\u09df` is refused, and its accepted spelling is `\u09b0\u09be\u09af\u09bc`, in which the last letter's dot is separate. A refusal gives the first of these that applies:
+
+- `has an invisible character or an odd space`
+- `has to be converted to Unicode's NFC form`
+
 Two names are *alike* if they are equal once capitals are ignored (Unicode's simple case folding) and the dashes U+2010 to U+2015 and U+2212 are read as `-`. Any other difference makes a different name, even if the two look the same. So `O'Neil` and `O’Neil` are two researchers, as are `Bruno` and the same name with a Cyrillic о, and one's overdue reports don't block the other.
 
 - Materials that are alike are one material, in entries and in requests. They share one cap, and their leftovers are pooled.

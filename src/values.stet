@@ -8,28 +8,34 @@ pub type Portion = Mg where it > 0, "must be more than 0"
 
 pub type SpecimenId = distinct Text
   where is_name(Str(it)), "isn't a valid name",
-    is_plainly_spelled(Str(it)), "has an invisible character, an odd space or a separate accent"
+    hides_nothing(Str(it)), "has an invisible character or an odd space",
+    is_nfc(Str(it)), "has to be converted to Unicode's NFC form"
 
 pub type PermitId = distinct Text
   where is_name(Str(it)), "isn't a valid name",
-    is_plainly_spelled(Str(it)), "has an invisible character, an odd space or a separate accent"
+    hides_nothing(Str(it)), "has an invisible character or an odd space",
+    is_nfc(Str(it)), "has to be converted to Unicode's NFC form"
 
 pub type SampleId = distinct Text
   where is_name(Str(it)), "isn't a valid name",
-    is_plainly_spelled(Str(it)), "has an invisible character, an odd space or a separate accent"
+    hides_nothing(Str(it)), "has an invisible character or an odd space",
+    is_nfc(Str(it)), "has to be converted to Unicode's NFC form"
 
 pub type Researcher = distinct Text
   where is_name(Str(it)), "isn't a valid name",
-    is_plainly_spelled(Str(it)), "has an invisible character, an odd space or a separate accent"
+    hides_nothing(Str(it)), "has an invisible character or an odd space",
+    is_nfc(Str(it)), "has to be converted to Unicode's NFC form"
 
 pub type Custodian = distinct Text
   where is_name(Str(it)), "isn't a valid name",
-    is_plainly_spelled(Str(it)), "has an invisible character, an odd space or a separate accent"
+    hides_nothing(Str(it)), "has an invisible character or an odd space",
+    is_nfc(Str(it)), "has to be converted to Unicode's NFC form"
 
 // A kind of tissue, such as enamel or bone.
 pub type Material = distinct Text
   where is_name(Str(it)), "isn't a valid name",
-    is_plainly_spelled(Str(it)), "has an invisible character, an odd space or a separate accent"
+    hides_nothing(Str(it)), "has an invisible character or an odd space",
+    is_nfc(Str(it)), "has to be converted to Unicode's NFC form"
 
 pub type Custodians = List<Custodian> where it.size > 0, "must name a custodian"
 
@@ -60,7 +66,7 @@ fn is_name(text: Str) -> Bool {
 
 // Nor may any other difference that a reader can't see. The second name would have a fresh
 // allowance, no overdue reports or no leftovers.
-fn is_plainly_spelled(text: Str) -> Bool {
+fn hides_nothing(text: Str) -> Bool {
   if text.is_ascii() { return true }
 
   chars = text.char_list()
@@ -69,8 +75,11 @@ fn is_plainly_spelled(text: Str) -> Bool {
     if is_invisible(c) and not shapes_letters(chars, at) { return false }
   }
 
-  unicode.nfc(text) == text
+  true
 }
+
+// Unicode has several ways to write some letters, and a name may use only one of them.
+fn is_nfc(text: Str) -> Bool { text.is_ascii() or unicode.nfc(text) == text }
 
 // The last six are symbols, letters or marks to Unicode, but are drawn as a blank or as nothing.
 fn is_invisible(c: Char) -> Bool {

@@ -1,8 +1,7 @@
 # Notes
 
 ## Open questions
-- **Should a late extension be refused when its mass no longer fits?** The ticket lists six refusals, and lack of room isn't one. But an expired permit's uncut mass is free, and may since have gone to another permit. Reserving it again would break rules 2 and 11, which outrank the ticket. So it's refused for now, after those six, in the words that a new permit for that mass would get. The curator can raise the limit or the cap, or grant a smaller permit.
-- **Should a permit that's still in force be extended while its limit or a cap is overcommitted?** It is for now, as the ticket has it, since that adds nothing to what's reserved. The overcommitment can then last longer, and cuts still stop at the limit and the caps.
+None.
 
 ## Rules that must always hold
 1. Every sampled milligram is consumed, held or returned.
@@ -49,6 +48,7 @@
 - A permit may be used in several cuts. Its report can't be due before it expires.
 - An extension gives a permit a later last day, and may be entered after the old one has passed. It needs current consent and no overdue report, as a new permit does. A permit may be extended again, and even if it's fully cut.
 - An extension's `report_due` is for the samples that are cut after it. It may be earlier than the permit's present report date, but not before the new last day. If it's left out or `null`, the permit's report date stays.
+- A permit that's still in force may be extended while its limit or a cap is overcommitted. One that has expired is refused if its uncut mass no longer fits, as rules 2 and 11 require.
 - A late extension doesn't reach back. The permit reserves nothing, and can't be cut, between its old last day and the extension's line.
 - A join, a write-off or a lowered limit can leave an individual over its limit, which `status` points out. Its permits are then cut first come, first served, up to the limit.
 - A join or a write-off is refused if what's sampled and reserved would pass 9,223,372,036,854,775.807 mg, the most that can be counted.

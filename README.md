@@ -114,7 +114,7 @@ pub fn whom_to_ask(text: Str, today: Date) -> List<Text> {
 }
 ```
 
-An entry takes time in proportion to its own individual's history and its researcher's unreported samples. 350,000 entries on 50,000 fossils fold in under a second.
+An entry takes time in proportion to its own individual's history and its researcher's unreported samples. 350,000 entries on 50,000 fossils fold in under a second. A request also looks once through all the caps.
 
 ## What's proved
 These hold of the library, for a ledger of any size. The proofs assume the claims of Stet's own libraries, and nothing about this project's code except that its calls return.

@@ -239,6 +239,14 @@ pub proof fn listed_leftovers_can_be_lent(ledger: Ledger, request: Request, loan
       and any it in answer.leftovers { it.sample == loan.leftover and loan.mg <= it.mg } {
     admits(ledger, Entry { on, event: :loan(loan) })
   }
+
+  // This step keeps the search short: a loan is checked against the sample's own specimen.
+  prove if ledger.collection.account(request.specimen) is some(fossil) {
+    every it in fossil.samples {
+      ledger.samples.get(it.id)?.specimen == it.specimen
+        and ledger.collection.account(it.specimen) == fossil
+    }
+  }
 }
 
 // What the tightest bound leaves, and that bound if it's a cap.

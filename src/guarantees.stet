@@ -243,12 +243,11 @@ pub proof fn a_reservation_can_be_cut(
 
   claim admits(ledger, Entry { on, event: :cut(cut) })
 
-  // These steps keep the search short: the permit's terms, and room under the limit and the caps.
+  // These steps keep the search short: the permit's terms, and room under the limit.
   fossil = ledger.collection.account(id) else never
   prove ledger.permits.get(cut.permit) == terms_of(it.permit)
   prove ledger.collection.account(it.permit.specimen) == fossil
   prove fossil.sampled + cut.mg <= fossil.limit
-  prove ledger.caps.can_bear(it.permit.specimen, it.permit.material, cut.mg, [], on)
 }
 
 // The cap is on all of that specimen, or on a material of it that's alike to this one.

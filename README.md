@@ -135,7 +135,7 @@ The proofs take names as they're written. If one fossil, researcher or material 
 
 **Answers.** A request and the summaries are answered unless a name is unknown or the day is before the ledger's latest entry. An answer knows only the entries in that ledger, so a request may proceed on mass that a later line of the history reserves.
 
-- **Requests.** A request can proceed exactly when consent, reports, the limit and the caps all allow it. What's called available is exactly the most that the limit and caps let a permit have that day, and a cap is named just when it's the tightest bound. The answer gives the right shortfall, and names exactly the missing custodians, the overdue reports and the other materials that are capped on its specimen.
+- **Requests.** A request can proceed exactly when consent, reports, the limit and the caps all allow it. What's called available is exactly the most that the limit and caps let a permit have that day, and a cap is said to limit it just when that's the tightest bound. The answer gives the right shortfall, and names exactly the missing custodians, the overdue reports and the other materials that are capped on its specimen.
 - **Leftovers.** The answer lists exactly the individual's leftovers of that material, with their masses, and says that they would serve just when together they weigh enough. Asking for the material by a spelling that's alike gives the same answer.
 - **Loans.** The answer names exactly the consents that are missing for those leftovers. If it names no missing consent and no overdue report, any of them can be lent to that researcher on that day, given a new sample id and a report date that hasn't passed.
 - **Summaries.** There's one row for each individual, each cap and each researcher, and it agrees with the ledger.

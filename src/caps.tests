@@ -1,7 +1,8 @@
-import ./events { Cut, Event, Join, Limit, Loan, Permit, Specimen, WriteOff }
-import ./helpers { after_sampling, cap, day, extension, institute, permit, record, uncap }
+import ./helpers {
+  after_sampling, cap, cut, day, extension, institute, join, limit, loan, permit, record, specimen,
+  uncap, write_off,
+}
 import ./ledger { Ledger }
-import ./values { PermitId, Portion, SampleId }
 
 test "materials that are alike share one cap, which is spelled as its latest entry has it" {
   var ledger = institute()
@@ -29,26 +30,21 @@ test "a cap and an uncap have to spell their specimen as it was entered" {
   expect record(edit ledger, 2, event) fails :unknown_specimen("Jaw")
 }
 
-fn cut(id: PermitId, sample: SampleId, mg: Portion) -> Event {
-  :cut(Cut { permit: id, sample, mg })
-}
-
 test "a cap counts earlier cuts, even what came back, and doesn't stop or count a loan" {
   var ledger = after_sampling()
   material: Material? = each(none, "Bone")
   record(edit ledger, 4, cap("jaw", material, 54))
-  loan = Loan { leftover: "s1", sample: "s2", researcher: "ada", mg: 15, report_due: day(20) }
-  record(edit ledger, 4, :loan(loan))
+  record(edit ledger, 4, loan("s1", "s2", 15, report_due: day(20)))
   expect record(edit ledger, 4, cut("p1", "s3", 4.001)) fails :over_cap(_, 4)
   record(edit ledger, 4, cut("p1", "s3", 4))
 }
 
 test "a write-off counts against a material's cap unless it names another material" {
   var ledger = after_sampling()
-  record(edit ledger, 4, :write_off(WriteOff { specimen: "jaw", mg: 1 }))
-  record(edit ledger, 4, :write_off(WriteOff { specimen: "jaw", material: "BONE", mg: 2 }))
-  record(edit ledger, 4, :write_off(WriteOff { specimen: "jaw", material: "enamel", mg: 4 }))
-  record(edit ledger, 4, :write_off(WriteOff { specimen: "tooth", mg: 8 }))
+  record(edit ledger, 4, write_off("jaw", 1))
+  record(edit ledger, 4, write_off("jaw", 2, "BONE"))
+  record(edit ledger, 4, write_off("jaw", 4, "enamel"))
+  record(edit ledger, 4, write_off("tooth", 8))
   record(edit ledger, 4, cap("jaw", "bone", 60))
   expect record(edit ledger, 4, cut("p1", "s2", 10)) fails :over_cap(_, 7)
   record(edit ledger, 4, cap("jaw", none, 60))
@@ -57,8 +53,8 @@ test "a write-off counts against a material's cap unless it names another materi
 
 test "permits that a low cap has overcommitted are cut first come, first served" {
   var ledger = institute()
-  record(edit ledger, 2, :permit(permit("p1", 30)))
-  record(edit ledger, 2, :permit(permit("p2", 20)))
+  record(edit ledger, 2, permit("p1", 30))
+  record(edit ledger, 2, permit("p2", 20))
   record(edit ledger, 2, cap("jaw", "bone", 35))
   record(edit ledger, 3, cut("p2", "s1", 20))
   expect record(edit ledger, 3, cut("p1", "s2", 30)) fails :over_cap(_, 15)
@@ -68,23 +64,21 @@ test "permits that a low cap has overcommitted are cut first come, first served"
 test "a permit's uncut mass counts against the caps on its material, through its last day" {
   var ledger = after_sampling()
   record(edit ledger, 4, cap("jaw", "BONE", 65))
-  record(edit ledger, 4, :permit(Permit { ..permit("p2", 20), material: "enamel" }))
-  next = Permit { ..permit("p3", 15), expires: day(15) }
-  expect record(edit ledger, 10, :permit(next)) fails :over_cap_allowance(_, 5)
-  record(edit ledger, 11, :permit(next))
+  record(edit ledger, 4, permit("p2", 20, material: "enamel"))
+  next = permit("p3", 15, expires: day(15))
+  expect record(edit ledger, 10, next) fails :over_cap_allowance(_, 5)
+  record(edit ledger, 11, next)
 }
 
 test "a late extension can't take back room under a cap that has gone to another permit" {
   var ledger = after_sampling()
   material: Material? = each(none, "Bone")
   record(edit ledger, 4, cap("jaw", material, 65))
-  record(edit ledger, 11, :permit(Permit { ..permit("p2", 5.001), expires: day(15) }))
-  expect record(edit ledger, 11, extension("p1", 15)) fails :over_cap_allowance(_, 9.999)
+  record(edit ledger, 11, permit("p2", 5.001, expires: day(15)))
+  expect record(edit ledger, 11, extension("p1", day(15))) fails :over_cap_allowance(_, 9.999)
   record(edit ledger, 11, cap("jaw", material, 65.001))
-  record(edit ledger, 11, extension("p1", 15))
+  record(edit ledger, 11, extension("p1", day(15)))
 }
-
-fn join(specimen: SpecimenId, other: SpecimenId) -> Event { :join(Join { specimen, other }) }
 
 fn limits(ledger: Ledger) -> List<Text> {
   ledger.caps.by_target.map((_, it) => "{it.label()} {it.limit_mg}").sorted()
@@ -92,7 +86,7 @@ fn limits(ledger: Ledger) -> List<Text> {
 
 test "a first join caps each specimen at its limit of that moment, unless its cap is lower" {
   var ledger = institute()
-  record(edit ledger, 2, :limit(Limit { specimen: "jaw", limit_mg: 150 }))
+  record(edit ledger, 2, limit("jaw", 150))
   record(edit ledger, 2, cap("jaw", "bone", 500))
   (earlier, kept) = each((79, "tooth 79.000"), (81, "tooth 80.000"))
   record(edit ledger, 2, cap("tooth", none, Mass(earlier)))
@@ -108,8 +102,8 @@ test "a refused join, a later join and a new limit leave caps alone" {
 
   record(edit ledger, 2, join("jaw", "tooth"))
   record(edit ledger, 2, uncap("tooth", none))
-  record(edit ledger, 2, :limit(Limit { specimen: "jaw", limit_mg: 10 }))
-  record(edit ledger, 2, :specimen(Specimen { id: "rib", limit_mg: 30, custodians: ["museum"] }))
+  record(edit ledger, 2, limit("jaw", 10))
+  record(edit ledger, 2, specimen("rib", 30))
   record(edit ledger, 2, join(each("jaw", "tooth"), "rib"))
   expect limits(ledger) == ["jaw 100.000", "rib 30.000"]
 }

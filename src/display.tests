@@ -1,6 +1,6 @@
 import random { Rng }
-import ./events { Cap, Join }
-import ./helpers { day, institute, record, uncap }
+import ./events { Cap }
+import ./helpers { cap, day, institute, join, record, uncap }
 import ./requests { Request, assess }
 import ./summary { cap_allowances }
 import ./values { Material, Mg, Researcher }
@@ -99,11 +99,11 @@ fn random_material(edit rng: Rng) -> Material { spellings[rng.below(spellings.si
 test "an answer names the other materials that status shows capped on its specimen, in that order" {
   for seed in 0..200 {
     var rng = random.new(u64(seed)), ledger = institute()
-    record(edit ledger, 1, :join(Join { specimen: "jaw", other: "tooth" }))
+    record(edit ledger, 1, join("jaw", "tooth"))
     for _ in 0..rng.below(20) {
       specimen: SpecimenId = if rng.below(2) == 0 { "jaw" } else { "tooth" }
       material = random_material(edit rng)
-      record(edit ledger, 1, :cap(Cap { specimen, material, limit_mg: Mg(rng.below(200)) }))
+      record(edit ledger, 1, cap(specimen, material, Mg(rng.below(200))))
       if rng.below(4) == 0 { record(edit ledger, 1, uncap(specimen, material)) }
     }
 

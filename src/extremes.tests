@@ -1,8 +1,11 @@
 // Histories that are longer, or whose masses are larger, than the random ones. The claims only
 // cover calls that return, so it's these tests that would find an overflow.
 import random { Rng }
-import ./events { Custody, Cut, Event, Join, Limit, Part, Withdrawal, WriteOff }
-import ./helpers { cap, consent, day, extension, institute, permit, record }
+import ./events { Event }
+import ./helpers {
+  cap, consent, consumed, custody, cut, day, extension, institute, join, limit, permit, record,
+  returned, withdrawal, write_off,
+}
 import ./ledger { Ledger }
 import ./requests { Request, assess }
 import ./summary { allowances, cap_allowances, standings }
@@ -13,7 +16,7 @@ fn open_institute() -> Ledger {
   var ledger = institute()
   ids: List<SpecimenId> = ["jaw", "tooth"]
   for specimen in ids {
-    record(edit ledger, 1, :custody(Custody { specimen, custodians: ["museum"] }))
+    record(edit ledger, 1, custody(specimen, ["museum"]))
     record(edit ledger, 1, consent("museum", "ada", specimen))
   }
 
@@ -22,31 +25,18 @@ fn open_institute() -> Ledger {
 
 test "a join, a withdrawal and a report all count after thousands of samples" {
   var ledger = open_institute()
-  record(edit ledger, 2, :permit(permit("jaw", 20, "jaw")))
-  record(edit ledger, 2, :permit(permit("tooth", 20, "tooth")))
+  record(edit ledger, 2, permit("jaw", 20, "jaw"))
+  record(edit ledger, 2, permit("tooth", 20, "tooth"))
   for number in 0..3000 {
-    record(edit ledger, 2, :cut(Cut {
-      permit: if number % 2 == 0 { "jaw" } else { "tooth" },
-      sample: SampleId("s{number}"),
-      mg: 0.01,
-    }))
+    id: PermitId = if number % 2 == 0 { "jaw" } else { "tooth" }
+    record(edit ledger, 2, cut(id, SampleId("s{number}"), 0.01))
   }
 
-  record(edit ledger, 3, :join(Join { specimen: "jaw", other: "tooth" }))
-  record(edit ledger, 3, :withdrawal(Withdrawal {
-    custodian: "museum",
-    researcher: "ada",
-    specimen: "tooth",
-  }))
-
+  record(edit ledger, 3, join("jaw", "tooth"))
+  record(edit ledger, 3, withdrawal("museum", "ada", "tooth"))
   expect allowances(ledger, day(3)).map(it => (it.held_mg, it.reserved_mg, it.available_mg))
     == [(30, 10, 40)]
-  expect record(edit ledger, 3, :cut(Cut {
-    permit: "tooth",
-    sample: "last",
-    mg: 1,
-  })) fails :consent_missing(["museum"])
-
+  expect record(edit ledger, 3, cut("tooth", "last", 1)) fails :consent_missing(["museum"])
   expect standings(ledger, day(21)).map(it => it.overdue.size) == [3000, 0]
 }
 
@@ -58,25 +48,25 @@ fn huge_event(edit rng: Rng, ledger: Ledger) -> Event {
   sample = SampleId("s{rng.below(ledger.samples.size + 1)}")
   material: Material? = if rng.below(2) == 0 { none } else { "bone" }
   match rng.below(14) {
-    0..=1 => :limit(Limit { specimen, limit_mg: mg })
-    2..=4 => :permit(permit(PermitId("p{ledger.permits.size}"), mg, specimen))
-    5..=7 => :cut(Cut { permit: PermitId("p{rng.below(ledger.permits.size + 1)}"), sample, mg })
-    8 => :consumed(Part { sample, mg })
-    9 => :returned(Part { sample, mg })
-    10 => :write_off(WriteOff { specimen, material, mg })
+    0..=1 => limit(specimen, mg)
+    2..=4 => permit(PermitId("p{ledger.permits.size}"), mg, specimen)
+    5..=7 => cut(PermitId("p{rng.below(ledger.permits.size + 1)}"), sample, mg)
+    8 => consumed(sample, mg)
+    9 => returned(sample, mg)
+    10 => write_off(specimen, mg, material)
     11..=12 => cap(specimen, material, mg)
-    else => :join(Join { specimen: "jaw", other: "tooth" })
+    else => join("jaw", "tooth")
   }
 }
 
 test "a late extension can't make the totals overflow" {
   most = Mg.units(Int.max_value())
   var ledger = open_institute()
-  record(edit ledger, 2, :limit(Limit { specimen: "jaw", limit_mg: most }))
-  record(edit ledger, 2, :permit(permit("p1", most)))
-  record(edit ledger, 10, extension("p1", 11))
-  record(edit ledger, 12, :write_off(WriteOff { specimen: "jaw", mg: most }))
-  expect record(edit ledger, 12, extension("p1", 15)) fails :over_allowance(0)
+  record(edit ledger, 2, limit("jaw", most))
+  record(edit ledger, 2, permit("p1", most))
+  record(edit ledger, 10, extension("p1", day(11)))
+  record(edit ledger, 12, write_off("jaw", most))
+  expect record(edit ledger, 12, extension("p1", day(15))) fails :over_allowance(0)
 }
 
 test "no total overflows, however large the masses are" {

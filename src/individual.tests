@@ -1,122 +1,125 @@
-import ./helpers { day, permit }
+import ./helpers {
+  after_sampling, consent, consumed, cut, day, institute, join, limit, loan, permit, record,
+  returned, specimen, write_off,
+}
+import ./ledger { Ledger }
 
-fn fossil(id: SpecimenId, limit: Mass) -> Individual {
-  Individual.new(Fragment { id, custodians: ["museum"] }, limit)
+// The jaw's limit is 100 mg, and the permit p1 is for 60 mg of it.
+fn after_permit() -> Ledger {
+  var ledger = institute()
+  record(edit ledger, 1, permit("p1", 60))
+  ledger
 }
 
-// The limit is 100 mg, and the permit p1 is for 60 mg.
-fn permitted_jaw() -> Individual {
-  var jaw = fossil("jaw", 100)
-  jaw.reserve(permit("p1", 60), day(1))
-  jaw
-}
+fn jaw(ledger: Ledger) -> Individual { ledger.collection.individual("jaw") }
 
 test "an unused permit reserves its allowance through its last day" {
-  jaw = permitted_jaw()
-  expect jaw.available(day(10)) == 40
-  expect jaw.available(day(11)) == 100
+  expect jaw(after_permit()).available(day(10)) == 40
+  expect jaw(after_permit()).available(day(11)) == 100
 }
 
 test "a permit may take the last of the allowance, and not a microgram more" {
-  var jaw = permitted_jaw()
-  expect jaw.reserve(permit("p2", 40.001), day(2)) fails :over_allowance(40)
-  jaw.reserve(permit("p2", 40), day(2))
-  expect jaw.available(day(2)) == 0
+  var ledger = after_permit()
+  expect record(edit ledger, 2, permit("p2", 40.001)) fails :over_allowance(40)
+  record(edit ledger, 2, permit("p2", 40))
+  expect jaw(ledger).available(day(2)) == 0
 }
 
 test "only the part of a permit that wasn't cut is freed when it expires" {
-  var jaw = permitted_jaw()
-  jaw.cut(Cut { permit: "p1", sample: "s1", mg: 25 }, day(2))
-  expect jaw.sampled == 25 and jaw.reserved(day(10)) == 35 and jaw.available(day(10)) == 40
-  expect jaw.available(day(11)) == 75
+  var ledger = after_permit()
+  record(edit ledger, 2, cut("p1", "s1", 25))
+  fossil = jaw(ledger)
+  expect fossil.sampled == 25 and fossil.reserved(day(10)) == 35 and fossil.available(day(10)) == 40
+  expect fossil.available(day(11)) == 75
 }
 
 test "cuts stay within their permit's mass and days" {
-  var jaw = permitted_jaw()
-  jaw.cut(Cut { permit: "p1", sample: "s1", mg: 25 }, day(2))
-  expect jaw.cut(Cut { permit: "p1", sample: "s2", mg: 35.001 }, day(3)) fails :over_permit(35)
-  expect jaw.cut(Cut { permit: "p1", sample: "s2", mg: 1 }, day(11)) fails :permit_expired(_)
-  expect jaw.cut(Cut { permit: "p9", sample: "s2", mg: 1 }, day(3)) fails :unknown_permit("p9")
-  jaw.cut(Cut { permit: "p1", sample: "s2", mg: 35 }, day(10))
-  expect jaw.sampled == 60
+  var ledger = after_permit()
+  record(edit ledger, 2, cut("p1", "s1", 25))
+  expect record(edit ledger, 3, cut("p1", "s2", 35.001)) fails :over_permit(35)
+  expect record(edit ledger, 11, cut("p1", "s2", 1)) fails :permit_expired(_)
+  expect record(edit ledger, 3, cut("p9", "s2", 1)) fails :unknown_permit("p9")
+  expect jaw(ledger).find_reservation("p9") fails :unknown_permit("p9")
+  record(edit ledger, 10, cut("p1", "s2", 35))
+  expect jaw(ledger).sampled == 60
 }
 
 test "a lowered limit binds a permit that was already granted" {
-  var jaw = permitted_jaw()
-  jaw.set_limit(50)
-  expect jaw.available(day(2)) == 0
-  expect jaw.cut(Cut { permit: "p1", sample: "s1", mg: 60 }, day(2)) fails :over_limit(50)
-  jaw.cut(Cut { permit: "p1", sample: "s1", mg: 50 }, day(2))
-}
-
-// Of the 50 mg sample s1, 30 mg were consumed, 15 mg came back and 5 mg are still held.
-fn sampled_jaw() -> Individual {
-  var jaw = permitted_jaw()
-  jaw.cut(Cut { permit: "p1", sample: "s1", mg: 50 }, day(2))
-  jaw.consume(Part { sample: "s1", mg: 30 })
-  jaw.take_back(Part { sample: "s1", mg: 15 })
-  jaw
+  var ledger = after_permit()
+  record(edit ledger, 2, limit("jaw", 50))
+  expect jaw(ledger).available(day(2)) == 0
+  expect record(edit ledger, 2, cut("p1", "s1", 60)) fails :over_limit(50)
+  record(edit ledger, 2, cut("p1", "s1", 50))
 }
 
 fn Individual.totals(self) -> (Mg, Mg, Mg) { (@consumed(), @held(), @returned()) }
 
 test "returned material doesn't give allowance back" {
-  jaw = sampled_jaw()
-  expect jaw.totals() == (30, 5, 15)
-  expect jaw.available(day(11)) == 50
+  expect jaw(after_sampling()).totals() == (30, 5, 15)
+  expect jaw(after_sampling()).available(day(11)) == 50
 }
 
 test "only what is held can be consumed or returned" {
-  var jaw = sampled_jaw()
-  expect jaw.consume(Part { sample: "s1", mg: 5.001 }) fails :over_held(5)
-  expect jaw.take_back(Part { sample: "s1", mg: 5.001 }) fails :over_held(5)
-  expect jaw.consume(Part { sample: "s9", mg: 1 }) fails :unknown_sample("s9")
+  var ledger = after_sampling()
+  expect record(edit ledger, 4, consumed("s1", 5.001)) fails :over_held(5)
+  expect record(edit ledger, 4, returned("s1", 5.001)) fails :over_held(5)
+  expect record(edit ledger, 4, consumed("s9", 1)) fails :unknown_sample("s9")
+  expect jaw(ledger).find_sample("s9") fails :unknown_sample("s9")
 }
 
 test "a leftover is lent once, and takes no allowance" {
-  var jaw = sampled_jaw()
-  loan = Loan { leftover: "s1", sample: "s2", researcher: "bo", mg: 10, report_due: day(20) }
-  jaw.lend(loan)
-  expect jaw.totals() == (30, 15, 5) and jaw.sampled == 50
-  expect jaw.lend(Loan { ..loan, sample: "s3" }) fails :over_leftover(5)
+  var ledger = after_sampling()
+  record(edit ledger, 4, loan("s1", "s2", 10))
+  expect jaw(ledger).totals() == (30, 15, 5) and jaw(ledger).sampled == 50
+  expect record(edit ledger, 4, loan("s1", "s3", 10)) fails :over_leftover(5)
 }
 
 test "a write-off counts as consumed, even past the limit" {
-  var jaw = sampled_jaw()
-  jaw.write_off(70, day(3))
-  expect jaw.totals() == (100, 5, 15) and jaw.available(day(11)) == 0
-  expect jaw.cut(Cut { permit: "p1", sample: "s2", mg: 1 }, day(3)) fails :over_limit(0)
+  var ledger = after_sampling()
+  record(edit ledger, 3, write_off("jaw", 70))
+  expect jaw(ledger).totals() == (100, 5, 15) and jaw(ledger).available(day(11)) == 0
+  expect record(edit ledger, 3, cut("p1", "s2", 1)) fails :over_limit(0)
 }
 
 test "a write-off that would overflow the totals is refused" {
-  var jaw = permitted_jaw()
-  expect jaw.write_off(Mg.units(Int.max_value()), day(2)) fails :too_much_to_count
+  var ledger = after_permit()
+  most = Mg.units(Int.max_value())
+  expect record(edit ledger, 2, write_off("jaw", most)) fails :too_much_to_count
 }
 
 test "joined fragments share their histories and the smaller limit" {
-  var skull = fossil("skull", 500)
-  skull.write_off(20, day(1))
-  skull.absorb(sampled_jaw(), day(3))
-  expect skull.fragments.map(it => it.id) == ["skull", "jaw"]
-  expect skull.limit == 100 and skull.sampled == 70 and skull.totals() == (50, 5, 15)
-  expect skull.reserved(day(3)) == 10 and skull.available(day(3)) == 20
+  var ledger = after_sampling()
+  record(edit ledger, 3, specimen("skull", 500))
+  record(edit ledger, 3, write_off("skull", 20))
+  record(edit ledger, 3, join("skull", "jaw"))
+  whole = jaw(ledger)
+  expect whole.fragments.map(it => it.id) == ["skull", "jaw"]
+  expect whole.limit == 100 and whole.sampled == 70 and whole.totals() == (50, 5, 15)
+  expect whole.reserved(day(3)) == 10 and whole.available(day(3)) == 20
 
   // The jaw's permit and sample carry on.
-  skull.cut(Cut { permit: "p1", sample: "s2", mg: 10 }, day(4))
-  skull.consume(Part { sample: "s1", mg: 5 })
+  record(edit ledger, 4, cut("p1", "s2", 10))
+  record(edit ledger, 4, consumed("s1", 5))
+}
+
+// The rib has that limit, and the permit p2 is for this much of it.
+fn with_permitted_rib(limit_mg: Mass, mg: Portion) -> Ledger {
+  var ledger = after_permit()
+  record(edit ledger, 1, specimen("rib", limit_mg))
+  record(edit ledger, 1, consent("museum", "ada", "rib"))
+  record(edit ledger, 1, permit("p2", mg, "rib"))
+  ledger
 }
 
 test "permits that a join has overcommitted are cut first come, first served" {
-  var jaw = permitted_jaw(), tooth = fossil("tooth", 100)
-  tooth.reserve(permit("p2", 70, "tooth"), day(1))
-  jaw.absorb(tooth, day(2))
-  jaw.cut(Cut { permit: "p2", sample: "s1", mg: 70 }, day(3))
-  expect jaw.cut(Cut { permit: "p1", sample: "s2", mg: 60 }, day(3)) fails :over_limit(30)
+  var ledger = with_permitted_rib(100, 70)
+  record(edit ledger, 2, join("jaw", "rib"))
+  record(edit ledger, 3, cut("p2", "s1", 70))
+  expect record(edit ledger, 3, cut("p1", "s2", 60)) fails :over_limit(30)
 }
 
 test "a join that would overflow the totals is refused" {
   most = Mg.units(Int.max_value())
-  var jaw = permitted_jaw(), tooth = fossil("tooth", most)
-  tooth.reserve(permit("p2", most, "tooth"), day(1))
-  expect jaw.absorb(tooth, day(2)) fails :too_much_to_count
+  var ledger = with_permitted_rib(most, most)
+  expect record(edit ledger, 2, join("jaw", "rib")) fails :too_much_to_count
 }

@@ -1,11 +1,11 @@
 // Runs random histories through the library and the model, and compares every answer.
 import random { Rng }
 import time { Date }
-import ./events {
-  Consent, Custody, Cut, Enrollment, Entry, Event, Extension, Join, Limit, Loan, Part, Permit,
-  Results, Specimen, Withdrawal, WriteOff,
+import ./events { Entry, Event, Specimen }
+import ./helpers {
+  cap, consent, consumed, custody, cut, day, extension, join, limit, loan, permit, researcher,
+  results, returned, specimen, uncap, withdrawal, write_off,
 }
-import ./helpers { cap, day, uncap }
 import ./ledger { Ledger }
 import ./model { Model }
 import ./refusal { Refusal }
@@ -37,11 +37,11 @@ fn random_name(edit rng: Rng, prefix: Str, count: Int) -> Text {
 // for permits and samples move on as they get used.
 fn random_event(edit rng: Rng, ledger: Ledger, on: Date) -> Event {
   specimen = SpecimenId(random_name(edit rng, "f", 4))
-  researcher = Researcher(random_name(edit rng, "r", 2))
+  name = Researcher(random_name(edit rng, "r", 2))
   custodian = Custodian("c{rng.below(2)}")
   custodians = [custodian, Custodian("c{rng.below(2)}")]
   material = random_material(edit rng)
-  permit = PermitId("p{ledger.permits.size - rng.below(4)}")
+  id = PermitId("p{ledger.permits.size - rng.below(4)}")
   sample = SampleId("s{ledger.samples.size - rng.below(4)}")
   new_sample = SampleId("s{ledger.samples.size - rng.below(8) / 7}")
   mg = Mg.units(500 * (1 + rng.below(3)))
@@ -50,31 +50,23 @@ fn random_event(edit rng: Rng, ledger: Ledger, on: Date) -> Event {
   report_due = near(edit rng, expires, 3)
   part: Material? = if rng.below(3) == 0 { none } else { material }
   match rng.below(70) {
-    0..=3 => :researcher(Enrollment { id: researcher })
+    0..=3 => researcher(name)
     4..=8 => :specimen(Specimen { id: specimen, limit_mg, custodians })
-    9 => :limit(Limit { specimen, limit_mg })
-    10 => :custody(Custody { specimen, custodians })
-    11 => :join(Join { specimen, other: SpecimenId(random_name(edit rng, "f", 4)) })
-    12 => :withdrawal(Withdrawal { custodian, researcher, specimen })
-    13 => :write_off(WriteOff { specimen, material: part, mg })
-    14..=27 => :consent(Consent { custodian, researcher, specimen, until: near(edit rng, on, 30) })
-    28..=37 => :permit(Permit {
-      id: permit,
-      researcher,
-      specimen,
-      material,
-      mg: mg * 3,
-      expires,
-      report_due,
-    })
-    38..=46 => :cut(Cut { permit, sample: new_sample, mg: mg + 0.5 })
-    47..=49 => :consumed(Part { sample, mg })
-    50..=54 => :returned(Part { sample, mg })
-    55..=58 => :loan(Loan { leftover: sample, sample: new_sample, researcher, mg, report_due })
-    59 => :results(Results { sample })
+    9 => limit(specimen, limit_mg)
+    10 => custody(specimen, custodians)
+    11 => join(specimen, SpecimenId(random_name(edit rng, "f", 4)))
+    12 => withdrawal(custodian, name, specimen)
+    13 => write_off(specimen, mg, part)
+    14..=27 => consent(custodian, name, specimen, until: near(edit rng, on, 30))
+    28..=37 => permit(id, mg * 3, specimen, material, name, expires, report_due)
+    38..=46 => cut(id, new_sample, mg + 0.5)
+    47..=49 => consumed(sample, mg)
+    50..=54 => returned(sample, mg)
+    55..=58 => loan(sample, new_sample, mg, name, report_due)
+    59 => results(sample)
     60..=61 => cap(specimen, part, Mg.units(500 * rng.below(30)))
-    62..=65 => :extension(Extension { permit, expires, report_due })
-    66..=67 => :extension(Extension { permit, expires })
+    62..=65 => extension(id, expires, report_due)
+    66..=67 => extension(id, expires)
     else => uncap(specimen, part)
   }
 }
@@ -88,15 +80,7 @@ fn try_loans(ledger: Ledger, request: Request, answer: Assessment, on: Date) {
       answer.missing_for_leftovers.first_where(it => it.specimen == specimen)?.custodians else []
     }
 
-    loan = Loan {
-      leftover: sample,
-      sample: "new",
-      researcher: request.researcher,
-      mg,
-      report_due: on,
-    }
-
-    entry = Entry { on, event: :loan(loan) }
+    entry = Entry { on, event: loan(sample, "new", mg, request.researcher, report_due: on) }
     var trial = copy ledger
     if not answer.overdue.is_empty() {
       expect trial.record(entry) fails :reports_overdue(_)
@@ -115,16 +99,7 @@ fn try_permits(ledger: Ledger, request: Request, answer: Assessment, on: Date) {
 
   Request { researcher, specimen, material, .. } = request
   mg = answer.available_mg
-  over = Permit {
-    id: "new",
-    researcher,
-    specimen,
-    material,
-    mg: mg + 0.001,
-    expires: on,
-    report_due: on,
-  }
-
+  over = permit("new", mg + 0.001, specimen, material, researcher, expires: on, report_due: on)
   refusal = if answer.limited_by is some(it) {
     Refusal.over_cap_allowance(it, mg)
   } else {
@@ -132,9 +107,10 @@ fn try_permits(ledger: Ledger, request: Request, answer: Assessment, on: Date) {
   }
 
   var trial = copy ledger
-  expect trial.record(Entry { on, event: :permit(over) }) fails refusal
+  expect trial.record(Entry { on, event: over }) fails refusal
   if mg > 0 {
-    expect trial.record(Entry { on, event: :permit(Permit { ..over, mg }) }) succeeds
+    all_of_it = permit("new", mg, specimen, material, researcher, expires: on, report_due: on)
+    expect trial.record(Entry { on, event: all_of_it }) succeeds
   }
 }
 
@@ -205,12 +181,12 @@ fn reporting_event(edit rng: Rng, ledger: Ledger, on: Date) -> Event {
   expires = near(edit rng, on, 6)
   report_due = near(edit rng, expires, 2)
   match rng.below(12) {
-    0..=1 => :permit(Permit { ..helpers.permit(id, 10), expires, report_due })
-    2..=4 => :extension(Extension { permit: id, expires, report_due })
-    5..=7 => :cut(Cut { permit: id, sample: new_sample, mg: 1 })
-    8 => :returned(Part { sample, mg: 1 })
-    9 => :loan(Loan { leftover: sample, sample: new_sample, researcher: "ada", mg: 1, report_due })
-    else => :results(Results { sample })
+    0..=1 => permit(id, 10, expires: expires, report_due: report_due)
+    2..=4 => extension(id, expires, report_due)
+    5..=7 => cut(id, new_sample, 1)
+    8 => returned(sample, 1)
+    9 => loan(sample, new_sample, 1, report_due: report_due)
+    else => results(sample)
   }
 }
 
@@ -219,11 +195,7 @@ test "a cut is refused for just the overdue samples of its own permit, in the or
   var held_up = 0, cut_while_overdue = 0
   for seed in 0..100 {
     var rng = random.new(u64(seed)), ledger = Ledger(), model = Model {}
-    events: List<Event> = [
-      :researcher(Enrollment { id: "ada" }),
-      :specimen(Specimen { id: "jaw", limit_mg: 100, custodians: ["museum"] }),
-      helpers.consent("museum"),
-    ]
+    events = [researcher("ada"), specimen("jaw", 100), consent("museum")]
     for event in events { model.log.push(Entry { on: day(1), event }) }
     for entry in model.log { ledger.record(entry) }
 

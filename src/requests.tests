@@ -1,5 +1,4 @@
-import ./events { Cut, Join, Part }
-import ./helpers { after_sampling, consent, day, record }
+import ./helpers { after_sampling, consent, cut, day, join, record, returned }
 
 fn request(mg: Portion) -> Request {
   Request { researcher: "ada", specimen: "jaw", material: "bone", mg }
@@ -28,8 +27,8 @@ test "every obstacle is reported at once" {
 
 test "leftovers serve if enough of the same material has come back" {
   var ledger = after_sampling()
-  record(edit ledger, 4, :cut(Cut { permit: "p1", sample: "s2", mg: 10 }))
-  record(edit ledger, 4, :returned(Part { sample: "s2", mg: 4 }))
+  record(edit ledger, 4, cut("p1", "s2", 10))
+  record(edit ledger, 4, returned("s2", 4))
   expect assess(ledger, request(19), day(4)).leftovers_would_serve
   expect not assess(ledger, request(19.001), day(4)).leftovers_would_serve
   expect assess(ledger, Request { ..request(1), material: "enamel" }, day(4)).leftovers.is_empty()
@@ -39,7 +38,7 @@ test "after a join, one fragment's leftovers serve for another, but its consents
   var ledger = after_sampling()
   on_tooth = Request { ..request(10), specimen: "tooth" }
   expect not assess(ledger, on_tooth, day(4)).leftovers_would_serve
-  record(edit ledger, 4, :join(Join { specimen: "jaw", other: "tooth" }))
+  record(edit ledger, 4, join("jaw", "tooth"))
   record(edit ledger, 4, consent("elders", "ada", "tooth"))
   assessment = assess(ledger, on_tooth, day(4))
   expect assessment.leftovers_would_serve and assessment.missing_consent == ["museum"]

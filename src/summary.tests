@@ -1,11 +1,10 @@
-import ./events { Join, WriteOff }
-import ./helpers { after_sampling, cap, day, record }
+import ./helpers { after_sampling, cap, day, join, record, write_off }
 
 test "a joined individual has one line, which shows by how much it's over its limit" {
   var ledger = after_sampling()
-  record(edit ledger, 4, :write_off(WriteOff { specimen: "tooth", mg: 25 }))
+  record(edit ledger, 4, write_off("tooth", 25))
   expect allowances(ledger, day(4)).map(it => it.available_mg) == [40, 55]
-  record(edit ledger, 4, :join(Join { specimen: "tooth", other: "jaw" }))
+  record(edit ledger, 4, join("tooth", "jaw"))
   expect allowances(ledger, day(4)) == [
     Allowance {
       specimens: ["jaw", "tooth"],

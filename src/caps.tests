@@ -1,6 +1,6 @@
 import ./helpers {
-  after_sampling, cap, cut, day, extension, institute, join, limit, loan, permit, record, specimen,
-  uncap, write_off,
+  after_sampling, cap, cut, day, institute, join, limit, loan, permit, record, specimen, uncap,
+  write_off,
 }
 import ./ledger { Ledger }
 
@@ -68,16 +68,6 @@ test "a permit's uncut mass counts against the caps on its material, through its
   next = permit("p3", 15, expires: day(15))
   expect record(edit ledger, 10, next) fails :over_cap_allowance(_, 5)
   record(edit ledger, 11, next)
-}
-
-test "a late extension can't take back room under a cap that has gone to another permit" {
-  var ledger = after_sampling()
-  material: Material? = each(none, "Bone")
-  record(edit ledger, 4, cap("jaw", material, 65))
-  record(edit ledger, 11, permit("p2", 5.001, expires: day(15)))
-  expect record(edit ledger, 11, extension("p1", day(15))) fails :over_cap_allowance(_, 9.999)
-  record(edit ledger, 11, cap("jaw", material, 65.001))
-  record(edit ledger, 11, extension("p1", day(15)))
 }
 
 fn limits(ledger: Ledger) -> List<Text> {

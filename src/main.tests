@@ -130,6 +130,27 @@ test "the smallest shortfall is pointed out" with scenarios {
     == CommandResult { exit_code: 1, stdout }
 }
 
+test "an answer that has every kind of line gives them in order" with scenarios {
+  history = demo + dated("2027-01-05", [
+    cap("molar-7", "Enamel", 100),
+    cap("molar-7", "dentine", 0),
+    withdrawal("National Museum", "Bruno", "jaw-1"),
+  ])
+  stdout = """
+    The request can't proceed.
+    Available: 40 mg, which is 9.501 mg short
+    Limited by the cap on molar-7 (Enamel)
+    Other materials capped on molar-7: dentine
+    Consent missing: National Museum, Valley Elders
+    Reports overdue: S2 (due 2026-12-15)
+    Leftovers wouldn't be enough: 49.5 mg of S1 (from jaw-1)
+    Consent missing for leftovers from jaw-1: National Museum, Valley Elders
+
+    """
+  expect ask(history, "--researcher Bruno --specimen molar-7 --material enamel --mg 49.501")
+    == CommandResult { exit_code: 1, stdout }
+}
+
 // Leftovers
 
 // Amara is granted a permit, cuts all of it as one sample and returns that untouched.
@@ -334,6 +355,35 @@ test "an uncap of a whole specimen is refused if only a material of it is capped
   expect status(history) == refused("line 19: there is no such cap")
 }
 
+// The tightest bound
+
+test "a permit is refused in the limit's name if both its caps leave as much" with scenarios {
+  history = demo + dated("2027-01-05", [
+    cap("femur-3", "Bone", 400),
+    cap("femur-3", none, 400),
+    limit("femur-3", 400),
+    demo_permit("P3", 100.001, expires: date("2027-06-30")),
+  ])
+  expect status(history) == refused("line 21: the allowance has only 100 mg available")
+}
+
+test "a cut's tightest bound is found without counting what's reserved" with scenarios {
+  history = demo + dated("2027-01-05", [
+    demo_permit("P3", 500, expires: date("2027-06-30")),
+    cap("femur-3", "Bone", 200),
+    cap("femur-3", none, 200),
+    limit("femur-3", 200.001),
+    cut("P2", "S3", 300),
+  ])
+  expect status(history) == refused("line 22: the cap on femur-3 leaves only 200 mg")
+}
+
+test "a cut is refused for its permit's mass before the limit or a cap" with scenarios {
+  history = demo
+    + dated("2027-01-05", [cap("femur-3", none, 0), limit("femur-3", 0), cut("P2", "S3", 300.001)])
+  expect status(history) == refused("line 20: the permit has only 300 mg left")
+}
+
 // The caps that joins make
 
 // In seven lines a tooth is joined to a femur, whose limit is then restored.
@@ -495,6 +545,38 @@ test "a late extension doesn't change the answer for a day before it" with scena
   expect ask(history, options, on: "2027-04-05") == CommandResult { stdout, stderr }
 }
 
+test "a late extension is refused if its uncut mass is a microgram too much" with scenarios {
+  history = demo
+    + dated("2027-01-05", [cut("P2", "S3", 100)])
+    + dated("2027-04-01", [demo_permit("P3", 600.001, expires: date("2027-06-30"))])
+    + dated("2027-04-06", [extension("P2", date("2027-06-30"))])
+  expect status(history, on: "2027-04-06")
+    == refused("line 20: the allowance has only 199.999 mg available")
+}
+
+test "an overcommitted permit is extended on its last day, and cut up to its cap" with scenarios {
+  history = demo
+    + dated("2027-01-05", [limit("femur-3", 100), cap("femur-3", "bone", 80)])
+    + dated("2027-03-31", [extension("P2", date("2027-06-30"))])
+    + dated("2027-06-30", [cut("P2", "S3", 80)])
+  stdout = """
+    Fossil (mg)        Limit  Consumed    Held  Returned  Reserved  Available
+    femur-3          100.000     0.000  80.000     0.000   220.000      0.000  over the limit by 200 mg
+    jaw-1 + molar-7  400.000   170.500  20.000    49.500     0.000    160.000
+
+    Cap (mg)          Limit  Sampled  Reserved  Available
+    femur-3 (bone)   80.000   80.000   220.000      0.000  over the cap by 220 mg
+    jaw-1           500.000  180.000     0.000    160.000
+    molar-7         400.000   60.000     0.000    160.000
+
+    Researcher  May apply
+    Amara       yes
+    Bruno       no, overdue: S2 (due 2026-12-15)
+
+    """
+  expect status(history, on: "2027-06-30") == CommandResult { stdout }
+}
+
 test "a refused extension, or a cut after its last day, gives no answer" with scenarios {
   to_june = dated("2027-03-20", [extension("P2", date("2027-06-30"))])
   (earlier, on, last, reason) = each(
@@ -550,6 +632,19 @@ test "an extended permit can't be cut while its own samples' reports are overdue
     == refused("line 25: the researcher's results are overdue for S4, S3")
 }
 
+test "a later sample stops its permit's cuts if an extension made its report due sooner"
+    with scenarios {
+  history = demo
+    + dated("2027-01-05", [cut("P2", "S3", 5)])
+    + dated("2027-02-01", [extension("P2", date("2027-04-30"), report_due: date("2027-06-30"))])
+    + dated("2027-04-01", [extension("P2", date("2027-05-31"))])
+    + dated("2027-05-31", [cut("P2", "S4", 5)])
+    + dated("2027-05-31", [extension("P2", date("2027-12-31"), report_due: date("2028-06-30"))])
+    + dated("2027-07-01", [cut("P2", "S5", 5)])
+  expect status(history, on: "2027-07-01")
+    == refused("line 23: the researcher's results are overdue for S4")
+}
+
 test "a permit is cut again once its results are in, whatever else is overdue" with scenarios {
   history = extended_past_reports()
     + dated("2027-09-30", [cut("P2", "S7", 90)])
@@ -597,6 +692,12 @@ test "no option takes a name with a format character or a blank symbol" with sce
   hidden = name + each("\u{fff9}", "\u{2800}")
   expect ask(demo, options.replace(name, hidden))
     == refused("{option}: has an invisible character or an odd space (see --help)")
+}
+
+test "a custodian's name with a direction mark isn't a valid name" with scenarios {
+  fields = `"type":"custody","specimen":"femur-3","custodians":["Valley Elders\u200f"]`
+  expect status(demo + line("2027-01-05", fields))
+    == refused(`line 18: "custodians[0]": isn't a valid name`)
 }
 
 // Wrong options and lines

@@ -1,10 +1,10 @@
 // Caps on what may be taken from one specimen, or one material of it. They apply besides the limit
 // of the specimen's individual.
 import time { Date }
-import ./events { Cap, Uncap }
+import ./events { Cap, Uncap, WriteOff }
 import ./individual { Reservation }
 import ./refusal { Refusal }
-import ./tally { Tally, Target, covers, is_target, target_of }
+import ./tally { Tally, Target, covers, is_target, material_of, target_of, whole_of }
 import ./values { Mass, Material, Mg, Portion, SpecimenId, likeness }
 
 pub type Caps {
@@ -38,20 +38,27 @@ pub fn Caps.lower(edit self, specimen: SpecimenId, limit_mg: Mass) {
   claim every target: Target {
     was = (old @by_target).get(target)
     @by_target.get(target)
-      == if is_target(target, specimen, none)
-          and not (was is some(cap) and cap.limit_mg < limit_mg) {
-            some(Cap { specimen, limit_mg })
-          } else {
-            was
-          }
+      == if target == whole_of(specimen) and not (was is some(cap) and cap.limit_mg < limit_mg) {
+        some(Cap { specimen, limit_mg })
+      } else {
+        was
+      }
   }
 
-  if @by_target.get(target_of(specimen, none)) is some(cap) and cap.limit_mg < limit_mg { return }
+  if @by_target.get(whole_of(specimen)) is some(cap) and cap.limit_mg < limit_mg { return }
   @set(Cap { specimen, limit_mg })
 }
 
-pub fn Caps.count(edit self, specimen: SpecimenId, material: Material?, mg: Mass) {
+pub fn Caps.count_cut(edit self, specimen: SpecimenId, material: Material, mg: Mass) {
   @sampled.add(specimen, material, mg)
+}
+
+pub fn Caps.count_write_off(edit self, lost: WriteOff) {
+  if lost.material is some(material) {
+    @sampled.add(lost.specimen, material, lost.mg)
+  } else {
+    @sampled.add_unknown(lost.specimen, lost.mg)
+  }
 }
 
 // What those of the permits that a cap on the target covers could yet take, on a day.
@@ -104,8 +111,8 @@ pub fn Caps.tightest(
     @can_bear(specimen, material, mg, reservations, on) == not (result is some(it) and mg > it.mg)
   }
 
-  whole = @room(target_of(specimen, none), reservations, on)
-  part = @room(target_of(specimen, material), reservations, on) else return whole
+  whole = @room(whole_of(specimen), reservations, on)
+  part = @room(material_of(specimen, material), reservations, on) else return whole
   if whole is some(it) and it.mg <= part.mg { it } else { part }
 }
 
@@ -121,6 +128,9 @@ fn Caps.room(self, target: Target, reservations: [Reservation], on: Date) -> Roo
 fn holds_back(it: Reservation, target: Target, on: Date) -> Bool {
   it.unused > 0
     and on <= it.permit.expires
-    and it.permit.specimen == target.0
-    and (target.1 is none or target.1 == likeness(Str(it.permit.material)))
+    and it.permit.specimen == target.specimen
+    and match target.extent {
+      :whole => true
+      :material(key) => key == likeness(Str(it.permit.material))
+    }
 }

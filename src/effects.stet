@@ -72,11 +72,12 @@ spec fn cap_after(before: Ledger, event: Event, target: Target) -> Cap? {
     :cap(it) if is_target(target, it.specimen, it.material) => it
     :uncap(it) if is_target(target, it.specimen, it.material) => none
     :join(it)
-      if (is_target(target, it.specimen, none) or is_target(target, it.other, none))
-        and before.collection.account(target.0) is some(fossil)
+      if target.extent is :whole
+        and (target.specimen == it.specimen or target.specimen == it.other)
+        and before.collection.account(target.specimen) is some(fossil)
         and fossil.fragments.size == 1
         and not (was is some(cap) and cap.limit_mg < fossil.limit) => Cap {
-          specimen: target.0,
+          specimen: target.specimen,
           material: none,
           limit_mg: fossil.limit,
         }
@@ -91,7 +92,10 @@ spec fn taken(before: Ledger, event: Event, target: Target) -> Mg {
     :cut(it)
       if before.permits.get(it.permit) is some(terms)
         and covers(target, terms.specimen, terms.material) => it.mg
-    :write_off(it) if covers(target, it.specimen, it.material) => it.mg
+    :write_off(it) if it.material is some(material) and covers(target, it.specimen, material) =>
+      it.mg
+    // If its material isn't known, it could have been any.
+    :write_off(it) if it.material is none and target.specimen == it.specimen => it.mg
     else => 0
   }
 }

@@ -53,7 +53,7 @@ spec fn has_own_samples(
 
 // Only a specimen that has been entered has caps.
 pub spec fn lists_caps(collection: Collection, caps: Caps) -> Bool {
-  every target, _ in caps.by_target { collection.account(target.0) is not none }
+  every target, _ in caps.by_target { collection.account(target.specimen) is not none }
 }
 
 // A report is only owed for a sample that the researcher was given, by the day in its terms.

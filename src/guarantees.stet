@@ -10,7 +10,7 @@ import ./filing
 import ./individual { Individual, Reservation, combines, cuts, extends, promised, spare }
 import ./ledger { Ledger, has_consent, is_in_order, may_apply, may_cut, terms_of }
 import ./researchers { Report }
-import ./tally { Target, covers }
+import ./tally { Target, covers, whole_of }
 import ./values { Material, Researcher, SampleId, SpecimenId, are_alike }
 
 // No specimen is lost, or made less sampled than it was.
@@ -130,7 +130,7 @@ pub proof fn an_extension_is_counted(
   filing.permit_ids_differ(before, id)
   prove before.permits.get(extension.permit) == terms_of(it.permit)
   prove before.collection.are_one(id, it.permit.specimen)
-  extending_adds_days(extension, was.reservations, now.reservations, it, (id, none), day)
+  extending_adds_days(extension, was.reservations, now.reservations, it, whole_of(id), day)
 }
 
 // However late it comes, an extension promises nothing that has gone to others. If it adds to
@@ -204,7 +204,7 @@ pub proof fn the_limit_is_kept(
   now = after.collection.account(id) else never
   prove promised(now.reservations, day) <= promised(now.reservations, entry.on)
   if entry.event is :extension(extension) {
-    no_extension_overcommits(before, extension, entry.on, after, id, (id, none))
+    no_extension_overcommits(before, extension, entry.on, after, id, whole_of(id))
   }
 
   if entry.event is :cut(cut)
@@ -333,7 +333,7 @@ pub proof fn a_joined_specimen_stays_protected(
   require applies(before, :join(join), after), id == join.specimen or id == join.other
 
   claim if before.collection.account(id) is some(was) and was.fragments.size == 1 {
-    after.caps.by_target.get((id, none)) is some(cap) and cap.limit_mg <= was.limit
+    after.caps.by_target.get(whole_of(id)) is some(cap) and cap.limit_mg <= was.limit
   }
 }
 

@@ -358,7 +358,7 @@ fn Ledger.cut(edit self, cut: Cut, on: Date) {
   if not overdue.is_empty() { fail Refusal.reports_overdue(overdue) }
   @check_cut_fits_caps(cut, terms, on)
   @collection.individual(terms.specimen).cut(cut, on)
-  @caps.count(terms.specimen, terms.material, cut.mg)
+  @caps.count_cut(terms.specimen, terms.material, cut.mg)
   proof filing.permits_stay_listed(old self, terms.specimen, @collection)
   prove filing.adds_sample(old @collection, @collection, cut.sample, terms.specimen)
   hand_out(edit @researchers, edit @samples, cut.sample, terms, cut.permit)
@@ -420,7 +420,7 @@ fn Ledger.write_off(edit self, lost: WriteOff, on: Date) {
   }
 
   @collection.individual(lost.specimen).write_off(lost.mg, on)
-  @caps.count(lost.specimen, lost.material, lost.mg)
+  @caps.count_write_off(lost)
 }
 
 // This takes fields, since the Ledger's claims don't hold until it has filed the new sample.

@@ -96,8 +96,8 @@ spec fn is_tightest(
   on: Date,
 ) -> Bool {
   limit = spare(fossil, on)
-  whole: Target = (request.specimen, none)
-  part: Target = (request.specimen, likeness(Str(request.material)))
+  whole = Target { specimen: request.specimen, extent: :whole }
+  part = Target { specimen: request.specimen, extent: :material(likeness(Str(request.material))) }
 
   // A cap that isn't there is no tighter than the limit.
   whole_mg = caps.spare(whole, fossil.reservations, on) else limit

@@ -5,7 +5,7 @@ import ./events { Cap }
 import ./individual { Individual, promised, spare }
 import ./ledger { Ledger, is_in_order, may_apply }
 import ./researchers { Report, overdue_reports }
-import ./tally { Tally, Target }
+import ./tally { Tally, Target, whole_of }
 import ./values { Mass, Researcher, SpecimenId }
 
 // One individual's accounts.
@@ -59,7 +59,7 @@ pub spec fn describes_cap(
   opaque
   limit = spare(fossil, on)
   own = caps.spare(target, fossil.reservations, on) else limit
-  whole = caps.spare((target.0, none), fossil.reservations, on) else limit
+  whole = caps.spare(Target { ..target, extent: :whole }, fossil.reservations, on) else limit
   caps.by_target.get(target) == row.cap
     and row.sampled_mg == caps.sampled.total(target)
     and row.reserved_mg == promised_under(target, fossil.reservations, on)
@@ -89,7 +89,7 @@ pub fn cap_allowances(ledger: Ledger, on: Date) -> List<CapAllowance> {
   claim if succeeds { result.size == ledger.caps.by_target.size }
   claim if succeeds {
     every target, _ in ledger.caps.by_target {
-      ledger.collection.account(target.0) is some(fossil)
+      ledger.collection.account(target.specimen) is some(fossil)
         and any row in result { describes_cap(row, ledger.caps, target, fossil, on) }
     }
   }
@@ -98,18 +98,19 @@ pub fn cap_allowances(ledger: Ledger, on: Date) -> List<CapAllowance> {
 
   // An individual's permits are added up once, however many caps its fragments have.
   var by_home = Map<SpecimenId, Commitments>(), rows = List<CapAllowance>()
-  targets = ledger.caps.by_target.keys().sorted_by(it => (it.0, it.1 else []))
+  targets = ledger.caps.by_target.keys()
+    .sorted_by(it => (it.specimen, if it.extent is :material(key) { key } else { [] }))
   for at, target in targets {
     invariant every home, it in by_home {
       ledger.collection.individuals.get(home) is some(fossil) and it.are_of(fossil, on)
     }
 
     invariant rows.size == at and every done in 0..at {
-      ledger.collection.account(targets[done].0) is some(fossil)
+      ledger.collection.account(targets[done].specimen) is some(fossil)
         and describes_cap(rows[done], ledger.caps, targets[done], fossil, on)
     }
 
-    home = ledger.collection.home(target.0)
+    home = ledger.collection.home(target.specimen)
     if not by_home.has(home) {
       by_home[home] = commitments(ledger.collection.individuals[home], on)
     }
@@ -196,7 +197,7 @@ fn cap_allowance(caps: Caps, target: Target, commitments: Commitments) -> CapAll
   sampled_mg = caps.sampled.against(target)
   reserved_mg = commitments.reserved.against(target)
   var least = min(commitments.available, cap.limit_mg - sampled_mg - reserved_mg)
-  whole: Target = (target.0, none)
+  whole = whole_of(target.specimen)
   if caps.by_target.get(whole) is some(it) {
     least =
       min(least, it.limit_mg - caps.sampled.against(whole) - commitments.reserved.against(whole))

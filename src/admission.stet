@@ -97,7 +97,7 @@ pub spec fn admits_cut(ledger: Ledger, cut: Cut, on: Date) -> Bool {
     and may_cut(ledger, terms.researcher, cut.permit, on)
     and ledger.collection.account(terms.specimen) is some(fossil)
     and fossil.sampled + cut.mg <= fossil.limit
-    and ledger.caps.can_bear(terms.specimen, terms.material, cut.mg, reservations: [], on: on)
+    and ledger.caps.can_bear_cut(terms.specimen, terms.material, cut.mg)
     and any it in fossil.reservations {
       it.permit.id == cut.permit and on <= it.permit.expires and cut.mg <= it.unused
     }

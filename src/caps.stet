@@ -1,5 +1,5 @@
 // Caps on what may be taken from one specimen, or one material of it. They apply besides the limit
-// of the specimen's individual.
+// of the specimen's individual, and bounds.stet says whether a mass fits them all.
 import time { Date }
 import ./events { Cap, Uncap, WriteOff }
 import ./individual { Reservation }
@@ -13,12 +13,6 @@ pub type Caps {
   pub readonly sampled: Tally,
 }
   claim every target, cap in @by_target { is_target(target, cap.specimen, cap.material) }
-
-// A cap, and how much it leaves.
-pub data Room { cap: Cap, mg: Mass }
-
-// A tie goes to the individual's limit.
-pub fn Room.is_tighter_than(self, limit_leaves: Mass) -> Bool { @mg < limit_leaves }
 
 pub fn Caps.new() -> Caps { Caps { by_target: Map(), sampled: Tally() } }
 
@@ -72,12 +66,29 @@ pub spec fn promised_under(target: Target, reservations: [Reservation], on: Date
   )
 }
 
+pub fn reserved_under(target: Target, reservations: [Reservation], on: Date) -> Mass {
+  claim result == promised_under(target, reservations, on)
+
+  reservations.sum(it => if holds_back(it, target, on) { it.unused } else { 0 })
+}
+
+// The cheap tests come first, as this is asked of every permit that the individual has had.
+fn holds_back(it: Reservation, target: Target, on: Date) -> Bool {
+  it.unused > 0
+    and on <= it.permit.expires
+    and it.permit.specimen == target.specimen
+    and match target.extent {
+      :whole => true
+      :material(key) => key == likeness(Str(it.permit.material))
+    }
+}
+
 // What counts against a cap on the target, if these permits were all used in full.
 pub spec fn Caps.committed(self, target: Target, reservations: [Reservation], on: Date) -> Mg {
   @sampled.total(target) + promised_under(target, reservations, on)
 }
 
-// Every cap on that specimen and material could bear this much more.
+// Every cap on that specimen and material could bear this much more, besides those reservations.
 pub spec fn Caps.can_bear(
   self,
   specimen: SpecimenId,
@@ -93,44 +104,14 @@ pub spec fn Caps.can_bear(
   }
 }
 
-// What the cap on a target leaves, or none if there's no such cap.
+// What the cap on a target leaves available, or none if there's no such cap.
 pub spec fn Caps.spare(self, target: Target, reservations: [Reservation], on: Date) -> Mg? {
   max((try @by_target.get(target)).limit_mg - @committed(target, reservations, on), 0)
 }
 
-// Of the caps on that specimen and material, the one that leaves the least after what's sampled and
-// what these reservations hold on that day. A tie goes to the whole specimen's.
-pub fn Caps.tightest(
-  self,
-  specimen: SpecimenId,
-  material: Material,
-  reservations: [Reservation],
-  on: Date,
-) -> Room? {
-  claim every mg: Portion {
-    @can_bear(specimen, material, mg, reservations, on) == not (result is some(it) and mg > it.mg)
+// Every cap on that specimen and material could bear a cut of this much, whatever is reserved.
+pub spec fn Caps.can_bear_cut(self, specimen: SpecimenId, material: Material, mg: Mg) -> Bool {
+  every target, cap in @by_target {
+    if covers(target, specimen, material) { @sampled.total(target) + mg <= cap.limit_mg }
   }
-
-  whole = @room(whole_of(specimen), reservations, on)
-  part = @room(material_of(specimen, material), reservations, on) else return whole
-  if whole is some(it) and it.mg <= part.mg { it } else { part }
-}
-
-fn Caps.room(self, target: Target, reservations: [Reservation], on: Date) -> Room? {
-  claim result?.cap == @by_target.get(target) and result?.mg == @spare(target, reservations, on)
-
-  cap = try @by_target.get(target)
-  reserved = reservations.sum(it => if holds_back(it, target, on) { it.unused } else { 0 })
-  Room { cap, mg: max(cap.limit_mg - @sampled.against(target) - reserved, 0) }
-}
-
-// The cheap tests come first, as this is asked of every permit that the individual has had.
-fn holds_back(it: Reservation, target: Target, on: Date) -> Bool {
-  it.unused > 0
-    and on <= it.permit.expires
-    and it.permit.specimen == target.specimen
-    and match target.extent {
-      :whole => true
-      :material(key) => key == likeness(Str(it.permit.material))
-    }
 }

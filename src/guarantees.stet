@@ -306,7 +306,7 @@ pub proof fn no_cut_passes_a_cap(
   }
 
   prove before.permits.get(cut.permit) == terms_of(it.permit)
-  prove before.caps.can_bear(it.permit.specimen, it.permit.material, cut.mg, [], on)
+  prove before.caps.can_bear_cut(it.permit.specimen, it.permit.material, cut.mg)
   prove if before.caps.by_target.get(target) is some(cap) {
     protects(cap, it.permit.specimen, it.permit.material)
       == covers(target, it.permit.specimen, it.permit.material)

@@ -1,4 +1,5 @@
 // The accounts of one fossil individual: its limit, what has been cut, and what has been promised.
+// The ledger decides whether a permit, an extension or a cut is allowed, before it's entered here.
 import time { Date }
 import ./events { Custody, Cut, Extension, Loan, Part, Permit }
 import ./refusal { Refusal }
@@ -72,17 +73,18 @@ pub spec fn spare(fossil: Individual, on: Date) -> Mg {
   max(fossil.limit - fossil.sampled - promised(fossil.reservations, on), 0)
 }
 
-// What a new permit could be granted for.
+// What the limit leaves for a new permit.
 pub fn Individual.available(self, on: Date) -> Mass {
   claim result == spare(self, on)
 
   max(@limit - @sampled - @reserved(on), 0)
 }
 
-// What the limit leaves for a cut.
-pub fn Individual.room(self) -> Mass { max(@limit - @sampled, 0) }
+// What the limit leaves for a cut, which takes no account of what's reserved.
+pub fn Individual.unsampled(self) -> Mass { max(@limit - @sampled, 0) }
 
-// The limit may be set below what has been sampled or promised, which stops further cuts.
+// The limit may be set below what has been sampled or promised. Permits that were already granted
+// can then be cut until what's sampled reaches it.
 pub fn Individual.set_limit(edit self, limit: Mass) { @limit = limit }
 
 // The fragment that's named has its new custodians, and the others keep theirs.
@@ -104,18 +106,13 @@ pub fn Individual.set_custodians(edit self, custody: Custody) {
 }
 
 pub fn Individual.reserve(edit self, take permit: Permit, on: Date) {
-  claim succeeds == (old @sampled + promised(old @reservations, on) + permit.mg <= @limit)
-  claim if succeeds {
-    @reservations == old @reservations + [Reservation { permit, unused: permit.mg }]
-  }
+  proved require @sampled + promised(@reservations, on) + permit.mg <= @limit
 
-  claim if fails { identical(self, old self) }
+  claim @reservations == old @reservations + [Reservation { permit, unused: permit.mg }]
 
   // The fossil could bear it if every permit in force were used in full.
-  claim if succeeds { @sampled + promised(@reservations, on) <= @limit }
+  claim @sampled + promised(@reservations, on) <= @limit
 
-  available = @available(on)
-  if permit.mg > available { fail Refusal.over_allowance(available) }
   @reservations.push(Reservation { unused: permit.mg, permit })
 }
 
@@ -136,23 +133,13 @@ pub spec fn extends(extension: Extension, was: [Reservation], now: [Reservation]
   }
 }
 
-// The mass that extending the permit on that day would reserve anew.
-pub fn Reservation.lapsed(self, on: Date) -> Mass {
-  if @permit.expires < on { @unused } else { 0 }
-}
+// `at` is where `find_reservation` found the permit.
+pub fn Individual.extend(edit self, at: Int, extension: Extension) {
+  proved require @reservations.get(at) is some(it)
+    and it.permit.id == extension.permit
+    and it.permit.expires < extension.expires
 
-pub fn Individual.extend(edit self, extension: Extension, on: Date) {
-  proved require every it in @reservations {
-    if it.permit.id == extension.permit { it.permit.expires < extension.expires }
-  }
-
-  claim if succeeds { extends(extension, old @reservations, @reservations) }
-  claim if fails { identical(self, old self) }
-
-  at = @find_reservation(extension.permit)
-  lapsed = @reservations[at].lapsed(on)
-  available = @available(on)
-  if lapsed > available { fail Refusal.over_allowance(available) }
+  claim extends(extension, old @reservations, @reservations)
 
   edit permit = @reservations[at].permit
   permit.expires = extension.expires
@@ -176,35 +163,27 @@ spec fn new_sample(id: SampleId, specimen: SpecimenId, material: Material, mg: P
   Sample { id, specimen, material, held: mg, consumed: 0, returned: 0 }
 }
 
-pub fn Individual.cut(edit self, cut: Cut, on: Date) {
-  claim if succeeds { cuts(cut, old self, self) }
-  claim if succeeds { @sampled == old @sampled + cut.mg and @sampled <= old @limit }
-  claim if succeeds {
-    any it in old @reservations {
-      it.permit.id == cut.permit and on <= it.permit.expires and cut.mg <= it.unused
-    }
-  }
+// `at` is where `find_reservation` found the permit.
+pub fn Individual.cut(edit self, at: Int, cut: Cut, on: Date) {
+  proved require @reservations.get(at) is some(it)
+    and it.permit.id == cut.permit
+    and on <= it.permit.expires
+    and cut.mg <= it.unused
+  proved require @sampled + cut.mg <= @limit
+
+  claim cuts(cut, old self, self)
+  claim @sampled == old @sampled + cut.mg and @sampled <= old @limit
 
   // A cut uses up as much of its reservation as it takes, and no more.
-  claim if succeeds {
-    promised(@reservations, on) == promised(old @reservations, on) - cut.mg
-  }
+  claim promised(@reservations, on) == promised(old @reservations, on) - cut.mg
 
   claim @reservations.size == (old @reservations).size
-  claim every at, was in old @reservations {
-    @reservations[at].permit == was.permit
-      and (was.permit.id == cut.permit or @reservations[at].unused == was.unused)
+  claim every index, was in old @reservations {
+    @reservations[index].permit == was.permit
+      and (was.permit.id == cut.permit or @reservations[index].unused == was.unused)
   }
 
-  claim if fails { identical(self, old self) }
-
-  at = @find_usable_reservation(cut, on)
   permit = @reservations[at].permit
-
-  // The permit fitted when it was granted, but the limit may have left less room since.
-  room = @room()
-  if cut.mg > room { fail Refusal.over_limit(room) }
-
   @samples.push(Sample {
     id: cut.sample,
     specimen: permit.specimen,
@@ -354,15 +333,6 @@ fn Individual.check_countable(self, more: Mass, on: Date) {
 
 fn Individual.find_sample(self, id: SampleId) -> Int {
   @samples.find_last_where(it => it.id == id) else fail Refusal.unknown_sample(id)
-}
-
-// Fails unless the cut is within its permit's days and mass.
-pub fn Individual.find_usable_reservation(self, cut: Cut, on: Date) -> Int {
-  at = @find_reservation(cut.permit)
-  Reservation { permit, unused } = @reservations[at]
-  if permit.expires < on { fail Refusal.permit_expired(permit.expires) }
-  if cut.mg > unused { fail Refusal.over_permit(unused) }
-  at
 }
 
 pub fn Individual.find_reservation(self, id: PermitId) -> Int {

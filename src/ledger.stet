@@ -5,6 +5,7 @@
 // effects.stet, which says what they do. guarantees.stet then checks that it does no harm.
 import time { Date }
 import ./admission
+import ./bounds
 import ./caps { Caps }
 import ./collection { Collection, is_joined }
 import ./consents { Consents, is_current }
@@ -13,7 +14,7 @@ import ./events {
   Cap, Consent, Cut, Entry, Extension, Join, Loan, Part, Permit, Specimen, Uncap, WriteOff,
 }
 import ./filing
-import ./individual { promised }
+import ./individual { Reservation, promised }
 import ./refusal { Refusal }
 import ./researchers { Report, Researchers }
 import ./tally { Target }
@@ -304,8 +305,10 @@ fn Ledger.grant(edit self, permit: Permit, on: Date) {
 
   @check_standing(terms.researcher, on)
   @check_consent(terms, on)
-  @check_permit_fits_caps(terms, permit.mg, on)
-  @collection.individual(terms.specimen).reserve(permit, on)
+  edit fossil = @collection.individual(permit.specimen)
+  bounds.check_reservation(fossil, @caps, permit, permit.mg, on)
+
+  fossil.reserve(permit, on)
   @permits[permit.id] = terms
   proof filing.new_permit_is_listed(old self, permit, @collection, @permits)
 }
@@ -321,12 +324,11 @@ fn Ledger.extend(edit self, extension: Extension, on: Date) {
 
   terms = @permits.get(extension.permit) else fail Refusal.unknown_permit(extension.permit)
   fossil = @collection.individual(terms.specimen)
-  reservation = fossil.reservations[fossil.find_reservation(extension.permit)]
+  at = fossil.find_reservation(extension.permit)
+  Reservation { permit, unused } = fossil.reservations[at]
   proof filing.permit_ids_differ(self, terms.specimen)
-  prove every it in fossil.reservations { it.permit.id != extension.permit or it == reservation }
-  last_day = reservation.permit.expires
   report_due = extension.report_due else terms.report_due
-  if extension.expires <= last_day { fail Refusal.not_later(last_day) }
+  if extension.expires <= permit.expires { fail Refusal.not_later(permit.expires) }
   if extension.expires < on { fail Refusal.already_past(extension.expires) }
   if report_due < extension.expires { fail Refusal.report_due_before_expiry }
 
@@ -334,9 +336,11 @@ fn Ledger.extend(edit self, extension: Extension, on: Date) {
   @check_consent(terms, on)
 
   // What an expired permit let go of may have gone to others since, so it has to fit again.
-  lapsed = reservation.lapsed(on)
-  if lapsed > 0 { @check_permit_fits_caps(terms, lapsed, on) }
-  @collection.individual(terms.specimen).extend(extension, on)
+  if permit.expires < on and unused > 0 {
+    bounds.check_reservation(fossil, @caps, permit, unused, on)
+  }
+
+  @collection.individual(terms.specimen).extend(at, extension)
   @permits[extension.permit].report_due = report_due
   proof filing.extended_permit_is_listed(old self, extension, @collection, @permits)
 }
@@ -356,8 +360,18 @@ fn Ledger.cut(edit self, cut: Cut, on: Date) {
   @check_consent(terms, on)
   overdue = @researchers.overdue_under(terms.researcher, cut.permit, on)
   if not overdue.is_empty() { fail Refusal.reports_overdue(overdue) }
-  @check_cut_fits_caps(cut, terms, on)
-  @collection.individual(terms.specimen).cut(cut, on)
+
+  fossil = @collection.individual(terms.specimen)
+  at = fossil.find_reservation(cut.permit)
+  Reservation { permit, unused } = fossil.reservations[at]
+  proof filing.permit_ids_differ(self, terms.specimen)
+  if permit.expires < on { fail Refusal.permit_expired(permit.expires) }
+  if cut.mg > unused { fail Refusal.over_permit(unused) }
+
+  // The permit fitted when it was granted, but the limit or a cap may have left less room since.
+  bounds.check_cut(fossil, @caps, permit, cut.mg)
+
+  @collection.individual(terms.specimen).cut(at, cut, on)
   @caps.count_cut(terms.specimen, terms.material, cut.mg)
   proof filing.permits_stay_listed(old self, terms.specimen, @collection)
   prove filing.adds_sample(old @collection, @collection, cut.sample, terms.specimen)
@@ -464,31 +478,4 @@ fn Ledger.check_consent(self, terms: Terms, on: Date) {
     prove not is_current(@consents, (missing[0], terms.researcher, terms.specimen), on)
     fail Refusal.consent_missing(missing)
   }
-}
-
-// If the mass doesn't fit, the refusal names the tightest bound, which may be the limit.
-fn Ledger.check_permit_fits_caps(self, terms: Terms, mg: Portion, on: Date) {
-  claim succeeds == fits_caps(self, terms.specimen, terms.material, mg, on)
-
-  fossil = @collection.individual(terms.specimen)
-  room = @caps.tightest(terms.specimen, terms.material, fossil.reservations, on) else return
-  if mg <= room.mg { return }
-
-  available = fossil.available(on)
-  if room.is_tighter_than(available) { fail Refusal.over_cap_allowance(room.cap, room.mg) }
-  fail Refusal.over_allowance(available)
-}
-
-// Cuts are first come, first served, so what's reserved doesn't count.
-fn Ledger.check_cut_fits_caps(self, cut: Cut, terms: Terms, on: Date) {
-  claim succeeds == @caps.can_bear(terms.specimen, terms.material, cut.mg, [], on)
-
-  room = @caps.tightest(terms.specimen, terms.material, reservations: [], on: on) else return
-  if cut.mg <= room.mg { return }
-
-  // The permit's own days and mass come before any lack of room.
-  fossil = @collection.individual(terms.specimen)
-  _ = fossil.find_usable_reservation(cut, on)
-  if room.is_tighter_than(fossil.room()) { fail Refusal.over_cap(room.cap, room.mg) }
-  fail Refusal.over_limit(fossil.room())
 }

@@ -1,13 +1,13 @@
 // Says whether a new request can proceed, and if not, all that stands in its way.
 import time { Date }
 import ./admission { admits }
+import ./bounds { is_tightest }
 import ./caps { Caps }
 import ./consents { Consents, is_current }
 import ./events { Cap, Entry, Loan }
 import ./individual { Individual, Sample, spare }
 import ./ledger { Ledger, fits_caps, has_allowance, has_consent, is_in_order, may_apply }
 import ./researchers { Report, overdue_reports }
-import ./tally { Target }
 import ./values {
   Custodian, Mass, Material, Mg, Portion, Researcher, SampleId, SpecimenId, are_alike, likeness,
 }
@@ -85,31 +85,6 @@ spec fn lists_missing(
   }
 }
 
-// The bound leaves that mass, and none leaves less. Ties go to the limit, which is none, and then
-// to the whole specimen.
-spec fn is_tightest(
-  mg: Mass,
-  bound: Cap?,
-  caps: Caps,
-  fossil: Individual,
-  request: Request,
-  on: Date,
-) -> Bool {
-  limit = spare(fossil, on)
-  whole = Target { specimen: request.specimen, extent: :whole }
-  part = Target { specimen: request.specimen, extent: :material(likeness(Str(request.material))) }
-
-  // A cap that isn't there is no tighter than the limit.
-  whole_mg = caps.spare(whole, fossil.reservations, on) else limit
-  part_mg = caps.spare(part, fossil.reservations, on) else limit
-  mg == min(limit, min(whole_mg, part_mg))
-    and if mg == limit {
-      bound is none
-    } else {
-      bound == caps.by_target.get(if mg == whole_mg { whole } else { part })
-    }
-}
-
 // These are the materials that have caps on the specimen, as their caps spell them, except for the
 // requested one.
 spec fn lists_other_caps(materials: [Material], caps: Caps, request: Request) -> Bool {
@@ -163,7 +138,10 @@ pub fn assess(ledger: Ledger, request: Request, on: Date) -> Assessment {
   }
 
   claim if succeeds and ledger.collection.account(request.specimen) is some(fossil) {
-    is_tightest(result.available_mg, result.limited_by, ledger.caps, fossil, request, on)
+    is_tightest(
+      result.available_mg, result.limited_by, fossil, ledger.caps, request.specimen,
+      request.material, on,
+    )
       and result.shortfall_mg == max(request.mg - result.available_mg, 0)
       and result.leftovers_would_serve == (returned_of(fossil, request.material) >= request.mg)
       and lists_leftovers(result.leftovers, fossil, request.material)
@@ -196,16 +174,16 @@ pub fn assess(ledger: Ledger, request: Request, on: Date) -> Assessment {
       and not has_consent(ledger, request.researcher, request.specimen, on)
   }
 
-  (available_mg, limited_by) = find_tightest(ledger.caps, fossil, request, on)
+  room = bounds.available(fossil, ledger.caps, request.specimen, request.material, on)
   leftovers = find_leftovers(fossil, request.material)
   Assessment {
-    can_proceed: missing_consent.is_empty() and overdue.is_empty() and request.mg <= available_mg,
+    can_proceed: missing_consent.is_empty() and overdue.is_empty() and request.mg <= room.mg,
     missing_consent,
     overdue,
-    available_mg,
-    limited_by,
+    available_mg: room.mg,
+    limited_by: room.cap,
     other_capped_materials: find_other_caps(ledger.caps, request),
-    shortfall_mg: max(request.mg - available_mg, 0),
+    shortfall_mg: max(request.mg - room.mg, 0),
     leftovers_would_serve: leftovers.sum(leftover => leftover.mg) >= request.mg,
     missing_for_leftovers: find_missing(leftovers, fossil, ledger.consents, request, on),
     leftovers,
@@ -246,24 +224,6 @@ pub proof fn listed_leftovers_can_be_lent(ledger: Ledger, request: Request, loan
       ledger.samples.get(it.id)?.specimen == it.specimen
         and ledger.collection.account(it.specimen) == fossil
     }
-  }
-}
-
-// What the tightest bound leaves, and that bound if it's a cap.
-fn find_tightest(caps: Caps, fossil: Individual, request: Request, on: Date) -> (Mass, Cap?) {
-  claim is_tightest(result.0, result.1, caps, fossil, request, on)
-  claim every mg: Portion {
-    (mg <= result.0)
-      == (mg <= spare(fossil, on)
-        and caps.can_bear(request.specimen, request.material, mg, fossil.reservations, on))
-  }
-
-  available = fossil.available(on)
-  room = caps.tightest(request.specimen, request.material, fossil.reservations, on)
-  if room is some(it) and it.is_tighter_than(available) {
-    (it.mg, it.cap)
-  } else {
-    (available, none)
   }
 }
 

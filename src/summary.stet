@@ -1,5 +1,6 @@
 // How much of each fossil may still be sampled, and which researchers may apply again.
 import time { Date }
+import ./bounds { Room, tightest }
 import ./caps { Caps, promised_under }
 import ./events { Cap }
 import ./individual { Individual, promised, spare }
@@ -186,6 +187,13 @@ fn commitments(fossil: Individual, on: Date) -> Commitments {
   Commitments { reserved, available: fossil.available(on) }
 }
 
+fn Commitments.available_under(self, caps: Caps, target: Target) -> Room? {
+  from caps
+
+  cap = try caps.by_target.get(target)
+  Room { mg: max(cap.limit_mg - caps.sampled.against(target) - @reserved.against(target), 0), cap }
+}
+
 fn cap_allowance(caps: Caps, target: Target, commitments: Commitments) -> CapAllowance {
   claim every fossil: Individual {
     every on: Date {
@@ -196,18 +204,13 @@ fn cap_allowance(caps: Caps, target: Target, commitments: Commitments) -> CapAll
   cap = caps.by_target[target]
   sampled_mg = caps.sampled.against(target)
   reserved_mg = commitments.reserved.against(target)
-  var least = min(commitments.available, cap.limit_mg - sampled_mg - reserved_mg)
-  whole = whole_of(target.specimen)
-  if caps.by_target.get(whole) is some(it) {
-    least =
-      min(least, it.limit_mg - caps.sampled.against(whole) - commitments.reserved.against(whole))
-  }
-
+  own = Room { mg: max(cap.limit_mg - sampled_mg - reserved_mg, 0), cap }
+  whole = commitments.available_under(caps, whole_of(target.specimen))
   CapAllowance {
     cap,
     sampled_mg,
     reserved_mg,
-    available_mg: max(least, 0),
+    available_mg: tightest(commitments.available, whole, own).mg,
     excess_mg: max(sampled_mg + reserved_mg - cap.limit_mg, 0),
   }
 }

@@ -79,8 +79,8 @@ pub fn check_reservation(fossil: Individual, caps: Caps, permit: Permit, mg: Por
 
   room = available(fossil, caps, permit.specimen, permit.material, on)
   if mg <= room.mg { return }
-  if room.cap is some(cap) { fail Refusal.over_cap_allowance(cap, room.mg) }
-  fail Refusal.over_allowance(room.mg)
+  if room.cap is some(cap) { fail Refusal.permit_over_cap(cap, room.mg) }
+  fail Refusal.permit_over_limit(room.mg)
 }
 
 // Fails, in the name of the tightest bound, unless this much could be cut under the permit.
@@ -96,8 +96,8 @@ pub fn check_cut(fossil: Individual, caps: Caps, permit: Permit, mg: Portion) {
   )
 
   if mg <= room.mg { return }
-  if room.cap is some(cap) { fail Refusal.over_cap(cap, room.mg) }
-  fail Refusal.over_limit(room.mg)
+  if room.cap is some(cap) { fail Refusal.cut_over_cap(cap, room.mg) }
+  fail Refusal.cut_over_limit(room.mg)
 }
 
 fn available_under(caps: Caps, target: Target, reservations: [Reservation], on: Date) -> Room? {

@@ -35,7 +35,7 @@ test "a cap counts earlier cuts, even what came back, and doesn't stop or count 
   material: Material? = each(none, "Bone")
   record(edit ledger, 4, cap("jaw", material, 54))
   record(edit ledger, 4, loan("s1", "s2", 15, report_due: day(20)))
-  expect record(edit ledger, 4, cut("p1", "s3", 4.001)) fails :over_cap(_, 4)
+  expect record(edit ledger, 4, cut("p1", "s3", 4.001)) fails :cut_over_cap(_, 4)
   record(edit ledger, 4, cut("p1", "s3", 4))
 }
 
@@ -46,9 +46,9 @@ test "a write-off counts against a material's cap unless it names another materi
   record(edit ledger, 4, write_off("jaw", 4, "enamel"))
   record(edit ledger, 4, write_off("tooth", 8))
   record(edit ledger, 4, cap("jaw", "bone", 60))
-  expect record(edit ledger, 4, cut("p1", "s2", 10)) fails :over_cap(_, 7)
+  expect record(edit ledger, 4, cut("p1", "s2", 10)) fails :cut_over_cap(_, 7)
   record(edit ledger, 4, cap("jaw", none, 60))
-  expect record(edit ledger, 4, cut("p1", "s2", 10)) fails :over_cap(_, 3)
+  expect record(edit ledger, 4, cut("p1", "s2", 10)) fails :cut_over_cap(_, 3)
 }
 
 test "permits that a low cap has overcommitted are cut first come, first served" {
@@ -57,7 +57,7 @@ test "permits that a low cap has overcommitted are cut first come, first served"
   record(edit ledger, 2, permit("p2", 20))
   record(edit ledger, 2, cap("jaw", "bone", 35))
   record(edit ledger, 3, cut("p2", "s1", 20))
-  expect record(edit ledger, 3, cut("p1", "s2", 30)) fails :over_cap(_, 15)
+  expect record(edit ledger, 3, cut("p1", "s2", 30)) fails :cut_over_cap(_, 15)
   record(edit ledger, 3, cut("p1", "s2", 15))
 }
 
@@ -66,7 +66,7 @@ test "a permit's uncut mass counts against the caps on its material, through its
   record(edit ledger, 4, cap("jaw", "BONE", 65))
   record(edit ledger, 4, permit("p2", 20, material: "enamel"))
   next = permit("p3", 15, expires: day(15))
-  expect record(edit ledger, 10, next) fails :over_cap_allowance(_, 5)
+  expect record(edit ledger, 10, next) fails :permit_over_cap(_, 5)
   record(edit ledger, 11, next)
 }
 

@@ -66,7 +66,7 @@ test "a late extension can't make the totals overflow" {
   record(edit ledger, 2, permit("p1", most))
   record(edit ledger, 10, extension("p1", day(11)))
   record(edit ledger, 12, write_off("jaw", most))
-  expect record(edit ledger, 12, extension("p1", day(15))) fails :over_allowance(0)
+  expect record(edit ledger, 12, extension("p1", day(15))) fails :permit_over_limit(0)
 }
 
 test "no total overflows, however large the masses are" {

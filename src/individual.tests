@@ -20,7 +20,7 @@ test "an unused permit reserves its allowance through its last day" {
 
 test "a permit may take the last of the allowance, and not a microgram more" {
   var ledger = after_permit()
-  expect record(edit ledger, 2, permit("p2", 40.001)) fails :over_allowance(40)
+  expect record(edit ledger, 2, permit("p2", 40.001)) fails :permit_over_limit(40)
   record(edit ledger, 2, permit("p2", 40))
   expect jaw(ledger).available(day(2)) == 0
 }
@@ -36,7 +36,7 @@ test "only the part of a permit that wasn't cut is freed when it expires" {
 test "cuts stay within their permit's mass and days" {
   var ledger = after_permit()
   record(edit ledger, 2, cut("p1", "s1", 25))
-  expect record(edit ledger, 3, cut("p1", "s2", 35.001)) fails :over_permit(35)
+  expect record(edit ledger, 3, cut("p1", "s2", 35.001)) fails :cut_over_permit(35)
   expect record(edit ledger, 11, cut("p1", "s2", 1)) fails :permit_expired(_)
   expect record(edit ledger, 3, cut("p9", "s2", 1)) fails :unknown_permit("p9")
   expect jaw(ledger).find_reservation("p9") fails :unknown_permit("p9")
@@ -48,7 +48,7 @@ test "a lowered limit binds a permit that was already granted" {
   var ledger = after_permit()
   record(edit ledger, 2, limit("jaw", 50))
   expect jaw(ledger).available(day(2)) == 0
-  expect record(edit ledger, 2, cut("p1", "s1", 60)) fails :over_limit(50)
+  expect record(edit ledger, 2, cut("p1", "s1", 60)) fails :cut_over_limit(50)
   record(edit ledger, 2, cut("p1", "s1", 50))
 }
 
@@ -78,7 +78,7 @@ test "a write-off counts as consumed, even past the limit" {
   var ledger = after_sampling()
   record(edit ledger, 3, write_off("jaw", 70))
   expect jaw(ledger).totals() == (100, 5, 15) and jaw(ledger).available(day(11)) == 0
-  expect record(edit ledger, 3, cut("p1", "s2", 1)) fails :over_limit(0)
+  expect record(edit ledger, 3, cut("p1", "s2", 1)) fails :cut_over_limit(0)
 }
 
 test "a write-off that would overflow the totals is refused" {
@@ -115,7 +115,7 @@ test "permits that a join has overcommitted are cut first come, first served" {
   var ledger = with_permitted_rib(100, 70)
   record(edit ledger, 2, join("jaw", "rib"))
   record(edit ledger, 3, cut("p2", "s1", 70))
-  expect record(edit ledger, 3, cut("p1", "s2", 60)) fails :over_limit(30)
+  expect record(edit ledger, 3, cut("p1", "s2", 60)) fails :cut_over_limit(30)
 }
 
 test "a join that would overflow the totals is refused" {

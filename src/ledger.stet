@@ -366,7 +366,7 @@ fn Ledger.cut(edit self, cut: Cut, on: Date) {
   Reservation { permit, unused } = fossil.reservations[at]
   proof filing.permit_ids_differ(self, terms.specimen)
   if permit.expires < on { fail Refusal.permit_expired(permit.expires) }
-  if cut.mg > unused { fail Refusal.over_permit(unused) }
+  if cut.mg > unused { fail Refusal.cut_over_permit(unused) }
 
   // The permit fitted when it was granted, but the limit or a cap may have left less room since.
   bounds.check_cut(fossil, @caps, permit, cut.mg)

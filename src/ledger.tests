@@ -9,7 +9,7 @@ test "a permit is granted once, and reserves its allowance against the next" {
   var ledger = institute()
   record(edit ledger, 2, permit("p1", 60))
   expect record(edit ledger, 2, permit("p1", 1)) fails :name_taken("p1")
-  expect record(edit ledger, 10, permit("p2", 60)) fails :over_allowance(40)
+  expect record(edit ledger, 10, permit("p2", 60)) fails :permit_over_limit(40)
   record(edit ledger, 11, permit("p2", 100, expires: day(15)))
 }
 
@@ -27,7 +27,7 @@ test "a join brings in the other fragment's custodians and limit" {
   record(edit ledger, 2, join("jaw", "tooth"))
   expect record(edit ledger, 2, permit("p1", 90)) fails :consent_missing(["elders"])
   record(edit ledger, 2, consent("elders"))
-  expect record(edit ledger, 2, permit("p1", 90)) fails :over_allowance(80)
+  expect record(edit ledger, 2, permit("p1", 90)) fails :permit_over_limit(80)
   record(edit ledger, 2, limit("tooth", 150))
   record(edit ledger, 2, permit("p1", 90))
 }
@@ -112,7 +112,7 @@ test "an extended permit is reserved, and can be cut, through its new last day" 
   jaw = ledger.collection.individual("jaw")
   expect jaw.sampled == 50 and jaw.reserved(day(15)) == 10 and jaw.reserved(day(16)) == 0
   expect record(edit ledger, 16, cut("p1", "s2", 1)) fails Refusal.permit_expired(day(15))
-  expect record(edit ledger, 15, cut("p1", "s2", 10.001)) fails :over_permit(10)
+  expect record(edit ledger, 15, cut("p1", "s2", 10.001)) fails :cut_over_permit(10)
   record(edit ledger, 15, cut("p1", "s2", 10))
 }
 
@@ -144,7 +144,7 @@ test "a late extension can't take back allowance that has gone to another permit
     edit ledger,
     12,
     extension("p1", day(15), report_due: day(25)),
-  ) fails :over_allowance(9.999)
+  ) fails :permit_over_limit(9.999)
   expect ledger == before
 
   // Only the 10 mg that weren't cut have to fit.
@@ -158,7 +158,7 @@ test "a late extension can't take back room under a cap that has gone to another
   material: Material? = each(none, "Bone")
   record(edit ledger, 4, cap("jaw", material, 65))
   record(edit ledger, 11, permit("p2", 5.001, expires: day(15)))
-  expect record(edit ledger, 11, extension("p1", day(15))) fails :over_cap_allowance(_, 9.999)
+  expect record(edit ledger, 11, extension("p1", day(15))) fails :permit_over_cap(_, 9.999)
   record(edit ledger, 11, cap("jaw", material, 65.001))
   record(edit ledger, 11, extension("p1", day(15)))
 }

@@ -101,9 +101,9 @@ fn try_permits(ledger: Ledger, request: Request, answer: Assessment, on: Date) {
   mg = answer.available_mg
   over = permit("new", mg + 0.001, specimen, material, researcher, expires: on, report_due: on)
   refusal = if answer.limited_by is some(it) {
-    Refusal.over_cap_allowance(it, mg)
+    Refusal.permit_over_cap(it, mg)
   } else {
-    :over_allowance(mg)
+    :permit_over_limit(mg)
   }
 
   var trial = copy ledger

@@ -20,12 +20,13 @@ pub type Refusal =
   | no_such_cap
   | consent_missing(List<Custodian>)
   | reports_overdue(List<SampleId>)
-  | over_allowance(available: Mass)
-  | over_cap_allowance(cap: Cap, available: Mass)
+  // These two are also for an extension of a permit that has expired.
+  | permit_over_limit(available: Mass)
+  | permit_over_cap(cap: Cap, available: Mass)
   | permit_expired(last_day: Date)
-  | over_permit(unused: Mass)
-  | over_limit(room: Mass)
-  | over_cap(cap: Cap, room: Mass)
+  | cut_over_permit(unused: Mass)
+  | cut_over_limit(unsampled: Mass)
+  | cut_over_cap(cap: Cap, unsampled: Mass)
   | over_held(held: Mass)
   | over_leftover(returned: Mass)
   | too_much_to_count
@@ -49,13 +50,13 @@ pub Refusal is Shown {
       :no_such_cap => "there is no such cap"
       :consent_missing(names) => "consent is missing from {listed(names)}"
       :reports_overdue(ids) => "the researcher's results are overdue for {listed(ids)}"
-      :over_allowance(mass) => "the allowance has only {milligrams(mass)} available"
-      :over_cap_allowance(cap, mass) =>
+      :permit_over_limit(mass) => "the allowance has only {milligrams(mass)} available"
+      :permit_over_cap(cap, mass) =>
         "the cap on {cap.label()} has only {milligrams(mass)} available"
       :permit_expired(last_day) => "the permit's last day was {last_day}"
-      :over_permit(mass) => "the permit has only {milligrams(mass)} left"
-      :over_limit(mass) => "the lifetime limit leaves only {milligrams(mass)}"
-      :over_cap(cap, mass) => "the cap on {cap.label()} leaves only {milligrams(mass)}"
+      :cut_over_permit(mass) => "the permit has only {milligrams(mass)} left"
+      :cut_over_limit(mass) => "the lifetime limit leaves only {milligrams(mass)}"
+      :cut_over_cap(cap, mass) => "the cap on {cap.label()} leaves only {milligrams(mass)}"
       :over_held(mass) => "the researcher holds only {milligrams(mass)} of that sample"
       :over_leftover(mass) => "that sample has only {milligrams(mass)} left over"
       :too_much_to_count => "the individual's total mass would be too large to count"

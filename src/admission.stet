@@ -75,13 +75,13 @@ pub spec fn admits_permit(ledger: Ledger, permit: Permit, on: Date) -> Bool {
 pub spec fn admits_extension(ledger: Ledger, extension: Extension, on: Date) -> Bool {
   opaque
   ledger.permits.get(extension.permit) is some(terms)
-    and on <= extension.expires <= (extension.report_due else terms.report_due)
     and has_consent(ledger, terms.researcher, terms.specimen, on)
     and may_apply(ledger, terms.researcher, on)
     and ledger.collection.account(terms.specimen) is some(fossil)
     and any it in fossil.reservations {
       it.permit.id == extension.permit
         and it.permit.expires < extension.expires
+        and on <= extension.expires <= (extension.report_due else it.permit.report_due)
         and if it.permit.expires < on and it.unused > 0 {
           has_allowance(ledger, terms.specimen, it.unused, on)
             and fits_caps(ledger, terms.specimen, terms.material, it.unused, on)

@@ -8,7 +8,7 @@ import ./events { Cap, Event }
 import ./individual {
   Fragment, Individual, Reservation, changes_custody, consumes, cuts, extends, lends, takes_back,
 }
-import ./ledger { Ledger, Terms }
+import ./ledger { Ledger, Terms, permit_of }
 import ./researchers { Report, Researchers }
 import ./tally { Target, covers, is_target }
 import ./values { Mg, PermitId, Researcher, SampleId, SpecimenId }
@@ -115,11 +115,6 @@ spec fn permit_after(before: Ledger, event: Event, id: PermitId) -> Terms? {
       researcher: it.researcher,
       specimen: it.specimen,
       material: it.material,
-      report_due: it.report_due,
-    }
-    :extension(it) if it.permit == id and it.report_due is some(report_due) => Terms {
-      ..try before.permits.get(id),
-      report_due,
     }
     else => before.permits.get(id)
   }
@@ -133,7 +128,6 @@ spec fn sample_after(before: Ledger, event: Event, id: SampleId) -> Terms? {
       researcher: it.researcher,
       specimen: (try before.samples.get(it.leftover)).specimen,
       material: (try before.samples.get(it.leftover)).material,
-      report_due: it.report_due,
     }
     else => before.samples.get(id)
   }
@@ -144,8 +138,8 @@ spec fn sample_after(before: Ledger, event: Event, id: SampleId) -> Terms? {
 spec fn reports_after(before: Ledger, event: Event, name: Researcher) -> [Report] {
   owed = before.researchers.owed.get(name) else []
   match event {
-    :cut(it) if before.permits.get(it.permit) is some(terms) and terms.researcher == name =>
-      owed + [Report { sample: it.sample, due: terms.report_due, permit: it.permit }]
+    :cut(it) if permit_of(before, it.permit) is some(permit) and permit.researcher == name =>
+      owed + [Report { sample: it.sample, due: permit.report_due, permit: it.permit }]
     :loan(it) if it.researcher == name =>
       owed + [Report { sample: it.sample, due: it.report_due, permit: none }]
     :results(it) if before.samples.get(it.sample) is some(terms) and terms.researcher == name =>

@@ -56,14 +56,12 @@ pub spec fn lists_caps(collection: Collection, caps: Caps) -> Bool {
   every target, _ in caps.by_target { collection.account(target.specimen) is not none }
 }
 
-// A report is only owed for a sample that the researcher was given, by the day in its terms.
+// A report is only owed for a sample that the researcher was given.
 pub spec fn lists_reports(researchers: Researchers, samples: Map<SampleId, Terms>) -> Bool {
   opaque
   every name, reports in researchers.owed {
     every report in reports {
-      samples.get(report.sample) is some(terms)
-        and terms.researcher == name
-        and terms.report_due == report.due
+      samples.get(report.sample) is some(terms) and terms.researcher == name
     }
   }
 }
@@ -256,26 +254,18 @@ pub proof fn new_permit_is_listed(
   }
 }
 
-pub proof fn extended_permit_is_listed(
-  before: Ledger,
-  extension: Extension,
-  after: Collection,
-  permits: Map<PermitId, Terms>,
-) {
+pub proof fn extended_permit_is_listed(before: Ledger, extension: Extension, after: Collection) {
   require after.is_consistent()
   require before.permits.get(extension.permit) is some(terms)
     and keeps_others(before.collection, after, terms.specimen)
     and before.collection.account(terms.specimen) is some(was)
     and after.account(terms.specimen) is some(now)
     and extends(extension, was.reservations, now.reservations)
-    and permits.get(extension.permit)
-      == Terms { ..terms, report_due: extension.report_due else terms.report_due }
-  require every id, terms in before.permits { id == extension.permit or permits.get(id) == terms }
 
-  claim lists_permits(after, permits)
+  claim lists_permits(after, before.permits)
 
   prove every home, fossil in after.individuals {
-    has_own_permits(after, home, fossil, permits)
+    has_own_permits(after, home, fossil, before.permits)
   } by {
     was = before.collection.account(home) else never
     prove has_own_permits(before.collection, home, was, before.permits)

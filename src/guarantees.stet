@@ -8,7 +8,7 @@ import ./effects { applies }
 import ./events { Cap, Cut, Entry, Event, Extension, Join, Permit, Withdrawal }
 import ./filing
 import ./individual { Individual, Reservation, combines, cuts, extends, promised, spare }
-import ./ledger { Ledger, has_consent, is_in_order, may_apply, may_cut, terms_of }
+import ./ledger { Ledger, has_consent, is_in_order, may_apply, may_cut, permit_of, terms_of }
 import ./researchers { Report }
 import ./tally { Target, covers, whole_of }
 import ./values { Material, Researcher, SampleId, SpecimenId, are_alike }
@@ -97,7 +97,7 @@ pub proof fn an_extension_moves_no_mass(
   }
 }
 
-// Every sample keeps its report date, and every researcher owes just what they did.
+// Every sample keeps its terms, and every researcher owes just what they did, by the same days.
 pub proof fn an_extension_moves_no_report(before: Ledger, extension: Extension, after: Ledger) {
   require applies(before, :extension(extension), after)
 
@@ -361,6 +361,15 @@ pub proof fn only_results_clear_a_report(
     and owed.has(report) == not (event is :results(it) and it.sample == report.sample)
 }
 
+// The report date that a cut's or a loan's sample is given.
+spec fn given_due(before: Ledger, event: Event) -> Date? {
+  match event {
+    :cut(cut) => permit_of(before, cut.permit)?.report_due
+    :loan(loan) => loan.report_due
+    else => none
+  }
+}
+
 // Whoever is given a sample can't apply after its report is due, until the results come.
 pub proof fn a_new_sample_owes_a_report(
   before: Ledger,
@@ -371,8 +380,9 @@ pub proof fn a_new_sample_owes_a_report(
 ) {
   require applies(before, event, after), not before.samples.has(id)
 
-  claim if after.samples.get(id) is some(terms) and day > terms.report_due {
-    not may_apply(after, terms.researcher, day)
+  claim if after.samples.get(id) is some(terms) {
+    given_due(before, event) is some(due)
+      and if day > due { not may_apply(after, terms.researcher, day) }
   }
 }
 
@@ -389,8 +399,8 @@ spec fn is_awaited(ledger: Ledger, report: Report) -> Bool {
 pub proof fn a_cut_awaits_its_report(before: Ledger, cut: Cut, on: Date, after: Ledger) {
   require admits(before, Entry { on, event: :cut(cut) }), applies(before, :cut(cut), after)
 
-  claim before.permits.get(cut.permit) is some(terms)
-    and is_awaited(after, Report { sample: cut.sample, due: terms.report_due, permit: cut.permit })
+  claim permit_of(before, cut.permit) is some(permit)
+    and is_awaited(after, Report { sample: cut.sample, due: permit.report_due, permit: cut.permit })
 }
 
 // It's then awaited, by the same day, until its own results come.

@@ -9,7 +9,8 @@ import ./values {
 
 pub data Fragment { id: SpecimenId, custodians: Custodians }
 
-// A permit with the dates that it has now, and the part of it that hasn't been cut.
+// A permit and the part of it that hasn't been cut. This is the only record of the permit's dates,
+// which an extension changes.
 pub data Reservation { permit: Permit, unused: Mass }
 
 // `held` is still with the researcher, and `returned` is back with the curators.

@@ -44,22 +44,22 @@ pub type Ledger {
     }
   }
 
-// Who was given a permit or a sample, of which specimen and material, and when the results are
-// owed.
-pub data Terms {
-  researcher: Researcher,
-  specimen: SpecimenId,
-  material: Material,
-  report_due: Date,
-}
+// Who was given a permit or a sample, and of which specimen and material. These never change, and
+// let an entry that only gives an id find its individual without a search.
+//
+// No date is kept here. A permit's dates are in its Reservation, and a sample's is in its Report. A
+// Reservation's Permit has these three fields too, and it's that which rules: filing.lists_permits
+// holds this copy to it.
+pub data Terms { researcher: Researcher, specimen: SpecimenId, material: Material }
 
 pub spec fn terms_of(permit: Permit) -> Terms {
-  Terms {
-    researcher: permit.researcher,
-    specimen: permit.specimen,
-    material: permit.material,
-    report_due: permit.report_due,
-  }
+  Terms { researcher: permit.researcher, specimen: permit.specimen, material: permit.material }
+}
+
+// The permit with that id, with the dates that it has now.
+pub spec fn permit_of(ledger: Ledger, id: PermitId) -> Permit? {
+  reservations = (try ledger.collection.account((try ledger.permits.get(id)).specimen)).reservations
+  reservations[try reservations.find_last_where(it => it.permit.id == id)].permit
 }
 
 // Nothing has been recorded in it.
@@ -300,7 +300,6 @@ fn Ledger.grant(edit self, permit: Permit, on: Date) {
     researcher: permit.researcher,
     specimen: permit.specimen,
     material: permit.material,
-    report_due: permit.report_due,
   }
 
   @check_standing(terms.researcher, on)
@@ -313,7 +312,7 @@ fn Ledger.grant(edit self, permit: Permit, on: Date) {
   proof filing.new_permit_is_listed(old self, permit, @collection, @permits)
 }
 
-// Each sample has its own copy of the terms, so those that were already cut keep their report date.
+// Each sample's Report has its own date, so those that were already cut keep theirs.
 fn Ledger.extend(edit self, extension: Extension, on: Date) {
   claim succeeds == admission.admits_extension(old self, extension, on)
   claim if succeeds {
@@ -327,7 +326,7 @@ fn Ledger.extend(edit self, extension: Extension, on: Date) {
   at = fossil.find_reservation(extension.permit)
   Reservation { permit, unused } = fossil.reservations[at]
   proof filing.permit_ids_differ(self, terms.specimen)
-  report_due = extension.report_due else terms.report_due
+  report_due = extension.report_due else permit.report_due
   if extension.expires <= permit.expires { fail Refusal.not_later(permit.expires) }
   if extension.expires < on { fail Refusal.already_past(extension.expires) }
   if report_due < extension.expires { fail Refusal.report_due_before_expiry }
@@ -341,8 +340,7 @@ fn Ledger.extend(edit self, extension: Extension, on: Date) {
   }
 
   @collection.individual(terms.specimen).extend(at, extension)
-  @permits[extension.permit].report_due = report_due
-  proof filing.extended_permit_is_listed(old self, extension, @collection, @permits)
+  proof filing.extended_permit_is_listed(old self, extension, @collection)
 }
 
 // Consent has to be current at every cut. An overdue report only stops one if it's for a sample of
@@ -371,11 +369,12 @@ fn Ledger.cut(edit self, cut: Cut, on: Date) {
   // The permit fitted when it was granted, but the limit or a cap may have left less room since.
   bounds.check_cut(fossil, @caps, permit, cut.mg)
 
+  report = Report { sample: cut.sample, due: permit.report_due, permit: cut.permit }
   @collection.individual(terms.specimen).cut(at, cut, on)
   @caps.count_cut(terms.specimen, terms.material, cut.mg)
   proof filing.permits_stay_listed(old self, terms.specimen, @collection)
   prove filing.adds_sample(old @collection, @collection, cut.sample, terms.specimen)
-  hand_out(edit @researchers, edit @samples, cut.sample, terms, cut.permit)
+  hand_out(edit @researchers, edit @samples, terms, report)
   proof filing.new_sample_is_listed(old self, cut.sample, terms.specimen, @collection, @samples)
 }
 
@@ -414,14 +413,15 @@ fn Ledger.lend(edit self, loan: Loan, on: Date) {
   if loan.report_due < on { fail Refusal.already_past(loan.report_due) }
 
   Terms { specimen, material, .. } = @sample_terms(loan.leftover)
-  terms = Terms { researcher: loan.researcher, specimen, material, report_due: loan.report_due }
+  terms = Terms { researcher: loan.researcher, specimen, material }
   @check_standing(terms.researcher, on)
   @check_consent(terms, on)
   proof filing.sample_ids_differ(self, specimen)
   @collection.individual(specimen).lend(loan)
   proof filing.permits_stay_listed(old self, specimen, @collection)
   prove filing.adds_sample(old @collection, @collection, loan.sample, specimen)
-  hand_out(edit @researchers, edit @samples, loan.sample, terms, permit: none)
+  report = Report { sample: loan.sample, due: loan.report_due, permit: none }
+  hand_out(edit @researchers, edit @samples, terms, report)
   proof filing.new_sample_is_listed(old self, loan.sample, specimen, @collection, @samples)
 }
 
@@ -441,15 +441,14 @@ fn Ledger.write_off(edit self, lost: WriteOff, on: Date) {
 fn hand_out(
   edit researchers: Researchers,
   edit samples: Map<SampleId, Terms>,
-  sample: SampleId,
   terms: Terms,
-  permit: PermitId?,
+  take report: Report,
 ) {
-  proved require not samples.has(sample), filing.lists_reports(researchers, samples)
+  proved require not samples.has(report.sample), filing.lists_reports(researchers, samples)
   claim filing.lists_reports(researchers, samples)
 
-  researchers.expect_report(terms.researcher, Report { sample, due: terms.report_due, permit })
-  samples[sample] = terms
+  samples[report.sample] = terms
+  researchers.expect_report(terms.researcher, report)
 }
 
 fn Ledger.sample_terms(self, sample: SampleId) -> Terms {

@@ -6,36 +6,27 @@ pub type Mg = Decimal(3)
 pub type Mass = Mg where it >= 0, "can't be negative"
 pub type Portion = Mg where it > 0, "must be more than 0"
 
-pub type SpecimenId = distinct Text
+// Every kind of name follows the same rules. `Kind` only keeps one from being used as another.
+pub type Name<Kind> = distinct Text
   where is_name(Str(it)), "isn't a valid name",
     hides_nothing(Str(it)), "has an invisible character or an odd space",
     is_nfc(Str(it)), "has to be converted to Unicode's NFC form"
 
-pub type PermitId = distinct Text
-  where is_name(Str(it)), "isn't a valid name",
-    hides_nothing(Str(it)), "has an invisible character or an odd space",
-    is_nfc(Str(it)), "has to be converted to Unicode's NFC form"
+pub data OfSpecimen {}
+pub data OfPermit {}
+pub data OfSample {}
+pub data OfResearcher {}
+pub data OfCustodian {}
+pub data OfMaterial {}
 
-pub type SampleId = distinct Text
-  where is_name(Str(it)), "isn't a valid name",
-    hides_nothing(Str(it)), "has an invisible character or an odd space",
-    is_nfc(Str(it)), "has to be converted to Unicode's NFC form"
-
-pub type Researcher = distinct Text
-  where is_name(Str(it)), "isn't a valid name",
-    hides_nothing(Str(it)), "has an invisible character or an odd space",
-    is_nfc(Str(it)), "has to be converted to Unicode's NFC form"
-
-pub type Custodian = distinct Text
-  where is_name(Str(it)), "isn't a valid name",
-    hides_nothing(Str(it)), "has an invisible character or an odd space",
-    is_nfc(Str(it)), "has to be converted to Unicode's NFC form"
+pub type SpecimenId = Name<OfSpecimen>
+pub type PermitId = Name<OfPermit>
+pub type SampleId = Name<OfSample>
+pub type Researcher = Name<OfResearcher>
+pub type Custodian = Name<OfCustodian>
 
 // A kind of tissue, such as enamel or bone.
-pub type Material = distinct Text
-  where is_name(Str(it)), "isn't a valid name",
-    hides_nothing(Str(it)), "has an invisible character or an odd space",
-    is_nfc(Str(it)), "has to be converted to Unicode's NFC form"
+pub type Material = Name<OfMaterial>
 
 pub type Custodians = List<Custodian> where it.size > 0, "must name a custodian"
 

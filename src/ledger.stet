@@ -133,36 +133,16 @@ pub spec fn is_in_order(ledger: Ledger, on: Date) -> Bool {
   not (ledger.latest is some(latest) and latest > on)
 }
 
-// Adds the next entry of the history, or fails with a Refusal and changes nothing.
+// Adds the next entry of the history, or fails with a Refusal and changes nothing. The rules
+// themselves are in admission.stet and effects.stet, and guarantees.stet has what follows from
+// them.
 pub fn Ledger.record(edit self, entry: Entry) {
   claim succeeds == admission.admits(old self, entry)
   claim if fails { identical(self, old self) }
-  claim if succeeds and entry.event is :permit(permit) {
-    has_consent(old self, permit.researcher, permit.specimen, entry.on)
-      and may_apply(old self, permit.researcher, entry.on)
-      and has_allowance(old self, permit.specimen, permit.mg, entry.on)
-      and fits_caps(old self, permit.specimen, permit.material, permit.mg, entry.on)
-  }
-
-  claim if succeeds and entry.event is :cut(cut) {
-    (old @permits).get(cut.permit) is some(terms)
-      and has_consent(old self, terms.researcher, terms.specimen, entry.on)
-      and @collection.account(terms.specimen) is some(fossil)
-      and fossil.sampled <= fossil.limit
-  }
-
-  claim if succeeds and entry.event is :loan(loan) {
-    (old @samples).get(loan.leftover) is some(terms)
-      and has_consent(old self, loan.researcher, terms.specimen, entry.on)
-      and may_apply(old self, loan.researcher, entry.on)
-  }
-
   claim if succeeds { effects.applies(old self, entry.event, self) }
 
   // Entries are in order of date, so only an extension brings an expired permit back into force.
   claim if succeeds { is_in_order(old self, entry.on) and @latest == entry.on }
-
-  claim if succeeds and entry.event is :join(join) { is_joined(old @collection, join, @collection) }
 
   on = entry.on
   @check_date(on)

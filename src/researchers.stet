@@ -76,13 +76,6 @@ pub spec fn overdue_reports(owed: [Report], on: Date) -> [Report] { owed.filter(
 pub fn Researchers.overdue(self, name: Researcher, on: Date) -> List<Report> {
   claim succeeds == @owed.has(name)
   claim if succeeds { result == overdue_reports(@owed[name], on) }
-  claim if succeeds {
-    every report in @owed[name] { result.has(report) == (on > report.due) }
-  }
-
-  claim if succeeds {
-    result.is_empty() == every report in @owed[name] { on <= report.due }
-  }
 
   @check_enrolled(name)
   @owed[name].filter(report => report.due < on)

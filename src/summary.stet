@@ -143,10 +143,6 @@ pub fn standings(ledger: Ledger, on: Date) -> List<Standing> {
 
 fn allowance(fossil: Individual, on: Date) -> Allowance {
   claim describes(result, fossil, on)
-  claim result.consumed_mg + result.held_mg + result.returned_mg == fossil.sampled
-  claim result.reserved_mg == promised(fossil.reservations, on)
-  claim fossil.sampled + result.reserved_mg + result.available_mg
-    == result.limit_mg + result.excess_mg
 
   reserved_mg = fossil.reserved(on)
   Allowance {

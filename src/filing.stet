@@ -4,7 +4,7 @@ import ./caps { Caps }
 import ./collection { Collection, is_joined }
 import ./events { Extension, Join, Permit }
 import ./individual { Individual, Reservation, combines, extends }
-import ./ledger { Ledger, Terms, terms_of }
+import ./ledger { Ledger, Terms, permit_of, terms_of }
 import ./researchers { Researchers }
 import ./values { PermitId, SampleId, SpecimenId }
 
@@ -154,6 +154,23 @@ pub proof fn permit_ids_differ(ledger: Ledger, specimen: SpecimenId) {
       every earlier in 0..at { fossil.reservations[earlier].permit.id != it.permit.id }
     }
   }
+}
+
+// So the reservation that's found by a permit's id is that permit, on the terms that the id has.
+pub proof fn finds_the_permit(ledger: Ledger, id: PermitId, at: Int) {
+  require ledger.permits.get(id) is some(terms)
+    and ledger.collection.account(terms.specimen) is some(fossil)
+    and fossil.reservations.get(at) is some(it)
+    and it.permit.id == id
+
+  spec reservations =
+    (ledger.collection.account(ledger.permits[id].specimen) else never).reservations
+
+  claim ledger.permits.get(id) == terms_of(reservations[at].permit)
+  claim permit_of(ledger, id) == reservations[at].permit
+  claim every it in reservations { it.permit.id != id or it == reservations[at] }
+
+  permit_ids_differ(ledger, ledger.permits[id].specimen)
 }
 
 // A cut or a loan has added the sample `id`, of this specimen, to the end of the individual's list.

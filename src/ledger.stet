@@ -305,7 +305,7 @@ fn Ledger.extend(edit self, extension: Extension, on: Date) {
   fossil = @collection.individual(terms.specimen)
   at = fossil.find_reservation(extension.permit)
   Reservation { permit, unused } = fossil.reservations[at]
-  proof filing.permit_ids_differ(self, terms.specimen)
+  proof filing.finds_the_permit(self, extension.permit, at)
   report_due = extension.report_due else permit.report_due
   if extension.expires <= permit.expires { fail Refusal.not_later(permit.expires) }
   if extension.expires < on { fail Refusal.already_past(extension.expires) }
@@ -342,7 +342,7 @@ fn Ledger.cut(edit self, cut: Cut, on: Date) {
   fossil = @collection.individual(terms.specimen)
   at = fossil.find_reservation(cut.permit)
   Reservation { permit, unused } = fossil.reservations[at]
-  proof filing.permit_ids_differ(self, terms.specimen)
+  proof filing.finds_the_permit(self, cut.permit, at)
   if permit.expires < on { fail Refusal.permit_expired(permit.expires) }
   if cut.mg > unused { fail Refusal.cut_over_permit(unused) }
 

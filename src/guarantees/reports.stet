@@ -25,17 +25,19 @@ spec fn given_due(before: Ledger, event: Event) -> Date? {
 // Whoever is given a sample can't apply after its report is due, until the results come.
 pub proof fn a_new_sample_owes_a_report(
   before: Ledger,
-  event: Event,
+  entry: Entry,
   after: Ledger,
   id: SampleId,
   day: Date,
 ) {
-  require applies(before, event, after), not before.samples.has(id)
+  require admits(before, entry), applies(before, entry.event, after), not before.samples.has(id)
 
   claim if after.samples.get(id) is some(terms) {
-    given_due(before, event) is some(due)
+    given_due(before, entry.event) is some(due)
       and if day > due { not may_apply(after, terms.researcher, day) }
   }
+
+  if entry.event is :cut(cut) { a_cut_awaits_its_report(before, cut, entry.on, after) }
 }
 
 // Nothing but its own results gets a researcher out of a report, and they always do.

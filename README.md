@@ -1,38 +1,52 @@
 # Fossil sampling allowances
 
-A Stet library, with a small command, that folds a history of consents, permits, cuts and results into how much of each fossil may still be sampled and which researchers may apply again. It says whether a new request can proceed, whose consent is missing, and whether leftover material would serve. NOTES.md has the choices that were made where SPEC.md is silent.
+Dating a fossil can mean destroying a little of it, so an institute limits how much may ever be taken from each one. Its curators keep a *history*, which is a text file of consents, permits, cuts and results. This program reads that file, and says how much of each fossil may still be sampled and which researchers may apply again. For a new request, it says whether it can proceed, whose consent is missing, and whether leftover material would serve.
 
-## The command
-Build it with `stet release -o out/allowances`.
+It's a Stet library with a small command. NOTES.md has the rules that must always hold, and the smaller choices that were made where SPEC.md is silent.
 
-    $ out/allowances status demo/history.jsonl --on 2027-01-08
+## An example
+Build the command, and make a copy of the demo's history to work on.
+
+    $ stet release -o out/allowances
+    $ cp demo/history.jsonl out/history.jsonl
+
+Amara asks for 100 mg of enamel from jaw-1. That jaw and molar-7 have turned out to be from one individual, so she also needs the consent of the molar's custodians.
+
+    $ out/allowances request out/history.jsonl --on 2027-01-08 --researcher Amara --specimen jaw-1 --material enamel --mg 100
+    The request can't proceed.
+    Available: 160 mg
+    Consent missing: Valley Elders
+    Leftovers wouldn't be enough: 49.5 mg of S1 (from jaw-1)
+
+The Valley Elders agree. The program never writes to the history, so you add the line yourself, and then ask again.
+
+    $ echo '{"on":"2027-01-08","type":"consent","custodian":"Valley Elders","researcher":"Amara","specimen":"jaw-1","until":"2027-12-31"}' >> out/history.jsonl
+    $ out/allowances request out/history.jsonl --on 2027-01-08 --researcher Amara --specimen jaw-1 --material enamel --mg 100
+    The request can proceed.
+    Available: 160 mg
+    Leftovers wouldn't be enough: 49.5 mg of S1 (from jaw-1)
+
+To grant the request, enter a permit, which reserves the 100 mg. A few days later, Amara cuts 60 mg of it.
+
+    $ echo '{"on":"2027-01-08","type":"permit","id":"P3","researcher":"Amara","specimen":"jaw-1","material":"enamel","mg":100,"expires":"2027-03-31","report_due":"2027-09-30"}' >> out/history.jsonl
+    $ echo '{"on":"2027-01-12","type":"cut","permit":"P3","sample":"S3","mg":60}' >> out/history.jsonl
+    $ out/allowances status out/history.jsonl --on 2027-01-12
     Fossil (mg)        Limit  Consumed    Held  Returned  Reserved  Available
     femur-3          900.000     0.000   0.000     0.000   300.000    600.000
-    jaw-1 + molar-7  400.000   170.500  20.000    49.500     0.000    160.000
+    jaw-1 + molar-7  400.000   170.500  80.000    49.500    40.000     60.000
 
     Cap (mg)    Limit  Sampled  Reserved  Available
-    jaw-1     500.000  180.000     0.000    160.000
-    molar-7   400.000   60.000     0.000    160.000
+    jaw-1     500.000  240.000    40.000     60.000
+    molar-7   400.000   60.000     0.000     60.000
 
     Researcher  May apply
     Amara       yes
     Bruno       no, overdue: S2 (due 2026-12-15)
 
-    $ out/allowances request demo/history.jsonl --on 2027-01-08 --researcher Amara --specimen jaw-1 --material enamel --mg 40
-    The request can't proceed.
-    Available: 160 mg
-    Consent missing: Valley Elders
-    Leftovers would serve: 49.5 mg of S1 (from jaw-1)
-
-Leftovers are listed largest first, with ties in order of sample. A loan of one needs consent for the fragment that it came from. So whether or not they are enough, each fragment other than the requested one gets a line if the researcher lacks that consent, in order of fragment. These lines don't change whether the request can proceed. If Amara asks about molar-7, the answer ends:
-
-    Leftovers would serve: 49.5 mg of S1 (from jaw-1)
-    Consent missing for leftovers from jaw-1: Valley Elders
-
-The command answers for the end of the day `--on`, and says on standard error if that left out later entries. It exits with 1 if a request can't proceed, and with 2 for a wrong history, or an option that's wrong or given twice. It writes no file, so to grant a request, add a permit to the history.
+Amara holds 60 of the 80 mg under Held, and the other 40 mg of her permit are still reserved. That leaves 60 mg available for a new permit. Bruno can't apply until he delivers his results for the sample S2.
 
 ## The history
-Each line is a JSON object with a date `on`, a `type`, and that type's fields, as in demo/history.jsonl. Lines are in order of date. Masses are milligrams, with up to three decimal places.
+Each line is a JSON object with a date `on`, a `type`, and that type's fields. Lines are in order of date. Masses are milligrams, with up to three decimal places.
 
 | `type` | Fields | What it records |
 |-|-|-|
@@ -54,21 +68,50 @@ Each line is a JSON object with a date `on`, a `type`, and that type's fields, a
 | `results` | `sample` | That the sample's report was delivered |
 | `write_off` | `specimen`, `mg`, and optionally `material` | Material destroyed outside any permit, such as before the records began. It counts as consumed |
 
-No name, in an entry or an option, can hold an invisible character or any space but the plain one. The invisible characters are Unicode's default ignorable code points, its format characters (category Cf), and U+2800, U+FFFC, U+13441, U+13442, U+16FE4 and U+1D159. A joiner or a non-joiner is allowed inside a word in the Arabic and Indic scripts, which need them.
+Every milligram that has been sampled is *held* by a researcher, *consumed* or *returned*. Returned material is a *leftover*, which can be lent. It gives no allowance back, since it can't be put back into the fossil.
 
-A name also has to be in Unicode's NFC form. NFC joins most accents to their letters, so `o` and a separate accent have to be written as `ó`. But it takes some letters apart. The Bengali name `\u09b0\u09be\u09df` is refused, and its accepted spelling is `\u09b0\u09be\u09af\u09bc`, in which the last letter's dot is separate. A refusal gives the first of these that applies:
+A *join* records that two specimens are fragments of one *individual*. From then on they share one account, under the smaller of their limits, until a curator sets another. Sampling any fragment then needs the consent of every fragment's custodians.
 
-- `has an invisible character or an odd space`
-- `has to be converted to Unicode's NFC form`
+If a line breaks a rule, the command says which line and why, and gives no answer until it's mended. Material that really was taken without a permit is entered as a write-off, which may pass the limit or a cap.
 
-Two names are *alike* if they are equal once capitals are ignored (Unicode's simple case folding) and the dashes U+2010 to U+2015 and U+2212 are read as `-`. Any other difference makes a different name, even if the two look the same. So `O'Neil` and `O’Neil` are two researchers, as are `Bruno` and the same name with a Cyrillic о, and one's overdue reports don't block the other.
+## The command
+`status` and `request` answer for the end of the day `--on`, and say on standard error if that left out later entries. The command exits with 1 if a request can't proceed, and with 2 for a wrong history, or an option that's wrong or given twice.
 
-- Materials that are alike are one material, in entries and in requests. They share one cap, and their leftovers are pooled.
-- A new specimen is refused if its id is alike to an earlier specimen's, and likewise a new researcher. Entries and requests have to spell a specimen or a researcher as it was entered.
-- Custodians, permits and samples are compared exactly.
+A request's answer lists the individual's leftovers of that material, largest first, with ties in order of sample. They would serve if together they weigh at least what was asked for. A loan of one needs consent for the fragment that it came from. So whether or not they are enough, each fragment other than the requested one gets a line if the researcher lacks that consent, in order of fragment. None of this changes whether the request can proceed. If Amara asks for 40 mg of molar-7's enamel in the demo, the answer ends:
+
+    Leftovers would serve: 49.5 mg of S1 (from jaw-1)
+    Consent missing for leftovers from jaw-1: Valley Elders
+
+## What's proved
+These hold of the library, for a history of any size. The proofs assume the claims of Stet's own libraries, and nothing about this project's code except that its calls return. They take names as they're written, so two spellings that aren't alike (see Names) count as two fossils, researchers or materials.
+
+The ledger accepts exactly the entries that src/admission.stet describes, and each changes exactly what src/effects.stet says. A refused entry changes nothing. These rules are proved too, mostly in src/guarantees/, which has a file for each subject:
+
+- **Mass.** What's consumed, held and returned always adds up to what was sampled, and no entry makes a specimen less sampled than it was.
+- **The limit and caps.** A permit is only granted if it fits the limit and each of its caps, along with what's sampled and reserved. No cut goes past any of them, or past its permit's mass or last day. Only a join, a write-off or a new limit can put an individual over its limit, and only a `cap` or an `uncap` raises or removes a cap.
+- **Reservations.** A permit's uncut mass counts against its whole individual through its last day. All of it can be cut until then, if there's consent, none of the permit's own reports is overdue, and neither the limit nor any of its caps is overcommitted.
+- **Extensions.** An extension changes only its permit's dates. An expired permit is only extended if any uncut mass still fits the limit and its caps.
+- **Joins.** A join combines two individuals' histories under the smaller limit, and frees no allowance. A specimen's first join leaves it capped at no more than its own limit.
+- **Consent.** No permit, extension, cut or loan is accepted without current consent from every custodian of every fragment.
+- **Reports.** Every cut and loan makes its researcher owe a report, which only that sample's results clear. An overdue report blocks the researcher's permits, extensions and loans, and any cut under the permit that its sample was cut under.
+- **Names.** No two specimens, and no two researchers, are on record under names that are alike.
+- **Requests.** A request can proceed exactly when consent, reports, the limit and the caps all allow it. The answer gives the most that a permit could have, the tightest bound and the shortfall. It names exactly the missing consents, the overdue reports, the leftovers and the other capped materials.
+- **Summaries.** There's one row for each individual, each cap and each researcher, and it agrees with the ledger.
+- **Reading.** If a history is accepted, every line that isn't blank was recorded in order, and the ledger that it gives has exactly the entries up to the day asked for.
+
+## What's only tested
+- That nothing panics, as an overflow would. The proofs only cover calls that return. src/extremes.tests tries the largest masses.
+- Reading a line into an entry, that a valid history is accepted, and the count of the later entries.
+- Which names are valid, and which are alike. Both are tried on every character.
+- Which reason a refusal gives, including which bound or which samples it names, the order of rows, fragments, custodians, capped materials and leftovers, and that a missing custodian, a capped material or a fragment that lacks consent is named only once.
+- The command: its options, its output and its exit codes.
+
+The library is also compared with a separate, plain model on random histories, which checks src/admission.stet and src/effects.stet against a second reading of the rules. test/large.sh runs the built program on 450,000 entries, which make one individual of 50,000 capped fragments, and then extends 200 of its permits. It also runs 200,000 cuts by one researcher who delivers no results.
+
+At run time, masses and names are checked as they're read, and an entry is refused if it would make a total too large to count.
 
 ## Caps
-A cap applies besides the individual's limit, and never covers other fragments. When a specimen is first joined, its limit at that moment becomes its whole-specimen cap, unless it has a lower one. An older history that breaks such a cap is refused until a `cap` or an `uncap` is added after the join.
+A *cap* limits what may be taken from one specimen, or from one material of it. It applies besides the individual's limit, and never covers other fragments. When a specimen is first joined, its limit at that moment becomes its whole-specimen cap, unless it has a lower one. An older history that breaks such a cap is refused until a `cap` or an `uncap` is added after the join.
 
 A cap counts the cuts and write-offs of its specimen and material as sampled, even earlier ones, and the uncut mass of such permits as reserved until they expire. A write-off with no material counts against every cap of its specimen. Returns and loans change neither figure, and no cap stops a loan.
 
@@ -97,10 +140,35 @@ An extension keeps the permit's id, researcher, specimen, material and mass. The
 6. A consent is missing.
 7. The permit has expired, and its uncut mass no longer fits what the limit and its caps leave. The refusal names the tightest bound, as it does for a new permit.
 
+## Overdue reports
+A researcher with an overdue report gets no new permit, extension or loan until its results are delivered.
+
 An extension can keep a permit in force after its samples' reports are due. A cut is refused while any sample that was cut under the same permit has an overdue report, and the refusal names just those samples, in the order they were cut. Of a cut's own faults, only a sample id that's in use, an unknown permit and missing consent are named first. The permit keeps its reservation, and can be cut again once the results are in. Overdue reports from other permits or from loans don't stop a cut. An older history that has such a cut is refused.
 
+## Names
+Two names are *alike* if they are equal once capitals are ignored (Unicode's simple case folding) and the dashes U+2010 to U+2015 and U+2212 are read as `-`. Any other difference makes a different name, even if the two look the same. So `O'Neil` and `O’Neil` are two researchers, as are `Bruno` and the same name with a Cyrillic о, and one's overdue reports don't block the other.
+
+- Materials that are alike are one material, in entries and in requests. They share one cap, and their leftovers are pooled.
+- A new specimen is refused if its id is alike to an earlier specimen's, and likewise a new researcher. Entries and requests have to spell a specimen or a researcher as it was entered.
+- Custodians, permits and samples are compared exactly.
+
+No name, in an entry or an option, can hold an invisible character or any space but the plain one. The invisible characters are Unicode's default ignorable code points, its format characters (category Cf), and U+2800, U+FFFC, U+13441, U+13442, U+16FE4 and U+1D159. A joiner or a non-joiner is allowed inside a word in the Arabic and Indic scripts, which need them.
+
+A name also has to be in Unicode's NFC form. NFC joins most accents to their letters, so `o` and a separate accent have to be written as `ó`. But it takes some letters apart. The Bengali name `\u09b0\u09be\u09df` is refused, and its accepted spelling is `\u09b0\u09be\u09af\u09bc`, in which the last letter's dot is separate. A refusal gives the first of these that applies:
+
+- `has an invisible character or an odd space`
+- `has to be converted to Unicode's NFC form`
+
+## What to watch for
+- A line that's lost from the history can go unnoticed, and so can one that's repeated: a `write_off` that's pasted twice counts twice.
+- A request doesn't heed entries dated after it, so it can proceed on mass that a later permit or extension takes, and granting it can then make that later line be refused.
+- Results clear a researcher who still has the material, and `status` shows how much is held, but not by whom.
+- In a terminal or an editor that lays out right-to-left text, a name in such a script can turn its row of figures around, so that a fossil that's used up seems to have all of its limit left.
+- Names are printed without quotes, so a custodian with a comma in its name reads as two, and a cap on a specimen named `femur-3 (bone)` has the same label as the cap on femur-3's bone.
+- A huge individual is slow if it's joined before its fragments are sampled: 5,000 such fragments take a second or two, and 50,000 take minutes.
+
 ## The library
-`history.fold` reads that format into a `Ledger`, or you can start from `Ledger()` and `record` each of src/events.stet's entries yourself. Then ask `requests.assess`, `summary.allowances`, `summary.cap_allowances` or `summary.standings`. They fail with a `Refusal`, and none of them reads a file or the clock. It isn't a package that another project can add, so call it from a module in src/:
+`history.fold` reads a history into a `Ledger`, or you can start from `Ledger()` and `record` each of src/events.stet's entries yourself. Then ask `requests.assess`, `summary.allowances`, `summary.cap_allowances` or `summary.standings`. They fail with a `Refusal`, and none of them reads a file or the clock. It isn't a package that another project can add, so call it from a module in src/:
 
 ```stet
 import time { Date }
@@ -115,40 +183,3 @@ pub fn whom_to_ask(text: Str, today: Date) -> List<Text> {
 ```
 
 An entry takes time in proportion to its own individual's history and its researcher's unreported samples. 350,000 entries on 50,000 fossils fold in under a second. A request also looks once through all the caps.
-
-## What's proved
-These hold of the library, for a ledger of any size. The proofs assume the claims of Stet's own libraries, and nothing about this project's code except that its calls return.
-
-The proofs take names as they're written. If one fossil, researcher or material is spelled in two ways that aren't alike, it counts as two, so a cap on `dentine` doesn't hold back a permit for `dentin`. Which names are valid, and which are alike, is only tested.
-
-**Entries.** src/admission.stet states which entries are accepted, and src/effects.stet states what each one changes. The ledger is proved to do exactly that. A refused entry changes nothing, and one that's out of order is refused. These rules are proved too:
-
-- **Names.** No two specimens, and no two researchers, are ever on record under names that are alike. Any other new one is accepted if it's in order of date.
-- **Mass.** An individual's consumed, held and returned milligrams always add up to what was sampled. An entry moves just its own mass, in the samples that it names. A cut counts against every fragment of its permit's individual, and no entry makes a specimen less sampled than it was.
-- **The limit.** No permit is granted unless what's sampled, what's reserved and the new permit fit within the limit. No cut goes past the limit, or its permit's mass or last day. Only a join, a write-off or a new limit can put an individual over its limit, which means that what's sampled and reserved no longer fits. What the limit leaves only rises when a permit expires or a new limit is set.
-- **Caps.** No permit is granted unless it fits each cap on its specimen and material, along with what's sampled and reserved under that cap. No cut takes what's sampled past one. A permit, a cut or a write-off counts against just the caps that cover it, and nothing lowers what a cap counts as sampled. Only a `cap` or an `uncap` raises or removes a cap, and then just the one that it names. A specimen's first join leaves it capped at no more than its own limit.
-- **Reservations.** A permit's uncut mass counts against its whole individual through its last day, and only a cut under that permit reduces it. All of it can be cut until then, if there's consent, none of the permit's own reports is overdue, and neither the limit nor any of the permit's caps is overcommitted.
-- **Extensions.** An extension changes only its permit's dates, and never its mass, what was cut under it, or the report date of a sample that was already cut. The uncut mass is reserved once, through the new last day. An expired permit is only extended if any uncut mass still fits the limit and its caps. One that's still in force needs no room, so extending it can keep an individual over its limit, or a cap overcommitted, for longer.
-- **Joins.** After a join both specimens, and all that was joined to either, share one account. It has every fragment, permit, sample and write-off of both, under the smaller limit. Other specimens are left alone.
-- **Consent.** No permit, extension, cut or loan is accepted unless every custodian of every fragment has a current consent for that researcher and the specimen that's sampled. A consent stays on record until it's replaced or withdrawn. A withdrawal that matches a consent is always accepted if it's in order of date. It ends just that consent, and not those for other fragments.
-- **Reports.** Every cut and loan makes its researcher owe a report, which that sample's results clear and nothing else does. No permit, extension or loan goes to a researcher with an overdue report. No cut is accepted while a sample cut under the same permit has an overdue report, and no other report stops a cut.
-
-**Answers.** A request and the summaries are answered unless a name is unknown or the day is before the ledger's latest entry. An answer knows only the entries in that ledger, so a request may proceed on mass that a later line of the history reserves.
-
-- **Requests.** A request can proceed exactly when consent, reports, the limit and the caps all allow it. What's called available is exactly the most that the limit and caps let a permit have that day, and a cap is said to limit it just when that's the tightest bound. The answer gives the right shortfall, and names exactly the missing custodians, the overdue reports and the other materials that are capped on its specimen.
-- **Leftovers.** The answer lists exactly the individual's leftovers of that material, with their masses, and says that they would serve just when together they weigh enough. Asking for the material by a spelling that's alike gives the same answer.
-- **Loans.** The answer names exactly the consents that are missing for those leftovers. If it names no missing consent and no overdue report, any of them can be lent to that researcher on that day, given a new sample id and a report date that hasn't passed.
-- **Summaries.** There's one row for each individual, each cap and each researcher, and it agrees with the ledger.
-
-**Reading a history.** If `history.fold` succeeds, every line that isn't blank was recorded, in order, and none was refused. The ledger that it returns has exactly the entries up to the day asked for. Turning a line's text into an entry is only tested.
-
-## What's only tested
-- That nothing panics, as an overflow would. The proofs only cover calls that return. src/extremes.tests tries the largest masses.
-- Reading a line into an entry, that `history.fold` accepts a valid history, and its count of the later entries.
-- Which names are valid, and which are alike. Both are tried on every character.
-- Which reason a refusal gives, including which bound or which samples it names, the order of rows, fragments, custodians, capped materials and leftovers, and that a missing custodian, a capped material or a fragment that lacks consent is named only once.
-- The command: its options, its output and its exit codes.
-
-The library is also compared with a separate, plain model on random histories, which checks src/admission.stet and src/effects.stet against a second reading of the rules. test/large.sh runs the built program on 450,000 entries, which make one individual of 50,000 capped fragments, and then extends 200 of its permits. It also runs 200,000 cuts by one researcher who delivers no results.
-
-At run time, masses and names are checked as they're read, and an entry is refused if it would make a total too large to count.

@@ -29,6 +29,38 @@ fn refused(reason: Str) -> CommandResult {
   CommandResult { exit_code: 2, stderr: "allowances: {reason}\n" }
 }
 
+test "README.md's example: a request gets its consent, and is then granted and cut" with scenarios {
+  options = "--researcher Amara --specimen jaw-1 --material enamel --mg 100"
+  leftovers = "Leftovers wouldn't be enough: 49.5 mg of S1 (from jaw-1)\n"
+  expect ask(demo, options) == CommandResult {
+    exit_code: 1,
+    stdout: "The request can't proceed.\nAvailable: 160 mg\nConsent missing: Valley Elders\n"
+      + leftovers,
+  }
+
+  var history = demo + dated("2027-01-08", [demo_consent("Valley Elders", "Amara", "jaw-1")])
+  expect ask(history, options)
+    == CommandResult { stdout: "The request can proceed.\nAvailable: 160 mg\n" + leftovers }
+
+  history += dated("2027-01-08", [demo_permit("P3", 100, "jaw-1", "enamel")])
+  history += dated("2027-01-12", [cut("P3", "S3", 60)])
+  stdout = """
+    Fossil (mg)        Limit  Consumed    Held  Returned  Reserved  Available
+    femur-3          900.000     0.000   0.000     0.000   300.000    600.000
+    jaw-1 + molar-7  400.000   170.500  80.000    49.500    40.000     60.000
+
+    Cap (mg)    Limit  Sampled  Reserved  Available
+    jaw-1     500.000  240.000    40.000     60.000
+    molar-7   400.000   60.000     0.000     60.000
+
+    Researcher  May apply
+    Amara       yes
+    Bruno       no, overdue: S2 (due 2026-12-15)
+
+    """
+  expect status(history, on: "2027-01-12") == CommandResult { stdout }
+}
+
 // Status
 
 test "status shows every fossil and every researcher" with scenarios {

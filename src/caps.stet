@@ -32,11 +32,12 @@ pub fn Caps.lower(edit self, specimen: SpecimenId, limit_mg: Mass) {
   claim every target: Target {
     was = (old @by_target).get(target)
     @by_target.get(target)
-      == if target == whole_of(specimen) and not (was is some(cap) and cap.limit_mg < limit_mg) {
-        some(Cap { specimen, limit_mg })
-      } else {
-        was
-      }
+      == if is_target(target, specimen, none)
+          and not (was is some(cap) and cap.limit_mg < limit_mg) {
+            some(Cap { specimen, limit_mg })
+          } else {
+            was
+          }
   }
 
   if @by_target.get(whole_of(specimen)) is some(cap) and cap.limit_mg < limit_mg { return }

@@ -23,5 +23,5 @@ import ./ledger {
   terms_of,
 }
 import ./researchers { Report }
-import ./tally { Target, covers, whole_of }
+import ./tally { Target, covers }
 import ./values { Material, Researcher, SampleId, SpecimenId, are_alike }

@@ -57,7 +57,14 @@ pub proof fn an_extension_is_counted(
   filing.permit_ids_differ(before, id)
   prove before.permits.get(extension.permit) == terms_of(it.permit)
   prove before.collection.are_one(id, it.permit.specimen)
-  extending_adds_days(extension, was.reservations, now.reservations, it, whole_of(id), day)
+  extending_adds_days(
+    extension,
+    was.reservations,
+    now.reservations,
+    it,
+    Target { specimen: id, extent: :whole },
+    day,
+  )
 }
 
 // However late it comes, an extension promises nothing that has gone to others. If it adds to

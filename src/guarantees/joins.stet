@@ -32,7 +32,8 @@ pub proof fn a_joined_specimen_stays_protected(
   require applies(before, :join(join), after), id == join.specimen or id == join.other
 
   claim if before.collection.account(id) is some(was) and was.fragments.size == 1 {
-    after.caps.by_target.get(whole_of(id)) is some(cap) and cap.limit_mg <= was.limit
+    after.caps.by_target.get(Target { specimen: id, extent: :whole }) is some(cap)
+      and cap.limit_mg <= was.limit
   }
 }
 

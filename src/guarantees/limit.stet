@@ -60,7 +60,10 @@ pub proof fn the_limit_is_kept(
   now = after.collection.account(id) else never
   prove promised(now.reservations, day) <= promised(now.reservations, entry.on)
   if entry.event is :extension(extension) {
-    no_extension_overcommits(before, extension, entry.on, after, id, whole_of(id))
+    no_extension_overcommits(before, extension, entry.on, after, id, Target {
+      specimen: id,
+      extent: :whole,
+    })
   }
 
   if entry.event is :cut(cut)
